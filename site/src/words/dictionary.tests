@@ -1,0 +1,14 @@
+test "every listed word is found, and has three to eight small letters" {
+  expect all.size > 10_000
+  for word in all {
+    expect has(word) and 3 <= word.size <= 8 and word.bytes.all(letter => letter is 'a'..='z')
+  }
+}
+
+test "words are listed with their endings" {
+  for word in "leaf leaves ants marched digging greener happiest".words() { expect has(word) }
+  for word in "leafs digged at zzzz".words() { expect not has(word) }
+}
+
+expect look_up("gard") == :start_of_word
+expect look_up("gardx") == :nothing
