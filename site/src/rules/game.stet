@@ -1,0 +1,107 @@
+// One game: the words and drops that a player has made, and what they came to.
+import ./leaves { Leaves }
+import ./parade { Parade, Step }
+import ./scoring
+import ./shuffle
+import ../words/dictionary
+
+pub const drop_limit = 10
+
+// Letters are settled this far ahead, which is more than a word can reach or a screen can show.
+const lookahead = 64
+
+pub type Move = word(Text) | drop
+pub type Refusal = game_over | not_a_word | out_of_reach
+
+// A move and its outcome. `streak` counts the words in the unbroken run that it leaves.
+pub data Turn { move: Move, steps: List<Step>, points: Int, streak: Int }
+
+pub fn Turn.dropped(self) -> Int { shuffle.drop_count(@steps) }
+
+// A word that makes a straggler drop its leaf breaks the run, and is the first of a new one.
+pub fn Turn.of_word(word: Str, take steps: List<Step>, streak: Int) -> Turn {
+  unbroken = if shuffle.drop_count(steps) == 0 { streak } else { 0 }
+  Turn {
+    move: :word(word),
+    steps,
+    points: scoring.points(word.size, unbroken),
+    streak: unbroken + 1,
+  }
+}
+
+pub fn Turn.of_drop(ant: Int) -> Turn {
+  Turn { move: :drop, steps: [Step { ant, has_leaf: false }], points: 0, streak: 0 }
+}
+
+pub type Game {
+  pub readonly number: Int,
+  pub readonly parade: Parade,
+  pub readonly turns: List<Turn>,
+  leaves: Leaves,
+  was_ended: Bool,
+}
+
+// Games that have the same number have the same ants.
+pub fn Game.new(number: Int) -> Game {
+  var leaves = Leaves(number)
+  leaves.extend_to(lookahead)
+  Game { number, parade: Parade(), turns: [], leaves, was_ended: false }
+}
+
+pub fn Game.letters(self) -> [u8] { @leaves.known() }
+pub fn Game.score(self) -> Int { @turns.sum(turn => turn.points) }
+pub fn Game.streak(self) -> Int { @turns.last()?.streak else 0 }
+pub fn Game.is_over(self) -> Bool { @was_ended or @parade.dropped >= drop_limit }
+pub fn Game.end(edit self) { @was_ended = true }
+
+// Returns the words of each unbroken run.
+pub fn Game.runs(self) -> List<List<Text>> {
+  var runs = List<List<Text>>()
+  for turn in @turns {
+    :word(word) = turn.move else continue
+    if turn.streak == 1 { runs.push([]) }
+    runs[runs.size - 1].push(word)
+  }
+
+  runs
+}
+
+// Says what a move would come to, without making it.
+pub fn Game.preview(self, move: Move) -> Turn {
+  claim succeeds == @allows(move)
+
+  if @is_over() { fail Refusal.game_over }
+  :word(word) = move else return Turn.of_drop(@parade.line.first)
+  if not dictionary.has(word) { fail Refusal.not_a_word }
+  steps = shuffle.arrange(word, @parade.line, @letters()) else fail Refusal.out_of_reach
+  Turn.of_word(word, steps, @streak())
+}
+
+pub fn Game.play(edit self, move: Move) {
+  claim succeeds == (old self).allows(move)
+  claim if fails { identical(self, old self) }
+
+  turn = @preview(move)
+  for step in turn.steps { @parade.send(step) }
+  @turns.push(turn)
+  @leaves.extend_to(@parade.line.gone + lookahead)
+}
+
+// Until the game is over, a leaf can always be dropped, and a listed word is accepted exactly when
+// some assignment of ants makes it legal.
+pub spec fn Game.allows(self, move: Move) -> Bool {
+  line = @parade.line
+  not @is_over() and match move {
+    :drop => true
+    :word(word) => dictionary.has(word) and any steps: List<Step> {
+      shuffle.is_legal(steps, word, line, @letters(), shuffle.stragglers_of(line))
+    }
+  }
+}
+
+// Plays the moves from the start, and fails if one of them is refused.
+pub fn Game.replayed(number: Int, moves: [Move]) -> Game {
+  var game = Game(number)
+  for move in moves { game.play(move) }
+  game
+}

@@ -1,0 +1,40 @@
+// Parade 11 begins DUCKARGDENSUNRIEISEF. In a script, a minus drops a leaf.
+pub fn played(script: Str) -> Game {
+  moves = script.words().list().map(word => if word == "-" { Move.drop } else { Move.word(word) })
+  Game.replayed(11, moves)
+}
+
+test "a parade's number keeps its letters, since links and saved games rely on them" {
+  expect Game(11).letters().starts_with("duckargdensunrieisef")
+}
+
+test "each word of an unbroken run is worth more" {
+  game = played("duck garden sunrise")
+  expect game.turns.map(turn => turn.points) == [6, 30, 63]
+  expect (game.score(), game.parade.delivered, game.parade.dropped) == (99, 17, 0)
+  expect game.runs().map(run => run.join(" ")) == ["duck garden sunrise"]
+}
+
+test "dropping a leaf breaks the run" {
+  game = played("duck - - - den sun")
+  expect (game.score(), game.parade.delivered, game.parade.dropped) == (15, 10, 3)
+  expect game.runs().map(run => run.join(" ")) == ["duck", "den sun"]
+}
+
+test "a word that leaves a straggler out begins a new run" {
+  game = played("duck rage sun")
+  expect game.turns.map(turn => turn.points) == [6, 12, 3]
+  expect (game.parade.delivered, game.parade.dropped) == (11, 1)
+  expect game.runs().map(run => run.join(" ")) == ["duck rage", "sun"]
+}
+
+test "a word has to be listed and within reach" {
+  expect played("duc") fails Refusal.not_a_word
+  expect played("dark") fails Refusal.out_of_reach
+}
+
+test "the tenth dropped leaf ends the game" {
+  expect not played("- ".repeat(9)).is_over()
+  expect played("- ".repeat(10)).is_over()
+  expect played("- ".repeat(10) + "sun") fails Refusal.game_over
+}
