@@ -1,0 +1,135 @@
+// Searches the line for words, and for the best way through it. The scout only proposes moves, and
+// a parade that it finds is played through the game's own rules before anyone sees it.
+import ./game { Game, Move, Turn }
+import ./line { Line }
+import ./parade { Step }
+import ./scoring
+import ./shuffle
+import ../words/dictionary
+
+// A hint looks this many places down the line.
+const hint_range = 28
+
+pub data Fit { word: Text, steps: List<Step> }
+
+// Returns every listed word that the leading ants can spell.
+pub fn fits(line: Line, letters: [u8]) -> List<Fit> {
+  var words = Set<Text>()
+  collect_words("", line, letters, shuffle.stragglers_of(line), edit words)
+
+  var found = List<Fit>()
+  for word in words {
+    steps = shuffle.arrange(word, line, letters) else panic("the scout found an illegal word")
+    found.push(Fit { word, steps })
+  }
+
+  found
+}
+
+fn collect_words(start: Str, line: Line, letters: [u8], stragglers: [Int], edit words: Set<Text>) {
+  for position in 0..3 {
+    ant = line.ant_at(position)
+    if not line.can_send(ant) { continue }
+    rest = line.without(ant)
+    if stragglers.has(ant) { collect_words(start, rest, letters, stragglers, edit words) }
+
+    longer = "{start}{Char(letters[ant])}"
+    entry = dictionary.look_up(longer)
+    if entry == :word { words.add(longer) }
+    if entry != :nothing { collect_words(longer, rest, letters, stragglers, edit words) }
+  }
+}
+
+// The best known way to reach a line with a given streak. `last` is its final move, and the index
+// of the route that it continues.
+data Route { line: Line, streak: Int, dropped: Int = 0, score: Int = 0, last: (Move, Int)? = none }
+
+// The lower rank is the better route.
+fn Route.rank(self) -> (Int, Int) { (@dropped, -@score) }
+
+fn Route.then(self, index: Int, turn: Turn) -> Route {
+  var line = @line
+  for step in turn.steps { line = line.without(step.ant) }
+  Route {
+    line,
+    streak: min(turn.streak, scoring.top_multiplier - 1),  // Longer streaks all score alike.
+    dropped: @dropped + turn.dropped(),
+    score: @score + turn.points,
+    last: (turn.move, index),
+  }
+}
+
+// Returns the best route from `start` to every line that's at most `distance` places further on.
+// Each place has only six possible lines, so the work grows in step with the distance.
+fn explore(start: Game, letters: [u8], distance: Int) -> List<Route> {
+  origin = Route { line: start.parade.line, streak: start.streak() }
+  var arrivals = List.filled(distance + 1, List<Route>())
+  arrivals[0].push(origin)
+
+  var routes = List<Route>()
+  for place in 0..=distance {
+    var fits_by_line = Map<Line, List<Fit>>()
+    for route in best_of_each_kind(arrivals[place]) {
+      if not fits_by_line.has(route.line) { fits_by_line[route.line] = fits(route.line, letters) }
+      for turn in turns_from(route, fits_by_line[route.line]) {
+        if edit arrivals.get(place + turn.steps.size) is some(there) {
+          there.push(route.then(routes.size, turn))
+        }
+      }
+
+      routes.push(route)
+    }
+  }
+
+  routes
+}
+
+fn turns_from(route: Route, choices: [Fit]) -> List<Turn> {
+  choices.map(fit => Turn.of_word(fit.word, fit.steps, route.streak))
+    + [Turn.of_drop(route.line.first)]
+}
+
+// Routes that have the same line and streak have the same future, so only the best is kept.
+fn best_of_each_kind(routes: [Route]) -> List<Route> {
+  var best = Map<(Line, Int), Route>()
+  for route in routes {
+    edit kept = best.get_or_insert((route.line, route.streak), route)
+    if route.rank() < kept.rank() { kept = route }
+  }
+
+  best.values()
+}
+
+fn best_moves(routes: [Route], is_goal: fn(Line) -> Bool) -> List<Move> {
+  best = routes.filter(route => is_goal(route.line)).min_by(route => route.rank()) else return []
+  var moves = List<Move>(), last = best.last
+  while last is some((move, index)) {
+    moves.push(move)
+    last = routes[index].last
+  }
+
+  moves.reversed()
+}
+
+// Returns the move that begins the best way through the next stretch of the line.
+pub fn hint(game: Game) -> Move {
+  // A route may stop short, since the range is likely to end in the middle of a word.
+  far_enough = game.parade.line.gone + hint_range - dictionary.longest
+  best_moves(explore(game, game.letters(), hint_range), line => line.gone > far_enough)[0]
+}
+
+// A better parade sends the very same ants, and drops fewer leaves, or as few for more points.
+pub fn better_parade(game: Game) -> Game? {
+  claim if result is some(found) { found.parade.line == game.parade.line }
+  claim if result is some(found) { found.number == game.number }
+  claim if result is some(found) {
+    found.parade.delivered > game.parade.delivered
+      or (found.parade.delivered == game.parade.delivered and found.score() > game.score())
+  }
+
+  goal = game.parade.line
+  moves = best_moves(explore(Game(game.number), game.letters(), goal.gone), line => line == goal)
+  rival = Game.replayed(game.number, moves) catch _ { return none }
+  is_better = (rival.parade.dropped, -rival.score()) < (game.parade.dropped, -game.score())
+  if is_better and rival.parade.line == goal { rival } else { none }
+}
