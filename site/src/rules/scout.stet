@@ -48,10 +48,8 @@ data Route { line: Line, streak: Int, dropped: Int = 0, score: Int = 0, last: (M
 fn Route.rank(self) -> (Int, Int) { (@dropped, -@score) }
 
 fn Route.then(self, index: Int, turn: Turn) -> Route {
-  var line = @line
-  for step in turn.steps { line = line.without(step.ant) }
   Route {
-    line,
+    line: shuffle.line_after(turn.steps, @line),
     streak: min(turn.streak, scoring.top_multiplier - 1),  // Longer streaks all score alike.
     dropped: @dropped + turn.dropped(),
     score: @score + turn.points,

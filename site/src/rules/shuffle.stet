@@ -26,6 +26,12 @@ pub spec fn is_legal(
 
 pub fn drop_count(steps: [Step]) -> Int { steps.count(step => not step.has_leaf) }
 
+pub fn line_after(steps: [Step], line: Line) -> Line {
+  var rest = line
+  for step in steps { rest = rest.without(step.ant) }
+  rest
+}
+
 pub fn stragglers_of(line: Line) -> List<Int> {
   claim every ant: Int { result.has(ant) == line.is_passed_over(ant) }
 
