@@ -1,0 +1,16 @@
+header {
+  display: grid;
+  grid-template-columns: 1fr auto 1fr;
+  align-items: center;
+  gap: 4px 16px;
+  padding: 12px 24px;
+}
+
+hgroup { display: block }
+h1 { margin: 0; font: italic 700 28px/1.1 var(--font-heading); white-space: nowrap }
+hgroup p { margin: 0; color: #c3dcb4; font-size: 13px }
+
+@media (width < 760px) {
+  header { grid-template-columns: 1fr auto; padding: 8px 12px }
+  h1 { font-size: 21px }
+}

@@ -1,0 +1,20 @@
+import ./rules/game { Game, drop_limit }
+import ./rules/scoring
+
+pub view Scoreboard(shown: Game) {
+  <dl>
+    <div><dt>"Points"</dt><dd>{shown.score().with_commas()}</dd></div>
+    <div>
+      <dt>"Run bonus"</dt>
+      <dd class.lit={shown.streak() > 0}>"×{scoring.multiplier(shown.streak())}"</dd>
+    </div>
+    <div><dt>"Delivered"</dt><dd>{shown.parade.delivered.with_commas()}</dd></div>
+    <div>
+      <dt>"Dropped"</dt>
+      <dd class.low={shown.parade.dropped >= drop_limit - 2}>
+        "{shown.parade.dropped}"
+        if not shown.is_over() { <small>" of {drop_limit}"</small> }
+      </dd>
+    </div>
+  </dl>
+}

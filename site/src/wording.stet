@@ -1,0 +1,74 @@
+// The sentences that tell a player where they stand.
+import ./rules/draft { Draft }
+import ./rules/game { Game, Turn }
+import ./rules/scout
+import ./rules/shuffle
+import ./words/dictionary
+
+pub type Tone = neutral | good | bad
+pub data Remark { tone: Tone, text: Text }
+
+pub fn capital(letter: u8) -> Text { "{Char(letter)}".upper_ascii() }
+
+fn letters_of(game: Game, ants: [Int]) -> Text {
+  ants.map(ant => capital(game.letters()[ant])).join(" and ")
+}
+
+pub fn remark(game: Game, word: Draft, was_refused: Bool) -> Remark {
+  shown = word.text.upper_ascii()
+  text: Text = match word.verdict {
+    :empty => prompt(game)
+    :ready(turn) => offer(game, shown, turn)
+    :unfinished if not was_refused => "Keep going…"
+    :unfinished if shown.size < dictionary.shortest => "A word needs at least three letters."
+    :unfinished => "{shown} isn’t in the word list."
+    :unlisted => "No word in the list begins with {shown}."
+    :must_go_next(ant) => "{letters_of(game, [ant])} has lost two places, so it has to come next."
+    :too_far(ant, gain) =>
+      "{letters_of(game, [ant])} would gain {gain} places, and the limit is two."
+    :missing(letter) => "No ant nearby has a spare {capital(letter)}."
+  }
+
+  tone: Tone = match word.verdict {
+    :ready(_) => :good
+    :empty | :unfinished if not was_refused => :neutral
+    else => :bad
+  }
+
+  Remark { tone, text }
+}
+
+fn prompt(game: Game) -> Text {
+  count = scout.fits(game.parade.line, game.letters()).size
+  if count == 0 { return "No word fits here. Drop a leaf to move on." }
+  choices = "{count.with_noun("word fits", "words fit")} here."
+  stragglers = shuffle.stragglers_of(game.parade.line)
+  names = letters_of(game, stragglers)
+  match stragglers.size {
+    0 if game.turns.is_empty() =>
+      "Spell a word with the leading ants. Each will move up to two places."
+    0 => choices
+    1 => "{names} was passed over, and must join this word or drop its leaf. {choices}"
+    else => "{names} were passed over, and must join this word or drop their leaves. {choices}"
+  }
+}
+
+fn offer(game: Game, shown: Str, turn: Turn) -> Text {
+  dropping = turn.steps.filter(step => not step.has_leaf).map(step => step.ant)
+  if dropping.is_empty() { return "{shown} is worth {turn.points} points." }
+  "{shown} is worth {turn.points} points, but drops {letters_of(game, dropping)}."
+}
+
+// Describes the front of the line, for someone who can't see the picture.
+pub fn lineup(game: Game, word: Draft) -> Text {
+  ants = word.lineup(10).map(standing => {
+    letter = capital(game.letters()[standing.ant])
+    if standing.gain() == 0 { letter } else { "{letter} {signed(standing.gain())}" }
+  })
+
+  "The line: {ants.join(", ")}"
+}
+
+pub fn signed(number: Int) -> Text {
+  if number < 0 { "−{-number}" } else { "+{number}" }
+}
