@@ -1,0 +1,37 @@
+// The picture behind the page.
+import browser
+import ./scene/forest
+import ./scene/layout { Layout }
+
+var window_size = Window.size()
+
+pub live frame = Layout(@window_size.0, @window_size.1)
+
+task follow_window {
+  loop {
+    await Window.wait_for(["resize"])
+    @window_size = Window.size()
+  }
+}
+
+// Sizes a canvas for the screen's own pixels, which also wipes it.
+fn fit(pen: CanvasRenderingContext2D) {
+  ratio = min(window.device_pixel_ratio, 2.0)
+  pen.canvas.width = (@frame.width * ratio).to_int_clamped(1, 16_000)
+  pen.canvas.height = (@frame.height * ratio).to_int_clamped(1, 16_000)
+  pen.scale(ratio, ratio)
+}
+
+fn paint_backdrop(canvas: HTMLCanvasElement) {
+  pen = canvas.get_context("2d") else return
+  loop {
+    painted = @frame
+    fit(pen)
+    forest.paint(pen, painted)
+    await until @frame != painted
+  }
+}
+
+pub view Stage() {
+  <canvas aria-hidden="true" on.mount={await paint_backdrop(element)}></canvas>
+}
