@@ -2,7 +2,6 @@ import ./controls { Controls }
 import ./scoreboard { Scoreboard }
 import ./session
 import ./stage { Stage }
-import ./wording
 
 view Page() {
   <main class="dark" style.height="{stage.frame.height}px">
@@ -11,7 +10,6 @@ view Page() {
       <hgroup><h1>"The Leaf Parade"</h1><p>"Parade no. {session.current.number}"</p></hgroup>
       <Scoreboard shown={session.current}/>
     </header>
-    <p>{wording.lineup(session.current, session.word)}</p>
     <section style.top="{stage.frame.panel_top}px"><Controls/></section>
   </main>
 }

@@ -2,6 +2,10 @@
 import browser
 import ./scene/forest
 import ./scene/layout { Layout }
+import ./scene/march { March }
+import ./scene/trail
+import ./session
+import ./wording
 
 var window_size = Window.size()
 
@@ -32,6 +36,30 @@ fn paint_backdrop(canvas: HTMLCanvasElement) {
   }
 }
 
+fn animate(canvas: HTMLCanvasElement) {
+  pen = canvas.get_context("2d") else return
+  var motion = March.at_rest(session.current)
+  var fitted: Layout? = none
+  var last_frame = await Window.next_frame()
+  loop {
+    now = await Window.next_frame()
+    seconds = (now - last_frame) / 1000.0
+    last_frame = now
+    if fitted != @frame { fit(pen) }
+    fitted = @frame
+
+    motion.advance(seconds, session.current, session.word, @frame.visible_ants())
+    pen.clear_rect(0, 0, @frame.width, @frame.height)
+    trail.paint(pen, @frame, motion, session.current.letters())
+  }
+}
+
 pub view Stage() {
   <canvas aria-hidden="true" on.mount={await paint_backdrop(element)}></canvas>
+  <canvas
+    id="parade"
+    role="img"
+    aria-label={wording.lineup(session.current, session.word)}
+    on.mount={await animate(element)}
+  ></canvas>
 }

@@ -20,6 +20,10 @@ pub data Draft { text: Text, steps: List<Step>, rest: Line, verdict: Verdict }
 pub type Role = chosen | dropping | within_reach | waiting
 pub data Standing { ant: Int, place: Int, role: Role }
 
+pub fn Standing.of_step(step: Step, place: Int) -> Standing {
+  Standing { ant: step.ant, place, role: if step.has_leaf { :chosen } else { :dropping } }
+}
+
 // This is negative for an ant that has lost places.
 pub fn Standing.gain(self) -> Int { @ant - @place }
 
@@ -77,11 +81,7 @@ fn obstacle(game: Game, rest: Line, letter: u8) -> Verdict {
 pub fn Draft.lineup(self, count: Int) -> List<Standing> {
   start = @rest.gone - @steps.size
   List.filled_by(count, position => {
-    if @steps.get(position) is some(step) {
-      role: Role = if step.has_leaf { :chosen } else { :dropping }
-      return Standing { ant: step.ant, place: start + position, role }
-    }
-
+    if @steps.get(position) is some(step) { return Standing.of_step(step, start + position) }
     ant = @rest.ant_at(position - @steps.size)
     role: Role = if @rest.can_send(ant) { :within_reach } else { :waiting }
     Standing { ant, place: start + position, role }

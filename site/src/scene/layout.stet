@@ -42,3 +42,6 @@ pub fn Layout.new(window_width: Int, window_height: Int) -> Layout {
 // A position counts places from the front of the line.
 pub fn Layout.x_of(self, position: F64) -> F64 { @front_x + position * @pitch }
 pub fn Layout.position_of(self, x: F64) -> F64 { (x - @front_x) / @pitch }
+
+// The limit keeps a very wide window within the letters that a game has settled.
+pub fn Layout.visible_ants(self) -> Int { (@position_of(@width) + 2.0).to_int_clamped(0, 60) }

@@ -1,0 +1,67 @@
+import test_tabs { BrowserTab, css, wait }
+import ./app { open_after }
+
+with test_tabs
+
+const desktop = Layout(1280, 720)
+
+fn on_desktop(script: Str) -> BrowserTab {
+  tab = open_after(script)
+  tab.resize(1280, 720)
+  wait(3s)
+  tab
+}
+
+// Names the color of each of the first five leaves, from a pixel between its letter and its stem.
+fn leaf_colors(tab: BrowserTab) -> Text {
+  y = desktop.ground - desktop.pitch * 0.75
+  List
+    .filled_by(5, position => {
+      color = tab.color_at(css("#parade"), desktop.x_of(F64(position) - 0.12), y)
+      if color.r > color.g {
+        "brown"
+      } else if color.g > 225 {
+        "lit"
+      } else if color.g > 165 {
+        "light"
+      } else {
+        "dark"
+      }
+    })
+    .join(" ")
+}
+
+// Reads the badge under each of the first five ants by its color.
+fn badges(tab: BrowserTab) -> Text {
+  List
+    .filled_by(5, position => {
+      color = tab.color_at(css("#parade"), desktop.x_of(F64(position)), desktop.ground + 13.0)
+      match color.g {
+        0 => "none"
+        0x8a => "lost-two"
+        0xcd => "lost-one"
+        0xee => "gained"
+        else => "unknown"
+      }
+    })
+    .join(" ")
+}
+
+test "the picture shows who's in the word, who can come next, and how far each has moved" {
+  tab = on_desktop("duck")
+  expect leaf_colors(tab) == "light light light dark dark"
+  expect badges(tab) == "none none none none none"
+  tab.type("Your word", "gr")
+  wait(1s)
+  expect leaf_colors(tab) == "lit lit light dark dark"
+  expect badges(tab) == "gained none lost-two none none"
+  expect tab.name_of(css("#parade")) == "The line: G +2, R, A −2, D, E, N, S, U, N, R"
+}
+
+test "a straggler keeps its lost place, and wilts if a word leaves it out" {
+  tab = on_desktop("duck rage")
+  expect badges(tab) == "lost-one none none none none"
+  tab.type("Your word", "sun")
+  wait(1s)
+  expect leaf_colors(tab) == "brown lit lit lit light"
+}
