@@ -1,6 +1,7 @@
 // The picture behind the page.
 import browser
 import ./scene/forest
+import ./scene/garden { Garden }
 import ./scene/layout { Layout }
 import ./scene/march { March }
 import ./scene/trail
@@ -39,6 +40,7 @@ fn paint_backdrop(canvas: HTMLCanvasElement) {
 fn animate(canvas: HTMLCanvasElement) {
   pen = canvas.get_context("2d") else return
   var motion = March.at_rest(session.current)
+  var nest = Garden {}
   var fitted: Layout? = none
   var last_frame = await Window.next_frame()
   loop {
@@ -49,7 +51,9 @@ fn animate(canvas: HTMLCanvasElement) {
     fitted = @frame
 
     motion.advance(seconds, session.current, session.word, @frame.visible_ants())
+    nest.advance(seconds, session.current, motion.arrived, @frame)
     pen.clear_rect(0, 0, @frame.width, @frame.height)
+    nest.paint(pen, @frame, motion, session.current)
     trail.paint(pen, @frame, motion, session.current.letters())
   }
 }

@@ -1,5 +1,6 @@
 import test_tabs { BrowserTab, css, wait }
-import ./app { open_after }
+import ./app { open_after, send }
+import ./scene/chambers
 
 with test_tabs
 
@@ -64,4 +65,25 @@ test "a straggler keeps its lost place, and wilts if a word leaves it out" {
   tab.type("Your word", "sun")
   wait(1s)
   expect leaf_colors(tab) == "brown lit lit lit light"
+}
+
+// Whether each chamber is pale with fungus at a third of its height, if the runs have these leaves.
+fn crops(tab: BrowserTab, leaf_counts: [Int]) -> List<Bool> {
+  chambers.plan(leaf_counts, desktop.garden).map(room => {
+    tab.color_at(css("#parade"), room.x, room.floor - room.radius / 3.0).g > 140
+  })
+}
+
+test "the garden grows as leaves arrive, and a broken run starts another chamber" {
+  tab = on_desktop("")
+  expect crops(tab, [0]) == [false]
+  send(tab, "duck")
+  send(tab, "rage")
+  wait(5s)
+  expect crops(tab, [8]) == [true]
+  send(tab, "sun")
+  wait(1500ms)
+  expect crops(tab, [8, 3]) == [true, false]
+  wait(3s)
+  expect crops(tab, [8, 3]) == [true, true]
 }
