@@ -1,4 +1,9 @@
+import icons { Icon }
+import widgets/dialog
+import widgets/toasts
 import ./controls { Controls }
+import ./replay
+import ./results { Results }
 import ./scoreboard { Scoreboard }
 import ./session
 import ./stage { Stage }
@@ -7,9 +12,45 @@ view Page() {
   <main class="dark" style.height="{stage.frame.height}px">
     <Stage/>
     <header>
-      <hgroup><h1>"The Leaf Parade"</h1><p>"Parade no. {session.current.number}"</p></hgroup>
-      <Scoreboard shown={session.current}/>
+      <Title/>
+      <Scoreboard shown={replay.shown}/>
+      <Tools/>
     </header>
-    <section style.top="{stage.frame.panel_top}px"><Controls/></section>
+    <section style.top="{stage.frame.panel_top}px">
+      if session.current.is_over() { <Results/> } else { <Controls/> }
+    </section>
+    <dialog.ConfirmDialog/>
+    <toasts.ToastList/>
   </main>
+}
+
+view Title() {
+  <hgroup>
+    <h1>"The Leaf Parade"</h1>
+    if replay.position is none {
+      <p>"Parade no. {session.current.number}"</p>
+    } else {
+      <p class="replaying">"Replay of a better parade"</p>
+    }
+  </hgroup>
+}
+
+view Tools() {
+  <div class="tools">
+    <button disabled={session.current.is_over()} on.click={await ask_to_finish()}>
+      <Icon name={icons.flag}/>"Finish"
+    </button>
+  </div>
+}
+
+fn ask_to_finish() {
+  detail = "The scouts will then look for a better way to send the same ants."
+  if await dialog.confirm(
+    "Finish this parade?",
+    detail: detail,
+    accept: "Finish it",
+    decline: "Keep playing",
+  ) {
+    session.finish()
+  }
 }

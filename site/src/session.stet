@@ -1,4 +1,5 @@
 // The game that's being played, and the word that's being typed.
+import browser
 import router
 import ./rules/draft { Draft, tidy }
 import ./rules/game { Game, Move }
@@ -6,6 +7,7 @@ import ./rules/game { Game, Move }
 const highest_number = 99_999
 
 pub var current = Game(linked_number() else random_number())
+pub var games_started = 0
 pub var typed = ""
 
 // This is true from when a word is refused until it's edited.
@@ -19,6 +21,26 @@ fn linked_number() -> Int? {
 }
 
 fn random_number() -> Int { 1 + Random.below(highest_number) }
+
+pub fn another_number() -> Int {
+  1 + (@current.number + Random.below(highest_number - 1)) % highest_number
+}
+
+pub fn link() -> Text {
+  "{window.location.origin}{window.location.pathname}?parade={@current.number}"
+}
+
+pub fn start(number: Int) {
+  @current = Game(number)
+  @games_started += 1
+  set_typed("")
+  router.replace("?parade={number}")
+}
+
+pub fn finish() {
+  @current.end()
+  set_typed("")
+}
 
 pub fn set_typed(text: Str) {
   @typed = tidy(text)

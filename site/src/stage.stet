@@ -1,5 +1,6 @@
 // The picture behind the page.
 import browser
+import ./replay
 import ./scene/forest
 import ./scene/garden { Garden }
 import ./scene/layout { Layout }
@@ -10,7 +11,7 @@ import ./wording
 
 var window_size = Window.size()
 
-pub live frame = Layout(@window_size.0, @window_size.1)
+pub live frame = Layout(@window_size.0, @window_size.1, is_over: session.current.is_over())
 
 task follow_window {
   loop {
@@ -39,8 +40,9 @@ fn paint_backdrop(canvas: HTMLCanvasElement) {
 
 fn animate(canvas: HTMLCanvasElement) {
   pen = canvas.get_context("2d") else return
-  var motion = March.at_rest(session.current)
+  var motion = March.at_rest(replay.shown)
   var nest = Garden {}
+  var cuts_seen = replay.cuts
   var fitted: Layout? = none
   var last_frame = await Window.next_frame()
   loop {
@@ -50,11 +52,14 @@ fn animate(canvas: HTMLCanvasElement) {
     if fitted != @frame { fit(pen) }
     fitted = @frame
 
-    motion.advance(seconds, session.current, session.word, @frame.visible_ants())
-    nest.advance(seconds, session.current, motion.arrived, @frame)
+    if cuts_seen != replay.cuts { motion = March.at_rest(replay.shown) }
+    cuts_seen = replay.cuts
+
+    motion.advance(seconds, replay.shown, replay.word, @frame.visible_ants())
+    nest.advance(seconds, replay.shown, motion.arrived, @frame)
     pen.clear_rect(0, 0, @frame.width, @frame.height)
-    nest.paint(pen, @frame, motion, session.current)
-    trail.paint(pen, @frame, motion, session.current.letters())
+    nest.paint(pen, @frame, motion, replay.shown)
+    trail.paint(pen, @frame, motion, replay.shown.letters())
   }
 }
 
@@ -63,7 +68,7 @@ pub view Stage() {
   <canvas
     id="parade"
     role="img"
-    aria-label={wording.lineup(session.current, session.word)}
+    aria-label={wording.lineup(replay.shown, replay.word)}
     on.mount={await animate(element)}
   ></canvas>
 }

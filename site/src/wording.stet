@@ -59,6 +59,13 @@ fn offer(game: Game, shown: Str, turn: Turn) -> Text {
   "{shown} is worth {turn.points} points, but drops {letters_of(game, dropping)}."
 }
 
+pub fn comparison(yours: Game, better: Game?) -> Text {
+  rival = better else return "The scouts found no better way to send those ants."
+  saved = rival.parade.delivered - yours.parade.delivered
+  leaves = if saved == 0 { "as many leaves" } else { saved.with_noun("more leaf", "more leaves") }
+  "The same ants could deliver {leaves}, for {rival.score().with_commas()} points to your {yours.score().with_commas()}."
+}
+
 // Describes the front of the line, for someone who can't see the picture.
 pub fn lineup(game: Game, word: Draft) -> Text {
   ants = word.lineup(10).map(standing => {

@@ -49,6 +49,7 @@ pub fn Game.new(number: Int) -> Game {
 }
 
 pub fn Game.letters(self) -> [u8] { @leaves.known() }
+pub fn Game.moves(self) -> List<Move> { @turns.map(turn => turn.move) }
 pub fn Game.score(self) -> Int { @turns.sum(turn => turn.points) }
 pub fn Game.streak(self) -> Int { @turns.last()?.streak else 0 }
 pub fn Game.is_over(self) -> Bool { @was_ended or @parade.dropped >= drop_limit }
@@ -64,6 +65,15 @@ pub fn Game.runs(self) -> List<List<Text>> {
   }
 
   runs
+}
+
+// Counts the moves that two games make alike before they first differ.
+pub fn Game.moves_shared_with(self, other: Game) -> Int {
+  for i, turn in @turns {
+    if other.turns.get(i) != turn { return i }
+  }
+
+  @turns.size
 }
 
 // Says what a move would come to, without making it.

@@ -18,7 +18,7 @@ pub data Layout {
   garden: Area,
 }
 
-pub fn Layout.new(window_width: Int, window_height: Int) -> Layout {
+pub fn Layout.new(window_width: Int, window_height: Int, is_over: Bool = false) -> Layout {
   is_narrow = window_width < narrow_width
   width = max(F64(window_width), 280.0)
   pitch = if is_narrow {
@@ -32,11 +32,19 @@ pub fn Layout.new(window_width: Int, window_height: Int) -> Layout {
   front_x = nest_x + pitch * (if is_narrow { 1.2 } else { 1.55 })
 
   panel_top = ground + 56.0
-  top = panel_top + (if is_narrow { 166.0 } else { 100.0 })
+  top = panel_top + panel_height(is_narrow, is_over)
   height = max(F64(window_height), top + 220.0)
   left = nest_x + pitch * 0.5
   garden = Area { left, top, width: width - left - pitch * 0.4, height: height - top }
   Layout { width, height, pitch, ground, nest_x, front_x, panel_top, garden }
+}
+
+// The room that's left for the controls, or for the results once the game is over.
+table panel_height(is_narrow: Bool, is_over: Bool) -> F64 {
+  false | false => 110.0
+  false | true  => 164.0
+  true  | false => 178.0
+  true  | true  => 250.0
 }
 
 // A position counts places from the front of the line.

@@ -1,0 +1,51 @@
+// What a player sees in place of the controls once the parade is over.
+import icons { Icon }
+import widgets/toasts
+import ./replay
+import ./session
+import ./timeline { Timeline }
+import ./wording
+
+pub view Results() {
+  // The focus goes to the heading, so that one Enter too many can't press a button.
+  <div class="summary">
+    <h2 tabindex="-1" autofocus>"The parade is over."</h2>
+    <p id="comparison">{wording.comparison(session.current, replay.better)}</p>
+  </div>
+  <Timeline/>
+  <footer>
+    if replay.better is not none { <ReplayButtons/> }
+    <button class.primary={replay.better is none} on.click={start(session.another_number())}>
+      "New parade"
+    </button>
+    <button on.click={start(session.current.number)}>"Try again"</button>
+    <button on.click={copy_link()}>"Copy link"</button>
+  </footer>
+}
+
+view ReplayButtons() {
+  <button class="primary" on.click={replay.toggle()}>
+    if replay.is_playing {
+      <Icon name={icons.pause}/>"Pause the replay"
+    } else {
+      <Icon name={icons.play}/>"Watch the replay"
+    }
+  </button>
+  <button disabled={replay.position is none} on.click={replay.close()}>"My garden"</button>
+}
+
+fn start(number: Int) {
+  replay.close()
+  session.start(number)
+}
+
+action copy_link() {
+  skip if running
+
+  link = session.link()
+  if await Clipboard.write(link) {
+    toasts.show("Link copied. Whoever opens it gets the same ants.", kind: :success)
+  } else {
+    toasts.show("The link couldn’t be copied. It’s {link}", kind: :error, duration: 0s)
+  }
+}

@@ -1,0 +1,93 @@
+import test_tabs { BrowserTab, becomes_true, css, wait }
+import ./app { figures, open_after, send }
+
+with test_tabs
+
+pub fn finished(script: Str) -> BrowserTab {
+  tab = open_after(script)
+  tab.click("Finish")
+  tab.click("Finish it")
+  tab
+}
+
+// A small letter is a leaf that was dropped.
+fn track(tab: BrowserTab, name: Str) -> Text {
+  tab.texts(css("[aria-label='{name}'] li")).map(text => text.replace(" ", "")).join(" ")
+}
+
+fn comparison(tab: BrowserTab) -> Text { tab.texts(css("#comparison")).join("") }
+
+test "the tenth dropped leaf ends the parade, and a stray Enter doesn't start another" {
+  tab = open_after("- ".repeat(9))
+  expect not tab.is_visible("The parade is over.")
+  tab.click("Drop a leaf")
+  tab.press("enter")
+  expect tab.is_visible("The parade is over.")
+  expect figures(tab) == "0, ×1, 0, 10"
+}
+
+test "a player who decides not to finish keeps their word" {
+  tab = open_after("duck")
+  tab.type("Your word", "gar")
+  tab.click("Finish")
+  tab.click("Keep playing")
+  expect tab.value("Your word") == "gar"
+}
+
+test "the results set the two parades side by side" {
+  tab = finished("duck - - - den")
+  expect track(tab, "Your parade") == "DUCK a r g DEN"
+  expect track(tab, "The better parade") == "DUCK GARDEN"
+  expect comparison(tab) == "The same ants could deliver 3 more leaves, for 36 points to your 9."
+}
+
+test "there's no replay if nothing was better" {
+  tab = finished("duck garden")
+  expect comparison(tab) == "The scouts found no better way to send those ants."
+  expect not tab.is_visible("Watch the replay")
+}
+
+test "the replay starts where the parades differ, can be paused, and leaves the game as it was" {
+  tab = finished("duck - - - den")
+  tab.click("Watch the replay")
+  expect figures(tab) == "6, ×2, 4, 0 of 10"
+  wait(1s)
+  tab.click("Pause the replay")
+  wait(4s)
+  expect tab.name_of(css("#parade")).starts_with("The line: G +2, A −1, R −1, D,")
+  tab.click("Watch the replay")
+  expect becomes_true(6s, () => tab.is_visible("Watch the replay"))
+  expect figures(tab) == "36, ×3, 10, 0 of 10"
+  tab.click("My garden")
+  expect figures(tab) == "9, ×2, 7, 3"
+}
+
+test "a word of the better parade is a place to replay from" {
+  tab = finished("duck - - - den")
+  tab.click("Watch the replay")
+  wait(3s)
+  tab.click(css("button", text: "DUCK"))
+  expect figures(tab) == "0, ×1, 0, 0 of 10"
+  wait(3s)
+  expect tab.texts(css("[aria-current=true]")) == ["GARDEN"]
+}
+
+test "trying again in the middle of a replay brings the same ants" {
+  tab = finished("duck - - - den")
+  tab.click("Watch the replay")
+  wait(3s)
+  tab.click("Try again")
+  wait(3s)
+  expect figures(tab) == "0, ×1, 0, 0 of 10" and tab.is_focused("Your word")
+  send(tab, "duck")
+  expect figures(tab) == "6, ×2, 4, 0 of 10"
+}
+
+test "a link names the parade, and a new parade has other ants" {
+  tab = finished("")
+  ants = tab.name_of(css("#parade"))
+  tab.click("Copy link")
+  expect tab.copied() is some(link) and link.starts_with("http") and link.ends_with("/?parade=11")
+  tab.click("New parade")
+  expect tab.name_of(css("#parade")) != ants and tab.address() != "/?parade=11"
+}
