@@ -9,7 +9,7 @@ import ./session
 import ./stage { Stage }
 
 view Page() {
-  <main class="dark" style.height="{stage.frame.height}px">
+  <main class="dark" on.keydown={controls.press(event)} style.height="{stage.frame.height}px">
     <Stage/>
     <header>
       <Title/>

@@ -20,6 +20,7 @@ input::placeholder {
   text-transform: none;
 }
 
+.buttons { display: flex; gap: 8px }
 button { height: 52px; padding: 0 18px; font-size: 16px }
 
 p { margin: 12px 0 0; color: var(--straw); font-size: 16px; line-height: 1.35; text-align: center }
@@ -38,7 +39,7 @@ p { margin: 12px 0 0; color: var(--straw); font-size: 16px; line-height: 1.35; t
 }
 
 @media (width < 760px) {
-  input { flex-basis: 100% }
+  input, .buttons { flex-basis: 100% }
   button { flex: 1 1 auto; height: 44px; padding: 0 6px; font-size: 14px }
   p { font-size: 15px }
 }

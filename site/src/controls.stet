@@ -1,4 +1,6 @@
 import icons { Icon }
+import widgets/toasts
+import ./rules/draft
 import ./session
 import ./wording
 
@@ -20,10 +22,38 @@ pub view Controls() {
       value={session.typed}
       on.input={session.set_typed(value)}
     />
-    <button class="primary">"Send" <Icon name={icons.corner_down_left}/></button>
-    <button type="button" on.click={session.drop_leaf()}>
-      <Icon name={icons.leaf}/>"Drop a leaf"
-    </button>
+    // A click on a button leaves the focus in the field, where Enter sends the word.
+    <div class="buttons" on.mousedown={event.prevent_default()}>
+      <button class="primary">"Send" <Icon name={icons.corner_down_left}/></button>
+      <button type="button" on.click={session.drop_leaf()}>
+        <Icon name={icons.leaf}/>"Drop a leaf"
+      </button>
+      <button type="button" disabled={not session.can_hint} on.click={hint()}>
+        <Icon name={icons.lightbulb}/>"Hint ({session.hints_left})"
+      </button>
+    </div>
   </form>
   <p id="remark" role="status" class="tone-{@remark.tone.name}">{@remark.text}</p>
+}
+
+fn hint() {
+  if session.can_hint and not session.take_hint() {
+    toasts.show("The scouts would drop a leaf here. That hint was free.")
+  }
+}
+
+// Hears every key on the page, so that typing works wherever the focus has got to.
+pub fn press(event: KeyEvent) {
+  if session.current.is_over() or event.ctrl or event.meta or event.alt { return }
+  is_letter = event.key.size == 1 and not draft.tidy(event.key).is_empty()
+  match event.key {
+    "-" => if not event.repeat { session.drop_leaf() }
+    "?" => hint()
+    "Escape" => session.set_typed("")
+    _ if is_letter and not event.in_text_field => session.set_typed(session.typed + event.key)
+    else => return
+  }
+
+  event.prevent_default()
+  Window.focus("word")
 }

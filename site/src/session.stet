@@ -3,8 +3,10 @@ import browser
 import router
 import ./rules/draft { Draft, tidy }
 import ./rules/game { Game, Move }
+import ./rules/scout
 
 const highest_number = 99_999
+pub const hints_per_parade = 3
 
 pub var current = Game(linked_number() else random_number())
 pub var games_started = 0
@@ -13,6 +15,11 @@ pub var typed = ""
 // This is true from when a word is refused until it's edited.
 pub var was_refused = false
 
+// These are the places where a hint was given. It costs nothing to hear one again.
+var hinted: List<Int> = []
+
+pub live hints_left = hints_per_parade - @hinted.size
+pub live can_hint = @hints_left > 0 or @hinted.has(@current.parade.line.gone)
 pub live word = Draft(@current, @typed)
 
 fn linked_number() -> Int? {
@@ -32,6 +39,7 @@ pub fn link() -> Text {
 
 pub fn start(number: Int) {
   @current = Game(number)
+  @hinted = []
   @games_started += 1
   set_typed("")
   router.replace("?parade={number}")
@@ -45,6 +53,19 @@ pub fn finish() {
 pub fn set_typed(text: Str) {
   @typed = tidy(text)
   @was_refused = false
+}
+
+pub fn tap(position: Int) {
+  if position < 0 or @current.is_over() { return }
+  set_typed(@word.after_tap(position, @current.letters()))
+}
+
+// Types the scout's word. Returns false, and uses up no hint, if the scout would drop a leaf.
+pub fn take_hint() -> Bool {
+  :word(text) = scout.hint(@current) else return false
+  if not @hinted.has(@current.parade.line.gone) { @hinted.push(@current.parade.line.gone) }
+  set_typed(text)
+  true
 }
 
 pub fn send_word() {

@@ -11,6 +11,9 @@ import ./wording
 
 var window_size = Window.size()
 
+// The number of places that the line still has to walk before it reaches the front.
+var lag = 0.0
+
 pub live frame = Layout(@window_size.0, @window_size.1, is_over: session.current.is_over())
 
 task follow_window {
@@ -56,11 +59,18 @@ fn animate(canvas: HTMLCanvasElement) {
     cuts_seen = replay.cuts
 
     motion.advance(seconds, replay.shown, replay.word, @frame.visible_ants())
+    @lag = F64(replay.shown.parade.line.gone) - motion.front
     nest.advance(seconds, replay.shown, motion.arrived, @frame)
     pen.clear_rect(0, 0, @frame.width, @frame.height)
     nest.paint(pen, @frame, motion, replay.shown)
     trail.paint(pen, @frame, motion, replay.shown.letters())
   }
+}
+
+fn tap(event: PointerEvent) {
+  if not (@frame.ground - @frame.pitch * 2.0 < event.y < @frame.panel_top) { return }
+  position = @frame.position_of(event.x * @frame.width / event.width) - @lag
+  session.tap(position.round().to_int_clamped(-1, @frame.visible_ants()))
 }
 
 pub view Stage() {
@@ -69,6 +79,8 @@ pub view Stage() {
     id="parade"
     role="img"
     aria-label={wording.lineup(replay.shown, replay.word)}
+    on.mousedown={event.prevent_default()}  // This leaves the focus in the word's field.
+    on.click={tap(event)}
     on.mount={await animate(element)}
   ></canvas>
 }

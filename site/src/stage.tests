@@ -87,3 +87,29 @@ test "the garden grows as leaves arrive, and a broken run starts another chamber
   wait(3s)
   expect crops(tab, [8, 3]) == [true, true]
 }
+
+fn click_ant(tab: BrowserTab, position: F64) {
+  tab.point_at(css("#parade"), desktop.x_of(position), desktop.ground - desktop.pitch)
+  tab.pointer_down()
+  tab.pointer_up()
+}
+
+test "a click on an ant adds its letter, or takes it back out" {
+  tab = on_desktop("duck")
+  for position in [2.3, 1.7, 2.0] { click_ant(tab, position) }
+  expect tab.value("Your word") == "gra"
+  click_ant(tab, 0.0)
+  click_ant(tab, -1.0)
+  expect tab.value("Your word") == ""
+  for position in [1.0, 1.0, 2.0] { click_ant(tab, position) }
+  tab.press("enter")
+  expect app.figures(tab) == "12, ×3, 7, 0 of 10"
+}
+
+test "a click finds the ant that's under it while the line is still walking up" {
+  tab = on_desktop("")
+  send(tab, "duck")
+  wait(100ms)
+  click_ant(tab, 5.4)
+  expect tab.value("Your word") == "g"
+}

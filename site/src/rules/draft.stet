@@ -77,6 +77,15 @@ fn obstacle(game: Game, rest: Line, letter: u8) -> Verdict {
   :missing(letter)
 }
 
+// Returns the text after a tap on the ant at `position`. That adds its letter, or if it's already
+// in the word, takes it out with all those behind it.
+pub fn Draft.after_tap(self, position: Size, letters: [u8]) -> Text {
+  var ants =
+    @steps[..min(position, @steps.size)].filter(step => step.has_leaf).map(step => step.ant)
+  if position >= @steps.size { ants.push(@rest.ant_at(position - @steps.size)) }
+  ants.map(ant => letters[ant]).utf8_lossy()
+}
+
 // Returns the first `count` ants, as they stand while this is being typed.
 pub fn Draft.lineup(self, count: Int) -> List<Standing> {
   start = @rest.gone - @steps.size

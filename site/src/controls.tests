@@ -1,0 +1,34 @@
+import test_tabs
+import ./app { figures, open_after }
+
+with test_tabs
+
+test "there are three hints, and hearing one again is free" {
+  tab = open_after("")
+  tab.click("Hint (3)")
+  expect tab.value("Your word") == "duck"
+  tab.press("escape")
+  expect tab.value("Your word") == ""
+  for label in ["Hint (2)", "Hint (2)", "Hint (1)"] {
+    tab.click(label)
+    tab.press("enter")
+  }
+
+  tab.press("?")
+  expect tab.is_disabled("Hint (0)") and tab.value("Your word") == ""
+}
+
+test "holding the minus key drops just one leaf" {
+  tab = open_after("")
+  tab.key_down("-")
+  tab.key_repeat("-")
+  tab.key_up("-")
+  expect figures(tab) == "0, ×1, 0, 1 of 10"
+}
+
+test "typing works when the focus is elsewhere" {
+  tab = open_after("")
+  tab.focus("Finish")
+  for key in ["d", "u", "c", "k", "enter"] { tab.press(key) }
+  expect figures(tab) == "6, ×2, 4, 0 of 10"
+}
