@@ -4,6 +4,7 @@ import widgets/toasts
 import ./controls { Controls }
 import ./replay
 import ./results { Results }
+import ./saves
 import ./scoreboard { Scoreboard }
 import ./session
 import ./stage { Stage }
@@ -28,7 +29,10 @@ view Title() {
   <hgroup>
     <h1>"The Leaf Parade"</h1>
     if replay.position is none {
-      <p>"Parade no. {session.current.number}"</p>
+      <p>
+        "Parade no. {session.current.number}"
+        if saves.best_score > 0 { " · Your best: {saves.best_score.with_commas()}" }
+      </p>
     } else {
       <p class="replaying">"Replay of a better parade"</p>
     }

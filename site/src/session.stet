@@ -4,11 +4,14 @@ import router
 import ./rules/draft { Draft, tidy }
 import ./rules/game { Game, Move }
 import ./rules/scout
+import ./saves
 
 const highest_number = 99_999
 pub const hints_per_parade = 3
 
-pub var current = Game(linked_number() else random_number())
+var loaded = saves.load(linked_number() else saves.unfinished_number() else random_number())
+
+pub var current = @loaded.0
 pub var games_started = 0
 pub var typed = ""
 
@@ -16,7 +19,7 @@ pub var typed = ""
 pub var was_refused = false
 
 // These are the places where a hint was given. It costs nothing to hear one again.
-var hinted: List<Int> = []
+var hinted = @loaded.1
 
 pub live hints_left = hints_per_parade - @hinted.size
 pub live can_hint = @hints_left > 0 or @hinted.has(@current.parade.line.gone)
@@ -41,13 +44,13 @@ pub fn start(number: Int) {
   @current = Game(number)
   @hinted = []
   @games_started += 1
-  set_typed("")
+  clear_and_save()
   router.replace("?parade={number}")
 }
 
 pub fn finish() {
   @current.end()
-  set_typed("")
+  clear_and_save()
 }
 
 pub fn set_typed(text: Str) {
@@ -65,6 +68,7 @@ pub fn take_hint() -> Bool {
   :word(text) = scout.hint(@current) else return false
   if not @hinted.has(@current.parade.line.gone) { @hinted.push(@current.parade.line.gone) }
   set_typed(text)
+  saves.save(@current, @hinted)
   true
 }
 
@@ -80,5 +84,10 @@ fn play(move: Move) {
     return
   }
 
+  clear_and_save()
+}
+
+fn clear_and_save() {
   set_typed("")
+  saves.save(@current, @hinted)
 }

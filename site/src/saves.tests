@@ -1,0 +1,52 @@
+import test_tabs { open_tab }
+import ./app { figures, open_after, send }
+import ./results { finished }
+
+with test_tabs
+
+test "a parade goes on from where it was left, with its stragglers and hints" {
+  tab = open_after("duck - - - den")
+  tab.click("Hint (3)")
+  tab.press("enter")
+  tab.visit("/")
+  expect figures(tab) == "51, ×3, 14, 3 of 10"
+  expect app.remark(tab).starts_with("I was passed over")
+  expect tab.is_visible("Hint (2)")
+}
+
+test "a finished parade stays finished, and trying again keeps only the best score" {
+  tab = finished("duck garden")
+  tab.reload()
+  expect figures(tab) == "36, ×3, 10, 0"
+  tab.click("Try again")
+  tab.reload()
+  send(tab, "duck")
+  expect figures(tab) == "6, ×2, 4, 0 of 10"
+  expect tab.is_visible("Parade no. 11 · Your best: 36")
+}
+
+test "two tabs each keep their own parade" {
+  one = open_after("duck")
+  other = open_tab("/?parade=1")
+  send(other, "salad")
+  send(one, "garden")
+  other.reload()
+  one.reload()
+  expect figures(one) == "36, ×3, 10, 0 of 10"
+  expect figures(other) == "10, ×2, 5, 0 of 10"
+}
+
+test "a saved parade that breaks the rules starts afresh" {
+  tab = open_after("")
+  record = Record { number: 11, words: ["duck", "zebra"], hinted: [], is_over: false }
+  tab.store(:local, "leaf-parade", json.encode(Saved { records: [record], best_score: 7 }))
+  tab.reload()
+  expect figures(tab) == "0, ×1, 0, 0 of 10" and tab.is_visible("Parade no. 11 · Your best: 7")
+}
+
+test "the game goes on when storage is full" {
+  tab = open_after("duck")
+  tab.set_storage_full(true)
+  send(tab, "garden")
+  expect figures(tab) == "36, ×3, 10, 0 of 10"
+}
