@@ -1,7 +1,9 @@
 import icons { Icon }
 import widgets/dialog
 import widgets/toasts
+import widgets/tooltips
 import ./controls { Controls }
+import ./help { Help }
 import ./replay
 import ./results { Results }
 import ./saves
@@ -22,6 +24,7 @@ view Page() {
     </section>
     <dialog.ConfirmDialog/>
     <toasts.ToastList/>
+    <tooltips.Tooltips/>
   </main>
 }
 
@@ -40,7 +43,18 @@ view Title() {
 }
 
 view Tools() {
+  var shows_help = false
+
+  if @shows_help { <Help on.close={@shows_help = false}/> }
   <div class="tools">
+    <button
+      class="icon"
+      aria-label="How to play"
+      data-tip="How to play"
+      on.click={@shows_help = true}
+    >
+      <Icon name={icons.circle_question_mark}/>
+    </button>
     <button disabled={session.current.is_over()} on.click={await ask_to_finish()}>
       <Icon name={icons.flag}/>"Finish"
     </button>

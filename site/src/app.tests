@@ -71,3 +71,14 @@ test "only letters can be typed, and a second Enter sends nothing" {
   tab.press("enter")
   expect figures(tab) == "6, ×2, 4, 0 of 10"
 }
+
+test "keys that are pressed over the help don't reach the game" {
+  tab = open_after("")
+  tab.type("Your word", "du")
+  tab.click("How to play")
+  expect tab.texts(css("figure b")).join("") == "ELFALEAF"
+  expect tab.texts(css("figure small")) == ["+1", "−1", "+1", "−1"]
+  for key in ["-", "c", "escape"] { tab.press(key) }
+  expect tab.count(css("figure")) == 0
+  expect tab.value("Your word") == "du" and figures(tab) == "0, ×1, 0, 0 of 10"
+}

@@ -1,0 +1,49 @@
+import widgets/dialog
+import ./rules/game { drop_limit }
+import ./rules/scoring
+import ./wording
+import ./words/dictionary
+
+pub view Help(on.close) {
+  <dialog.Dialog aria-label="How to play" on.close={on.close()}>
+    <h2 tabindex="-1" autofocus>"How to play"</h2>
+    <p>
+      "Type a word, or tap the ants, and the leaders shuffle into that order. "
+      <strong>"No ant will gain or lose more than two places."</strong>
+    </p>
+    <figure role="img" aria-label="The line E, L, F, A can become LEAF.">
+      <Example order={[0, 1, 2, 3]}/>
+      <span class="arrow">"→"</span>
+      <Example order={[1, 0, 3, 2]}/>
+    </figure>
+    <ul>
+      <li>"The lighter leaves are the ones that can come next."</li>
+      <li>
+        "An ant that’s passed over must join your next word or drop its leaf. "
+        "The places that it has already lost still count."
+      </li>
+      <li>
+        "Longer words score more, and each word of an unbroken run raises the bonus, "
+        "up to ×{scoring.top_multiplier}. Every run grows its own chamber in the garden."
+      </li>
+      <li>
+        "If you’re stuck, drop the front ant’s leaf. Any dropped leaf breaks the run, "
+        "and {drop_limit} of them end the parade."
+      </li>
+      <li>"The list has {dictionary.all.size.with_commas()} words, of three to eight letters."</li>
+    </ul>
+    <p class="keys">
+      <kbd>"Enter"</kbd>" send "<kbd>"Esc"</kbd>" clear "<kbd>"-"</kbd>" drop "<kbd>"?"</kbd>" hint"
+    </p>
+    <footer><button class="primary" on.click={on.close()}>"Back to the ants"</button></footer>
+  </dialog.Dialog>
+}
+
+view Example(order: [Int]) {
+  for place, ant in order key place {
+    <span class="ant">
+      <b>{wording.capital("elfa"[ant])}</b>
+      if ant != place { <small>{wording.signed(ant - place)}</small> }
+    </span>
+  }
+}
