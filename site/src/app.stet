@@ -9,6 +9,7 @@ import ./results { Results }
 import ./saves
 import ./scoreboard { Scoreboard }
 import ./session
+import ./sound
 import ./stage { Stage }
 
 view Page() {
@@ -55,9 +56,16 @@ view Tools() {
     >
       <Icon name={icons.circle_question_mark}/>
     </button>
-    <button disabled={session.current.is_over()} on.click={await ask_to_finish()}>
-      <Icon name={icons.flag}/>"Finish"
+    <button
+      class="icon"
+      aria-label="Sound"
+      data-tip="Sound"
+      aria-pressed={sound.is_on}
+      on.click={sound.toggle()}
+    >
+      <Icon name={if sound.is_on { icons.volume_2 } else { icons.volume_x }}/>
     </button>
+    <button disabled={session.current.is_over()} on.click={await ask_to_finish()}>"Finish"</button>
   </div>
 }
 

@@ -82,3 +82,11 @@ test "keys that are pressed over the help don't reach the game" {
   expect tab.count(css("figure")) == 0
   expect tab.value("Your word") == "du" and figures(tab) == "0, ×1, 0, 0 of 10"
 }
+
+test "the sound stays off once it's turned off" {
+  tab = open_after("")
+  expect tab.attribute("Sound", "aria-pressed") == "true"
+  tab.click("Sound")
+  tab.reload()
+  expect tab.attribute("Sound", "aria-pressed") == "false"
+}

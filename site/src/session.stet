@@ -5,6 +5,7 @@ import ./rules/draft { Draft, tidy }
 import ./rules/game { Game, Move }
 import ./rules/scout
 import ./saves
+import ./sound
 
 const highest_number = 99_999
 pub const hints_per_parade = 3
@@ -54,7 +55,9 @@ pub fn finish() {
 }
 
 pub fn set_typed(text: Str) {
-  @typed = tidy(text)
+  letters = tidy(text)
+  if letters.size > @typed.size { sound.letter(letters.size) }
+  @typed = letters
   @was_refused = false
 }
 
@@ -84,6 +87,7 @@ fn play(move: Move) {
     return
   }
 
+  if @current.turns.last() is some(turn) { sound.outcome(turn) }
   clear_and_save()
 }
 
