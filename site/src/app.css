@@ -19,5 +19,6 @@ section { position: absolute; left: 9%; right: 9% }
 @media (width < 760px) {
   header { grid-template-columns: 1fr auto; padding: 8px 12px }
   h1 { font-size: 21px }
+  hgroup p { font-size: 11px }
   section { left: 32px; right: 12px }
 }

@@ -34,8 +34,8 @@ view Title() {
     <h1>"The Leaf Parade"</h1>
     if replay.position is none {
       <p>
-        "Parade no. {session.current.number}"
-        if saves.best_score > 0 { " · Your best: {saves.best_score.with_commas()}" }
+        "Parade {session.current.number}"
+        if saves.best_score > 0 { " · Best: {saves.best_score.with_commas()}" }
       </p>
     } else {
       <p class="replaying">"Replay of a better parade"</p>

@@ -22,7 +22,7 @@ test "a finished parade stays finished, and trying again keeps only the best sco
   tab.reload()
   send(tab, "duck")
   expect figures(tab) == "6, ×2, 4, 0 of 10"
-  expect tab.is_visible("Parade no. 11 · Your best: 36")
+  expect tab.is_visible("Parade 11 · Best: 36")
 }
 
 test "two tabs each keep their own parade" {
@@ -41,7 +41,7 @@ test "a saved parade that breaks the rules starts afresh" {
   record = Record { number: 11, words: ["duck", "zebra"], hinted: [], is_over: false }
   tab.store(:local, "leaf-parade", json.encode(Saved { records: [record], best_score: 7 }))
   tab.reload()
-  expect figures(tab) == "0, ×1, 0, 0 of 10" and tab.is_visible("Parade no. 11 · Your best: 7")
+  expect figures(tab) == "0, ×1, 0, 0 of 10" and tab.is_visible("Parade 11 · Best: 7")
 }
 
 test "the game goes on when storage is full" {

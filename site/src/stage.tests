@@ -67,10 +67,10 @@ test "a straggler keeps its lost place, and wilts if a word leaves it out" {
   expect leaf_colors(tab) == "brown lit lit lit light"
 }
 
-// Whether each chamber is pale with fungus at a third of its height, if the runs have these leaves.
+// Whether each chamber is pale with fungus just above its floor, if the runs have these leaves.
 fn crops(tab: BrowserTab, leaf_counts: [Int]) -> List<Bool> {
   chambers.plan(leaf_counts, desktop.garden).map(room => {
-    tab.color_at(css("#parade"), room.x, room.floor - room.radius / 3.0).g > 140
+    tab.color_at(css("#parade"), room.x, room.floor - room.radius / 10.0).g > 140
   })
 }
 

@@ -14,7 +14,7 @@ pub fn Chamber.plot_width(self) -> F64 { max(@radius * 2.3, narrowest_plot) }
 
 // A heap's area is in proportion to its leaves.
 pub fn heap_size(leaves: F64) -> F64 { 15.0 * leaves.sqrt() }
-pub fn dome_size(leaves: Int) -> F64 { 26.0 + heap_size(F64(leaves)) }
+pub fn dome_size(leaves: Int) -> F64 { 26.0 + heap_size(F64(max(leaves, 3))) }
 
 // Returns a chamber for each count of leaves, as large as will fit in the area.
 pub fn plan(leaf_counts: [Int], area: Area) -> List<Chamber> {

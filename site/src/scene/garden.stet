@@ -6,7 +6,7 @@ import ./chambers { Chamber }
 import ./fungus
 import ./layout { Layout }
 import ./march { March, Walker, ease }
-import ./shapes { glow, label }
+import ./shapes { blade, glow, label }
 import ../rules/game { Game }
 
 const hues = [355, 165, 265, 28, 310, 195]
@@ -100,7 +100,26 @@ fn Garden.paint_crop(self, pen: CanvasRenderingContext2D, index: Int, grown: F64
   glow(pen, room.x, room.floor, room.radius * 1.25, "255 180 90", 0.25 + min(grown, 8.0) * 0.06)
   pen.translate(room.x, room.floor)
   pen.scale(scale, scale)
+  if @runs[index].is_empty() { queen(pen, clock) }
   fungus.paint(pen, @runs[index], grown, hues[index % hues.size], clock)
+  pen.restore()
+}
+
+fn queen(pen: CanvasRenderingContext2D, clock: F64) {
+  pen.save()
+  pen.scale(0.45, 0.45)
+  glow(pen, 0.0, -30.0, 110.0, "255 200 120", 0.3)
+  ant.body(pen, 0.0, clock * 2.0, "#cf7036")
+  pen.fill_style = "#fff3d070"
+  for angle in [-0.5, -0.22] {
+    blade(pen, -6.0, -38.0, 66.0, 15.0, angle + clock.sin() * 0.04)
+  }
+
+  pen.fill_style = "#ffd75e"
+  for point in [-1.0, 0.0, 1.0] {
+    blade(pen, -25.0 + point * 4.0, -52.0, 19.0, 7.0, -1.45 + point * 0.4)
+  }
+
   pen.restore()
 }
 
@@ -138,14 +157,14 @@ fn courier(
 
 fn caption(pen: CanvasRenderingContext2D, room: Chamber, run: [Text]) {
   (title, detail) = caption_lines(run, (room.plot_width() / 7.0).to_int_clamped(0, 200))
-  label(pen, title, room.x, room.floor + 16.0, "700 13px {shapes.serif}", "#f0ddb4")
-  label(pen, detail, room.x, room.floor + 31.0, "italic 14px {shapes.serif}", "#c9ae84")
+  label(pen, title, room.x, room.floor + 16.0, "700 14px {shapes.serif}", "#f0ddb4")
+  label(pen, detail, room.x, room.floor + 32.0, "italic 14px {shapes.serif}", "#c9ae84")
 }
 
 // Gives a run's leaves, and as many of its latest words as fit in `width` characters.
 fn caption_lines(run: [Text], width: Int) -> (Text, Text) {
   if run.is_empty() {
-    return ("The garden is bare", "It grows with every unbroken run of words.")
+    return ("The queen is waiting", "Her garden grows with every unbroken run.")
   }
 
   var first = run.size - 1
