@@ -91,3 +91,10 @@ test "a link names the parade, and a new parade has other ants" {
   tab.click("New parade")
   expect tab.name_of(css("#parade")) != ants and tab.address() != "/?parade=11"
 }
+
+test "nothing that's pressed at random breaks the page" {
+  set_time_limit(120s)
+  tab = if each(true, false) { finished("duck - - - den") } else { open_after("duck rage") }
+  tab.set_frame_rate(2)
+  tab.run_random_steps(40)
+}

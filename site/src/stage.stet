@@ -9,6 +9,10 @@ import ./scene/trail
 import ./session
 import ./wording
 
+// For someone who prefers less motion, each frame skips this many seconds, so nothing is seen
+// moving.
+const settling_time = 10.0
+
 var window_size = Window.size()
 
 // The number of places that the line still has to walk before it reaches the front.
@@ -50,7 +54,8 @@ fn animate(canvas: HTMLCanvasElement) {
   var last_frame = await Window.next_frame()
   loop {
     now = await Window.next_frame()
-    seconds = (now - last_frame) / 1000.0
+    is_still = Window.matches_media("(prefers-reduced-motion: reduce)")
+    seconds = if is_still { settling_time } else { (now - last_frame) / 1000.0 }
     last_frame = now
     if fitted != @frame { fit(pen) }
     fitted = @frame
@@ -59,6 +64,7 @@ fn animate(canvas: HTMLCanvasElement) {
     cuts_seen = replay.cuts
 
     motion.advance(seconds, replay.shown, replay.word, @frame.visible_ants())
+    if is_still { motion.clock = 0.0 }
     @lag = F64(replay.shown.parade.line.gone) - motion.front
     nest.advance(seconds, replay.shown, motion.arrived, @frame)
     pen.clear_rect(0, 0, @frame.width, @frame.height)
@@ -73,14 +79,15 @@ fn tap(event: PointerEvent) {
   session.tap(position.round().to_int_clamped(-1, @frame.visible_ants()))
 }
 
+// A tap does only what typing can, and leaves the focus in the word's field.
 pub view Stage() {
-  <canvas aria-hidden="true" on.mount={await paint_backdrop(element)}></canvas>
-  <canvas
-    id="parade"
-    role="img"
-    aria-label={wording.lineup(replay.shown, replay.word)}
-    on.mousedown={event.prevent_default()}  // This leaves the focus in the word's field.
-    on.click={tap(event)}
-    on.mount={await animate(element)}
-  ></canvas>
+  <div role="presentation" on.mousedown={event.prevent_default()} on.click={tap(event)}>
+    <canvas aria-hidden="true" on.mount={await paint_backdrop(element)}></canvas>
+    <canvas
+      id="parade"
+      role="img"
+      aria-label={wording.lineup(replay.shown, replay.word)}
+      on.mount={await animate(element)}
+    ></canvas>
+  </div>
 }

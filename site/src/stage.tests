@@ -113,3 +113,28 @@ test "a click finds the ant that's under it while the line is still walking up" 
   click_ant(tab, 5.4)
   expect tab.value("Your word") == "g"
 }
+
+test "with reduced motion, a word is in the garden at once" {
+  tab = on_desktop("")
+  tab.set_reduced_motion(true)
+  send(tab, "duck")
+  wait(200ms)
+  expect crops(tab, [4]) == [true]
+  expect leaf_colors(tab) == "light light light dark dark"
+}
+
+test "the controls and the results keep clear of the garden" {
+  width = each(320, 760, 1280)
+  tab = open_after("duck - - - den sunrise")
+  tab.resize(width, 700)
+  for is_over in [false, true] {
+    if is_over {
+      tab.click("Finish")
+      tab.click("Finish it")
+    }
+
+    panel = tab.bounding_box(css("main > section"))
+    expect panel.y + panel.height <= Layout(width, 700, is_over: is_over).garden.top
+    expect not tab.overflows_horizontally(css("html"))
+  }
+}

@@ -32,7 +32,7 @@ pub fn Layout.new(window_width: Int, window_height: Int, is_over: Bool = false) 
   front_x = nest_x + pitch * (if is_narrow { 1.2 } else { 1.55 })
 
   panel_top = ground + 56.0
-  top = panel_top + panel_height(is_narrow, is_over)
+  top = panel_top + panel_height(window_width, is_over)
   height = max(F64(window_height), top + 220.0)
   left = nest_x + pitch * 0.5
   garden = Area { left, top, width: width - left - pitch * 0.4, height: height - top }
@@ -40,11 +40,12 @@ pub fn Layout.new(window_width: Int, window_height: Int, is_over: Bool = false) 
 }
 
 // The room that's left for the controls, or for the results once the game is over.
-table panel_height(is_narrow: Bool, is_over: Bool) -> F64 {
-  false | false => 110.0
-  false | true  => 164.0
-  true  | false => 178.0
-  true  | true  => 250.0
+table panel_height(window_width: Int, is_over: Bool) -> F64 {
+  0..=759    | false => 178.0
+  0..=759    | true  => 250.0
+  _          | false => 110.0
+  760..=1099 | true  => 196.0
+  _          | true  => 164.0
 }
 
 // A position counts places from the front of the line.
