@@ -91,8 +91,27 @@ pub fn Game.play(edit self, move: Move) {
   claim succeeds == (old self).allows(move)
   claim if fails { identical(self, old self) }
 
+  // The ants that join the parade are a legal shuffle for the word, behind those that have gone.
+  spec before = old @parade
+  claim @parade.steps[..before.steps.size] == before.steps
+  claim if succeeds and move is :word(word) {
+    shuffle.is_legal(
+      @parade.steps[before.steps.size..],
+      word,
+      before.line,
+      (old self).letters(),
+      shuffle.stragglers_of(before.line),
+    )
+  }
+
   turn = @preview(move)
-  for step in turn.steps { @parade.send(step) }
+  for sent, step in turn.steps {
+    invariant @parade.steps == before.steps + turn.steps[..sent]
+
+    @parade.send(step)
+  }
+
+  prove @parade.steps[before.steps.size..] == turn.steps
   @turns.push(turn)
   @leaves.extend_to(@parade.line.gone + lookahead)
 }

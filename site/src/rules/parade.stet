@@ -38,3 +38,10 @@ pub fn Parade.send(edit self, step: Step) {
 pub proof fn waiting_ants_stay_close(line: Line, position: Size) {
   claim -2 <= line.ant_at(position) - (line.gone + position) <= 2
 }
+
+// Even the shortest word fills three places, so no ant that was passed over is left after the next.
+pub proof fn stragglers_get_one_word(before: Line, after: Line, ant: Int) {
+  claim if before.is_passed_over(ant) and after.gone >= before.gone + 3 {
+    not after.is_waiting(ant)
+  }
+}
