@@ -30,6 +30,7 @@ li { margin: 0; padding: 0 1px }
 }
 
 .move:has(del) { background: #63321f }
+button.move:hover:enabled { background: #5d8136 }
 button.move[aria-current="true"]:enabled { background: var(--lime); color: var(--ink) }
 del { color: var(--ember) }
 

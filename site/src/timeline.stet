@@ -7,11 +7,14 @@ import ./wording
 const place_width = 17
 
 pub view Timeline() {
+  // Keeps the move that's being replayed in view, or else the first one that differs.
   task follow_replay {
     restart on replay.position
 
-    if replay.position is none { return }
-    Window.scroll("timeline", max(replay.shown.parade.line.gone - 5, 0) * place_width, 0)
+    better = replay.better else return
+    moves = replay.position else better.moves_shared_with(session.current)
+    place = better.turns[..moves].sum(turn => turn.steps.size)
+    Window.scroll("timeline", max(place - 5, 0) * place_width, 0)
   }
 
   <div id="timeline">

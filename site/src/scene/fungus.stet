@@ -5,6 +5,10 @@ import math { pi }
 import ./chambers { heap_size }
 import ./shapes { blade, disc, fade, glow, oval }
 
+// Past these, a run gets larger puffs and shows only its latest mushrooms, to keep frames quick.
+const most_puffs = 120
+const most_mushrooms = 16
+
 // Stepping by the golden ratio spreads any number of things evenly from 0 to 1.
 fn spread(index: Int) -> F64 { (0.5 + F64(index) * 0.618034).floor_mod(1.0) }
 
@@ -14,6 +18,7 @@ pub fn paint(pen: CanvasRenderingContext2D, words: [Text], grown: F64, hue: Int,
   var leaves = 0
   for i, word in words {
     leaves += word.size
+    if i < words.size - most_mushrooms { continue }
     growth = ((grown - F64(leaves)) / 2.0 + 1.0).clamp(0.0, 1.0)
     size = growth * (0.5 + F64(word.size) * 0.06) * (1.0 + heap / 260.0)
     pen.save()
@@ -24,8 +29,19 @@ pub fn paint(pen: CanvasRenderingContext2D, words: [Text], grown: F64, hue: Int,
     pen.restore()
   }
 
-  for i in reverse 0..leaves { puff(pen, i, (grown - F64(i)).clamp(0.0, 1.0)) }
+  puffs(pen, grown)
   if grown > 1.0 { spores(pen, words.size, heap, hue, clock) }
+}
+
+fn puffs(pen: CanvasRenderingContext2D, grown: F64) {
+  swelling = max(grown / F64(most_puffs), 1.0).sqrt()
+  pen.save()
+  pen.scale(swelling, swelling)
+  for i in reverse 0..grown.ceil().to_int_clamped(0, most_puffs) {
+    puff(pen, i, (grown - F64(i)).clamp(0.0, 1.0))
+  }
+
+  pen.restore()
 }
 
 fn puff(pen: CanvasRenderingContext2D, index: Int, growth: F64) {
