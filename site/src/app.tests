@@ -90,3 +90,21 @@ test "the sound stays off once it's turned off" {
   tab.reload()
   expect tab.attribute("Sound", "aria-pressed") == "false"
 }
+
+test "the page says how many words fit, and when it's time to drop a leaf" {
+  tab = open_after("duck garden sunrise -")
+  expect remark(tab) == "1 word fits here."  // The line is EFDRSI, and the word is FED.
+  tab.click("Drop a leaf")
+  expect remark(tab) == "No word fits here. Drop a leaf to move on."
+}
+
+test "a word drops the leaf of each straggler that it leaves out" {
+  tab = open_after("duck age")
+  expect remark(tab).starts_with("R and D were passed over")
+  tab.type("Your word", "run")
+  expect remark(tab) == "RUN is worth 3 points, but drops D."
+  tab.type("Your word", "sun")
+  expect remark(tab) == "SUN is worth 3 points, but drops R and D."
+  tab.press("enter")
+  expect figures(tab) == "15, ×2, 10, 2 of 10"
+}
