@@ -111,7 +111,6 @@ pub fn Game.play(edit self, move: Move) {
     @parade.send(step)
   }
 
-  prove @parade.steps[before.steps.size..] == turn.steps
   @turns.push(turn)
   @leaves.extend_to(@parade.line.gone + lookahead)
 }

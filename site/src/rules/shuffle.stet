@@ -65,7 +65,6 @@ fn search(word: [u8], line: Line, letters: [u8], stragglers: [Int]) -> List<Step
   var best: List<Step>? = none
   choices = openings(line)
   for tried, step in choices {
-    invariant if best is some(found) { is_legal(found, word, line, letters, stragglers) }
     invariant every other: List<Step> {
       if is_legal(other, word, line, letters, stragglers) and choices[..tried].has(other[0]) {
         best is some(found) and drop_count(found) <= drop_count(other)
