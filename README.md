@@ -59,8 +59,8 @@ scout's moves are played through the rules, and thrown away unless they pass.
 
 ## What's only tested
 
-- Against brute force, on short lines: that the ants chosen for one word never cost the next word a
-  leaf, and that no parade beats the scout's.
+- Against brute force, on short lines: that two words which can be spelled together without a drop
+  can also be played one at a time without one, and that no parade beats the scout's.
 - That a line has a way through with no drops, on twenty parades. Lines are made by shuffling words.
 - Points, runs, hints, the count of words that fit, and the reasons given for a refusal.
 - The page: its figures, keys, taps, replay and saving, and sample pixels of the leaves, the badges

@@ -60,7 +60,7 @@ fn two_letter_text(bits: Int, size: Size) -> Text {
   List.filled_by(size, i => if ((bits >> i) & 1) == 0 { "a" } else { "b" }).join("")
 }
 
-test "the ants chosen for one word never cost the next word a leaf" {
+test "two words that fit together without a drop also fit one at a time" {
   for line_bits in 0..256 {
     for word_bits in 0..64 {
       letters = two_letter_text(line_bits, 8)
