@@ -32,3 +32,9 @@ test "typing works when the focus is elsewhere" {
   for key in ["d", "u", "c", "k", "enter"] { tab.press(key) }
   expect figures(tab) == "6, ×2, 4, 0 of 10"
 }
+
+test "a new parade brings three new hints" {
+  tab = open_after("")
+  for label in ["Hint (3)", "Finish", "Finish it", "New parade"] { tab.click(label) }
+  expect tab.is_enabled("Hint (3)")
+}

@@ -138,3 +138,22 @@ test "the controls and the results keep clear of the garden" {
     expect not tab.overflows_horizontally(css("html"))
   }
 }
+
+// Samples a row of pixels across a light leaf, and says which of them are its letter's dark ink.
+fn ink(tab: BrowserTab, position: F64) -> List<Bool> {
+  List.filled_by(16, i => {
+    x = desktop.x_of(position) - 16.5 + F64(i) * 2.0
+    tab.color_at(css("#parade"), x, desktop.ground - desktop.pitch * 1.15).g < 100
+  })
+}
+
+test "a letter stays with its ant when the line shuffles" {
+  tab = on_desktop("duck")
+  tab.set_reduced_motion(true)
+  wait(200ms)
+  (a, r) = (ink(tab, 0.0), ink(tab, 1.0))
+  expect a != r
+  tab.type("Your word", "g")
+  wait(200ms)
+  expect (ink(tab, 1.0), ink(tab, 2.0)) == (a, r)
+}
