@@ -36,6 +36,15 @@ test "two tabs each keep their own parade" {
   expect figures(other) == "10, ×2, 5, 0 of 10"
 }
 
+test "a parade that was saved with the first word list opens as it was left" {
+  tab = open_after("")
+  record = `{"number":11,"words":["duck","garden","sunrise"],"hinted":[],"is_over":false}`
+  tab.store(:local, "leaf-parade", `{"records":[` + record + `],"best_score":99}`)
+  tab.reload()
+  expect figures(tab) == "99, ×4, 17, 0 of 10"
+  expect app.remark(tab).starts_with("I was passed over")
+}
+
 test "a saved parade that breaks the rules starts afresh" {
   tab = open_after("")
   record = Record { number: 11, words: ["duck", "zebra"], hinted: [], is_over: false }

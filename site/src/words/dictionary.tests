@@ -1,3 +1,7 @@
+const first_list: Str = embed "checks/first_list.txt"
+
+fn unlisted(words: Str) -> List<Str> { words.words().list().filter(word => not has(word)) }
+
 test "every listed word is found, and has three to eight small letters" {
   expect all.size > 10_000
   for word in all {
@@ -8,6 +12,12 @@ test "every listed word is found, and has three to eight small letters" {
 test "words are listed with their endings" {
   for word in "leaf leaves ants marched digging greener happiest".words() { expect has(word) }
   for word in "leafs digged at zzzz".words() { expect not has(word) }
+}
+
+// A saved parade is replayed when it's opened, and would be lost if one of its words had gone.
+test "every word of the first list is still listed" {
+  expect first_list.words().list().size == 12_884
+  expect unlisted(first_list) == []
 }
 
 expect look_up("gard") == :start_of_word
