@@ -108,3 +108,32 @@ test "a word drops the leaf of each straggler that it leaves out" {
   tab.press("enter")
   expect figures(tab) == "15, ×2, 10, 2 of 10"
 }
+
+test "an everyday word is accepted, and the page names the ants that it passed over" {
+  (number, word, expected, passed_over) = each(
+    (28489, "far", "3, ×2, 3, 0 of 10", ""),              // FRARMJ
+    (47325, "ran", "3, ×2, 3, 0 of 10", "Y and D were"),  // ARYDNT
+    (22376, "same", "6, ×2, 4, 0 of 10", "T was"),        // SETAMW
+  )
+
+  tab = open_tab("/?parade={number}")
+  send(tab, word)
+  expect figures(tab) == expected
+  (names, rest) = remark(tab).cut_text(" passed over")
+  expect (if rest is none { "" } else { names }) == passed_over
+}
+
+test "an everyday word drops a straggler's leaf like any other" {
+  tab = open_tab("/?parade=64063")  // YRBAIDGRHT
+  send(tab, "yard")
+  tab.type("Your word", "right")
+  expect remark(tab) == "RIGHT is worth 10 points, but drops B."
+  tab.press("enter")
+  expect figures(tab) == "16, ×2, 9, 1 of 10"
+}
+
+test "an everyday word is still refused if the ants can't spell it" {
+  tab = open_after("far")
+  expect remark(tab) == "No ant nearby has a spare F."
+  expect figures(tab) == "0, ×1, 0, 0 of 10"
+}

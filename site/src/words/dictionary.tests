@@ -14,6 +14,32 @@ test "words are listed with their endings" {
   for word in "leafs digged at zzzz".words() { expect not has(word) }
 }
 
+test "the words that a player reported are listed, with their real endings only" {
+  reported = """
+    activity actually address although anything app arisen awoken became behavior beheld birthday
+    brought business children choice college company complete computer consider continue current
+    decision describe director discover dug ere everyone evidence exactly exercise far finally
+    foreign fought gun hair hell hospital hundred husband industry interest involve language
+    material may medical message million national news officer official original patient popular
+    position possible practice probably product program project question ran realize remember
+    repaid require research ridden right same service slunk society stunk subject taught thousand
+    tomorrow usually written yourself
+    """
+
+  endings = """
+    apps choices choicer choicest colleges currents farther farthest further furthest guns gunned
+    gunning hairs hells hundreds husbands involved involves messaged messages millions officers
+    patients products programs projects realized realizes required requires righted righting rights
+    serviced services subjects
+    """
+
+  expect unlisted(reported) == []
+  expect unlisted(endings) == []
+  for word in "runned digged teached childs newses farrer samer mays eres".words() {
+    expect not has(word)
+  }
+}
+
 // A saved parade is replayed when it's opened, and would be lost if one of its words had gone.
 test "every word of the first list is still listed" {
   expect first_list.words().list().size == 12_884
