@@ -1,5 +1,6 @@
 import ./game { played }
 import ./leaves
+import ../words/coverage
 
 // Plays a game in which each choice picks one of the words that fit, or a drop.
 fn wander(number: Int, choices: [u8]) -> Game {
@@ -22,6 +23,20 @@ test "the scout finds just the listed words that can be arranged" (number: u16, 
   (line, letters) = (current.parade.line, current.letters())
   expected = dictionary.all.filter(word => shuffle.arrange(word, line, letters) is not none)
   expect fits(line, letters).map(fit => fit.word).sorted() == expected
+}
+
+test "an everyday word that the ants can spell is accepted, and counted" (
+  number: u16,
+  choices: [u8; 3],
+) {
+  current = wander(number, choices)
+  (line, letters) = (current.parade.line, current.letters())
+  counted = fits(line, letters).map(fit => fit.word)
+  for word in coverage.everyday {
+    if shuffle.arrange(word, line, letters) is none { continue }
+    expect current.preview(:word(word)) succeeds
+    expect counted.has(word)
+  }
 }
 
 // Tries every sequence of moves, and returns the lowest (dropped, -score) that reaches the goal.

@@ -1,6 +1,6 @@
 const first_list: Str = embed "checks/first_list.txt"
 
-fn unlisted(words: Str) -> List<Str> { words.words().list().filter(word => not has(word)) }
+pub fn unlisted(words: Str) -> List<Str> { words.words().list().filter(word => not has(word)) }
 
 test "every listed word is found, and has three to eight small letters" {
   expect all.size > 10_000
