@@ -1,8 +1,25 @@
-arise awake bear beat become behold bend bet bid bind bite bleed blow break breed bring build burst
-buy cast catch choose cling come cost creep cut deal dig dive draw drink drive dwell eat fall feed
-feel fight find flee fling fly freeze get give grind grow hang hear hide hit hold hurt keep kneel
-know lay lead leave lend let light lose make mean meet pay put quit read rend repay rid ride ring
-rise run say see seek sell send set shake shed shoe shoot shrink shut sing sink sit slay sleep
-slide sling slink slit speak speed spend spin spit split spread spring stand steal stick sting
-stink stride strike string strive swear sweat sweep swim swing take teach tear tell think throw
-thrust tread uphold wake wear weave weep win wind wring write
+abide/abode arise/arose/arisen awake/awoke/awoken bear/bore/born/borne beat/beat/beaten
+become/became behold/beheld bend/bent bet/bet bid/bid/bade/bidden bind/bound bite/bit/bitten
+bleed/bled blow/blew/blown break/broke/broken breed/bred bring/brought build/built burn/burnt
+burst/burst buy/bought cast/cast catch/caught choose/chose/chosen cling/clung clothe/clothed/clad
+come/came cost/cost creep/crept cut/cut deal/dealt dig/dug dive/dived/dove draw/drew/drawn
+dream/dreamt drink/drank/drunk drive/drove/driven dwell/dwelled/dwelt eat/ate/eaten
+fall/fell/fallen feed/fed feel/felt fight/fought find/found flee/fled fling/flung fly/flew/flown
+forgive/forgave/forgiven freeze/froze/frozen get/got/gotten gild/gilt give/gave/given grind/ground
+grow/grew/grown hang/hanged/hung hear/heard heave/hove hew/hewed/hewn hide/hid/hidden hit/hit
+hold/held hurt/hurt keep/kept kneel/kneeled/knelt know/knew/known lay/laid lead/led lean/leant
+leap/leapt learn/learnt leave/left lend/lent let/let lie/lay/lain light/lighted/lit lose/lost
+make/made mean/meant meet/met mow/mown pay/paid plead/pled prove/proven put/put quit/quit read/read
+rend/rent repay/repaid rid/rid ride/rode/ridden ring/ringed/rang/rung rise/rose/risen run/ran
+saw/sawn say/said see/saw/seen seek/sought sell/sold send/sent set/set sew/sewn shake/shook/shaken
+shave/shaven shear/shorn shed/shed shine/shone shoe/shod/shoed shoot/shot show/shown
+shrink/shrank/shrunk shut/shut sing/sang/sung sink/sank/sunk/sunken sit/sat slay/slayed/slew/slain
+sleep/slept slide/slid sling/slung slink/slunk slit/slit smell/smelt sneak/snuck sow/sown
+speak/spoke/spoken speed/sped/speeded spell/spelt spend/spent spill/spilt spin/spun spit/spat
+split/split spoil/spoilt spread/spread spring/sprang/sprung stand/stood steal/stole/stolen
+stick/stuck sting/stung stink/stank/stunk stride/strode/stridden strike/struck/stricken
+string/stringed/strung strive/strived/strove/striven swear/swore/sworn sweat/sweated sweep/swept
+swell/swollen swim/swam/swum swing/swung take/took/taken teach/taught tear/tore/torn tell/told
+think/thought throw/threw/thrown thrust/thrust tread/trod/trodden uphold/upheld
+wake/waked/woke/woken wear/wore/worn weave/weaved/wove/woven weep/wept win/won wind/winded/wound
+wring/wrung write/wrote/written
