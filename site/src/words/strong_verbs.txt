@@ -7,19 +7,20 @@ dream/dreamt drink/drank/drunk drive/drove/driven dwell/dwelled/dwelt eat/ate/ea
 fall/fell/fallen feed/fed feel/felt fight/fought find/found flee/fled fling/flung fly/flew/flown
 forgive/forgave/forgiven freeze/froze/frozen get/got/gotten gild/gilt give/gave/given grind/ground
 grow/grew/grown hang/hanged/hung hear/heard heave/hove hew/hewed/hewn hide/hid/hidden hit/hit
-hold/held hurt/hurt keep/kept kneel/kneeled/knelt know/knew/known lay/laid lead/led lean/leant
-leap/leapt learn/learnt leave/left lend/lent let/let lie/lay/lain light/lighted/lit lose/lost
-make/made mean/meant meet/met mow/mown pay/paid plead/pled prove/proven put/put quit/quit read/read
-rend/rent repay/repaid rid/rid ride/rode/ridden ring/ringed/rang/rung rise/rose/risen run/ran
-saw/sawn say/said see/saw/seen seek/sought sell/sold send/sent set/set sew/sewn shake/shook/shaken
-shave/shaven shear/shorn shed/shed shine/shone shoe/shod/shoed shoot/shot show/shown
-shrink/shrank/shrunk shut/shut sing/sang/sung sink/sank/sunk/sunken sit/sat slay/slayed/slew/slain
-sleep/slept slide/slid sling/slung slink/slunk slit/slit smell/smelt sneak/snuck sow/sown
-speak/spoke/spoken speed/sped/speeded spell/spelt spend/spent spill/spilt spin/spun spit/spat
-split/split spoil/spoilt spread/spread spring/sprang/sprung stand/stood steal/stole/stolen
-stick/stuck sting/stung stink/stank/stunk stride/strode/stridden strike/struck/stricken
-string/stringed/strung strive/strived/strove/striven swear/swore/sworn sweat/sweated sweep/swept
-swell/swollen swim/swam/swum swing/swung take/took/taken teach/taught tear/tore/torn tell/told
-think/thought throw/threw/thrown thrust/thrust tread/trod/trodden uphold/upheld
+hold/held hurt/hurt inlay/inlaid keep/kept kneel/kneeled/knelt know/knew/known lay/laid lead/led
+lean/leant leap/leapt learn/learnt leave/left lend/lent let/let lie/lay/lain light/lighted/lit
+lose/lost make/made mean/meant meet/met mow/mown pay/paid plead/pled prove/proven put/put quit/quit
+read/read rend/rent repay/repaid rid/rid ride/rode/ridden ring/ringed/rang/rung rise/rose/risen
+run/ran saw/sawn say/said see/saw/seen seek/sought sell/sold send/sent set/set sew/sewn
+shake/shook/shaken shave/shaven shear/shorn shed/shed shine/shone shoe/shod/shoed shoot/shot
+show/shown shrink/shrank/shrunk shut/shut sing/sang/sung sink/sank/sunk/sunken sit/sat
+slay/slayed/slew/slain sleep/slept slide/slid sling/slung slink/slunk slit/slit smell/smelt
+smite/smote/smitten sneak/snuck sow/sown speak/spoke/spoken speed/sped/speeded spell/spelt
+spend/spent spill/spilt spin/spun spit/spat split/split spoil/spoilt spread/spread
+spring/sprang/sprung stand/stood steal/stole/stolen stick/stuck sting/stung stink/stank/stunk
+strew/strewed/strewn stride/strode/stridden strike/struck/stricken string/stringed/strung
+strive/strived/strove/striven swear/swore/sworn sweat/sweated sweep/swept swell/swollen
+swim/swam/swum swing/swung take/took/taken teach/taught tear/tore/torn tell/told think/thought
+throw/threw/thrown thrust/thrust tread/trod/trodden unsay/unsaid uphold/upheld
 wake/waked/woke/woken wear/wore/worn weave/weaved/wove/woven weep/wept win/won wind/winded/wound
 wring/wrung write/wrote/written
