@@ -9,7 +9,7 @@ const verbs: Str = embed "verbs.txt"
 const strong_verbs: Str = embed "strong_verbs.txt"  // Each is followed by its past forms.
 const adjectives: Str = embed "adjectives.txt"
 const irregular: Str = embed "irregular.txt"  // Each is followed by forms that no rule gives.
-const others: Str = embed "others.txt"        // These take no endings.
+const others: Str = embed "others.txt"        // These take no endings that fit in eight letters.
 const planted_text: Str = embed "planted.txt"
 
 // The familiar words that the line of ants is made from. Any edit changes every numbered parade.
