@@ -83,6 +83,13 @@ test "keys that are pressed over the help don't reach the game" {
   expect tab.value("Your word") == "du" and figures(tab) == "0, ×1, 0, 0 of 10"
 }
 
+// README.md gives this figure too.
+test "the help gives the size of the list" {
+  tab = open_after("")
+  tab.click("How to play")
+  expect tab.is_visible("The list has 27,701 words, of three to eight letters.")
+}
+
 test "the sound stays off once it's turned off" {
   tab = open_after("")
   expect tab.attribute("Sound", "aria-pressed") == "true"

@@ -1,4 +1,4 @@
-import test_tabs
+import test_tabs { open_tab }
 import ./app { figures, open_after }
 
 with test_tabs
@@ -37,4 +37,10 @@ test "a new parade brings three new hints" {
   tab = open_after("")
   for label in ["Hint (3)", "Finish", "Finish it", "New parade"] { tab.click(label) }
   expect tab.is_enabled("Hint (3)")
+}
+
+test "a hint may be a word that no line is made from" {
+  tab = open_tab("/?parade=459")  // RAFRBMEAGA
+  tab.click("Hint (3)")
+  expect tab.value("Your word") == "far"
 }

@@ -1,4 +1,4 @@
-import test_tabs { BrowserTab, becomes_true, css, wait }
+import test_tabs { BrowserTab, becomes_true, css, open_tab, wait }
 import ./app { figures, open_after, send }
 
 with test_tabs
@@ -39,6 +39,16 @@ test "the results set the two parades side by side" {
   expect track(tab, "Your parade") == "DUCK a r g DEN"
   expect track(tab, "The better parade") == "DUCK GARDEN"
   expect comparison(tab) == "The same ants could deliver 3 more leaves, for 36 points to your 9."
+}
+
+test "a better parade may have a word that no line is made from" {
+  tab = open_tab("/?parade=28489")  // FRARMJ
+  for label in ["Drop a leaf", "Drop a leaf", "Drop a leaf", "Finish", "Finish it"] {
+    tab.click(label)
+  }
+
+  expect track(tab, "Your parade") == "f r a"
+  expect track(tab, "The better parade") == "FAR"
 }
 
 test "there's no replay if nothing was better" {
