@@ -36,8 +36,24 @@ Where the brief was silent, these were decided:
   its position in the run, up to five. Any dropped leaf breaks the run.
 - The line never runs out. A parade ends once ten or more leaves are dropped, or when you finish it.
 - A better parade sends exactly the same ants, and delivers more leaves, or as many for more points.
-- The word list was written for this game. It has about 12,900 words with their endings, so it lacks
-  some that a dictionary has.
+
+## The word list
+
+The list was written for this game, and has 27,701 words, counting their endings. It's meant to hold
+everyday English, with each verb's past forms and each noun's plural. Rarer words may be missing. It
+takes no names, abbreviations or slurs. Since a hint can offer any listed word, it also leaves out
+obscene words, unless they have an ordinary meaning too.
+
+Its coverage is checked against about 3,000 forms in site/src/words/checks, which were gathered
+apart from the list: everyday words by topic, and English's irregular verbs and plurals. The tests
+require each to be listed, and on generated parades, to be accepted and counted whenever the ants
+can spell it. That's a sample, so it can't show that no everyday word is missing.
+
+To add a word, put it in each file of site/src/words that gives it endings that it should have.
+Irregular forms follow their word, as in `ride/rode/ridden`. Two things must always hold:
+
+- planted.txt stays as it is, since every numbered parade is made from it.
+- No word leaves the list, since a saved parade is replayed through it.
 
 ## What's proved
 
@@ -62,6 +78,8 @@ scout's moves are played through the rules, and thrown away unless they pass.
 - Against brute force, on short lines: that two words which can be spelled together without a drop
   can also be played one at a time without one, and that no parade beats the scout's.
 - That a line has a way through with no drops, on twenty parades. Lines are made by shuffling words.
+- The word list's coverage, as above, and that it still has the 12,884 words that it began with.
+- That parades keep their ants, by checksums of planted.txt and of 20,000 ants in four parades.
 - Points, runs, hints, the count of words that fit, and the reasons given for a refusal.
 - The page: its figures, keys, taps, replay and saving, and sample pixels of the leaves, the badges
   and the garden. The rest of the picture was checked by eye, and nobody has listened to the sound.
