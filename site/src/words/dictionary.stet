@@ -15,7 +15,16 @@ const planted_text: Str = embed "planted.txt"
 // The familiar words that the line of ants is made from. Any edit changes every numbered parade.
 pub const planted: List<Text> = planted_text.words().list().map(word => "{word}")
 
-pub const all: List<Text> = every_form()
+// The build stops unless the list meets these conditions, so proofs can rely on them.
+type WordList = List<Text> where it.all(is_playable_size) and is_in_order(it)
+
+fn is_playable_size(word: Text) -> Bool { shortest <= word.size <= longest }
+
+fn is_in_order(words: [Text]) -> Bool {
+  every i in 1..words.size { words[i - 1] < words[i] }
+}
+
+pub const all: WordList = every_form()
 
 // A word and its irregular forms, written as "ride/rode/ridden". One without them stops the build.
 type Family = List<Text> where it.size >= 2
@@ -49,8 +58,47 @@ fn every_form() -> List<Text> {
 pub type Entry = word | start_of_word | nothing
 
 pub fn look_up(text: Str) -> Entry {
-  next = all.get(all.partition_point(word => word < text)) else return :nothing
+  claim (result == :word) == all.has(text)
+  claim (result == :nothing) == not all.any(word => word.starts_with(text))
+
+  at = all.partition_point(word => word < text)
+  proof next_word_decides(all, text, at)
+  next = all.get(at) else return :nothing
   if next == text { :word } else if next.starts_with(text) { :start_of_word } else { :nothing }
 }
 
-pub fn has(word: Str) -> Bool { look_up(word) == :word }
+pub fn has(word: Str) -> Bool {
+  claim result == all.has(word)
+  claim if result { 3 <= word.size <= 8 }
+
+  look_up(word) == :word
+}
+
+// In alphabetical order, the words that begin with some text come straight after it.
+proof fn next_word_decides(words: [Text], text: Str, at: Int) {
+  require is_in_order(words) and 0 <= at <= words.size
+  require (at == 0 or words[at - 1] < text) and (at == words.size or text <= words[at])
+  claim words.has(text) == (at < words.size and words[at] == text)
+  claim words.any(word => word.starts_with(text))
+    == (at < words.size and words[at].starts_with(text))
+
+  prove every j in 0..words.size {
+    every i in 0..j { words[i] < words[j] }
+  }
+
+  prove every i in 0..words.size { (words[i] < text) == (i < at) }
+  prove every i in 0..words.size {
+    if words[i].starts_with(text) { i >= at and words[at].starts_with(text) }
+  } by {
+    beginnings_are_together(text, words[min(at, i)], words[i])
+  }
+}
+
+proof fn beginnings_are_together(text: [u8], between: [u8], word: [u8]) {
+  claim if word.starts_with(text) { text <= word }
+  claim if word.starts_with(text) and text <= between <= word { between.starts_with(text) }
+
+  if text.size > 0 and between.size > 0 and word.size > 0 {
+    beginnings_are_together(text[1..], between[1..], word[1..])
+  }
+}
