@@ -8,7 +8,7 @@ import ../words/dictionary
 pub const drop_limit = 10
 
 // Letters are settled this far ahead, which is more than a word can reach or a screen can show.
-const lookahead = 64
+pub const lookahead = 64
 
 pub type Move = word(Text) | drop
 pub type Refusal = game_over | not_a_word | out_of_reach
@@ -40,6 +40,9 @@ pub type Game {
   leaves: Leaves,
   was_ended: Bool,
 }
+  // The letters are always settled far ahead of the line, and a settled letter never changes.
+  claim @letters().size >= @parade.line.gone + lookahead
+  claim every method { @letters().starts_with((old self).letters()) }
 
 // Games that have the same number have the same ants.
 pub fn Game.new(number: Int) -> Game {
@@ -78,7 +81,7 @@ pub fn Game.moves_shared_with(self, other: Game) -> Int {
 
 // Says what a move would come to, without making it.
 pub fn Game.preview(self, move: Move) -> Turn {
-  claim succeeds == @allows(move)
+  claim succeeds == @allows(move, @letters())
 
   if @is_over() { fail Refusal.game_over }
   :word(word) = move else return Turn.of_drop(@parade.line.first)
@@ -88,7 +91,14 @@ pub fn Game.preview(self, move: Move) -> Turn {
 }
 
 pub fn Game.play(edit self, move: Move) {
-  claim succeeds == (old self).allows(move)
+  // A move is judged as if the whole endless line were known, however that goes on.
+  claim succeeds == (old self).allows(move, (old self).letters())
+  claim every further: List<u8> {
+    if further.starts_with((old self).letters()) { succeeds == (old self).allows(move, further) }
+  } by {
+    enough_is_settled(old self, move, further)
+  }
+
   claim if fails { identical(self, old self) }
 
   // The ants that join the parade are a legal shuffle for the word, behind those that have gone.
@@ -117,12 +127,28 @@ pub fn Game.play(edit self, move: Move) {
 
 // Until the game is over, a leaf can always be dropped, and a listed word is accepted exactly when
 // some assignment of ants makes it legal.
-pub spec fn Game.allows(self, move: Move) -> Bool {
+pub spec fn Game.allows(self, move: Move, letters: [u8]) -> Bool {
   line = @parade.line
-  not @is_over() and match move {
+  not @was_ended and @parade.dropped < 10 and match move {
     :drop => true
-    :word(word) => dictionary.has(word) and any steps: List<Step> {
-      shuffle.is_legal(steps, word, line, @letters(), shuffle.stragglers_of(line))
+    :word(word) => dictionary.all.has(word) and any steps: List<Step> {
+      shuffle.is_legal(steps, word, line, letters, shuffle.stragglers_of(line))
+    }
+  }
+}
+
+proof fn enough_is_settled(game: Game, move: Move, further: [u8]) {
+  require further.starts_with(game.letters())
+  claim game.allows(move, further) == game.allows(move, game.letters())
+
+  if move is :word(word) and dictionary.has(word) {
+    line = game.parade.line
+    stragglers = shuffle.stragglers_of(line)
+    prove every steps: List<Step> {
+      shuffle.is_legal(steps, word, line, further, stragglers)
+        == shuffle.is_legal(steps, word, line, game.letters(), stragglers)
+    } by {
+      shuffle.far_letters_are_ignored(steps, word, line, game.letters(), further, stragglers)
     }
   }
 }

@@ -8,6 +8,9 @@ import ../words/dictionary
 const gentle_start = 16
 
 pub type Leaves { rng: random.Rng, letters: List<u8>, unlettered: Line }
+  // Once an ant's letter is settled, it never changes.
+  claim every method { @known().starts_with((old self).known()) }
+  claim every ant: Int { ant < @letters.size or @unlettered.is_waiting(ant) }
 
 pub fn Leaves.new(seed: Int) -> Leaves {
   Leaves { rng: random.new(seed), letters: [], unlettered: Line() }
@@ -17,6 +20,8 @@ pub fn Leaves.new(seed: Int) -> Leaves {
 pub fn Leaves.known(self) -> [u8] { @letters[..@unlettered.first] }
 
 pub fn Leaves.extend_to(edit self, count: Int) {
+  claim @known().size >= count
+
   while @unlettered.first < count {
     word = dictionary.planted[@rng.below(dictionary.planted.size)]
     for letter in word.bytes { @hand_out(letter) }

@@ -96,3 +96,35 @@ fn openings(line: Line) -> List<Step> {
     Step { ant: line.ant_at(2), has_leaf: false },
   ]
 }
+
+// A word fills a place for each letter, and each straggler's place is within two of its own, so the
+// letters that are further down the line make no difference to what's legal.
+pub proof fn far_letters_are_ignored(
+  steps: [Step],
+  word: [u8],
+  line: Line,
+  near: [u8],
+  further: [u8],
+  stragglers: [Int],
+) {
+  require further.starts_with(near)
+  require line.gone + word.size + 2 <= near.size
+  require every ant in stragglers { ant + word.size + 5 <= near.size }
+  claim is_legal(steps, word, line, further, stragglers)
+    == is_legal(steps, word, line, near, stragglers)
+
+  if steps.first() is some(step)
+      and word.size > 0
+      and line.can_send(step.ant)
+      and (step.has_leaf or stragglers.has(step.ant)) {
+    unspelled = if step.has_leaf { word[1..] } else { word }
+    far_letters_are_ignored(
+      steps[1..],
+      unspelled,
+      line.without(step.ant),
+      near,
+      further,
+      stragglers,
+    )
+  }
+}
