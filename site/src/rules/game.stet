@@ -16,6 +16,19 @@ pub type Refusal = game_over | not_a_word | out_of_reach
 // A move and its outcome. `streak` counts the words in the unbroken run that it leaves.
 pub data Turn { move: Move, steps: List<Step>, points: Int, streak: Int }
 
+// A word delivers a leaf for each of its letters, and a drop delivers none.
+pub spec fn Move.leaves(self) -> Int {
+  if self is :word(word) { word.size } else { 0 }
+}
+
+// A word's ants spell it, and a drop is one ant without its leaf.
+pub spec fn Turn.matches_its_move(self, letters: [u8]) -> Bool {
+  match @move {
+    :word(word) => shuffle.spells(@steps, word, letters)
+    :drop => @steps.size == 1 and not @steps[0].has_leaf
+  }
+}
+
 pub fn Turn.dropped(self) -> Int { shuffle.drop_count(@steps) }
 
 // A word that makes a straggler drop its leaf breaks the run, and is the first of a new one.
@@ -43,9 +56,17 @@ pub type Game {
   // The letters are always settled far ahead of the line, and a settled letter never changes.
   claim @letters().size >= @parade.line.gone + lookahead
   claim every method { @letters().starts_with((old self).letters()) }
+  // The turns hold just the ants of the parade, in order, and one that's been made never changes.
+  claim @parade.steps == @turns.flat_map(turn => turn.steps)
+  claim every turn in @turns { turn.matches_its_move(@letters()) }
+  claim @parade.delivered == @turns.sum(turn => turn.move.leaves())
+  claim @parade.dropped == @turns.sum(turn => turn.steps.size - turn.move.leaves())
+  claim every method { @number == old @number and @turns.starts_with(old @turns) }
 
 // Games that have the same number have the same ants.
 pub fn Game.new(number: Int) -> Game {
+  claim result.number == number and result.turns.is_empty() and not result.is_over()
+
   var leaves = Leaves(number)
   leaves.extend_to(lookahead)
   Game { number, parade: Parade(), turns: [], leaves, was_ended: false }
@@ -56,7 +77,12 @@ pub fn Game.moves(self) -> List<Move> { @turns.map(turn => turn.move) }
 pub fn Game.score(self) -> Int { @turns.sum(turn => turn.points) }
 pub fn Game.streak(self) -> Int { @turns.last()?.streak else 0 }
 pub fn Game.is_over(self) -> Bool { @was_ended or @parade.dropped >= drop_limit }
-pub fn Game.end(edit self) { @was_ended = true }
+
+pub fn Game.end(edit self) {
+  claim identical(self, Game { ..old self, was_ended: true })
+
+  @was_ended = true
+}
 
 // Returns the words of each unbroken run.
 pub fn Game.runs(self) -> List<List<Text>> {
@@ -82,11 +108,20 @@ pub fn Game.moves_shared_with(self, other: Game) -> Int {
 // Says what a move would come to, without making it.
 pub fn Game.preview(self, move: Move) -> Turn {
   claim succeeds == @allows(move, @letters())
+  claim if succeeds { result.move == move and result.matches_its_move(@letters()) }
+  claim if succeeds { result.steps.count(step => step.has_leaf) == move.leaves() }
 
   if @is_over() { fail Refusal.game_over }
   :word(word) = move else return Turn.of_drop(@parade.line.first)
   if not dictionary.has(word) { fail Refusal.not_a_word }
   steps = shuffle.arrange(word, @parade.line, @letters()) else fail Refusal.out_of_reach
+  proof shuffle.legal_shuffles_spell(
+    steps,
+    word,
+    @parade.line,
+    @letters(),
+    shuffle.stragglers_of(@parade.line),
+  )
   Turn.of_word(word, steps, @streak())
 }
 
@@ -114,6 +149,16 @@ pub fn Game.play(edit self, move: Move) {
     )
   }
 
+  // A drop sends just the front ant, without its leaf.
+  claim if succeeds and move == :drop {
+    @parade.steps == before.steps + [Step { ant: before.line.first, has_leaf: false }]
+  }
+
+  // The move is recorded as one more turn, which is the one that its preview showed.
+  claim if succeeds { @moves() == (old self).moves() + [move] }
+  claim if succeeds { @turns == old @turns + [(old self).preview(move)] }
+  claim @was_ended == old @was_ended
+
   turn = @preview(move)
   for sent, step in turn.steps {
     invariant @parade.steps == before.steps + turn.steps[..sent]
@@ -121,6 +166,7 @@ pub fn Game.play(edit self, move: Move) {
     @parade.send(step)
   }
 
+  prove @parade.steps[before.steps.size..] == turn.steps
   @turns.push(turn)
   @leaves.extend_to(@parade.line.gone + lookahead)
 }
@@ -155,7 +201,14 @@ proof fn enough_is_settled(game: Game, move: Move, further: [u8]) {
 
 // Plays the moves from the start, and fails if one of them is refused.
 pub fn Game.replayed(number: Int, moves: [Move]) -> Game {
+  claim if succeeds { result.number == number and result.moves() == moves }
+
   var game = Game(number)
-  for move in moves { game.play(move) }
+  for made, move in moves {
+    invariant game.number == number and game.moves() == moves[..made]
+
+    game.play(move)
+  }
+
   game
 }

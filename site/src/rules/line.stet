@@ -15,6 +15,12 @@ pub fn Line.is_waiting(self, ant: Int) -> Bool {
   ant == @first or ant == @second or ant >= @gone + reach
 }
 
+// The front ant is the earliest one that's still waiting, and it may always take the next place.
+pub proof fn first_is_in_front(line: Line, ant: Int) {
+  claim line.is_waiting(line.first) and line.can_send(line.first)
+  claim if line.is_waiting(ant) { line.first <= ant }
+}
+
 // Returns the ant that has `position` others waiting in front of it.
 pub fn Line.ant_at(self, position: Size) -> Int {
   match position {

@@ -24,6 +24,30 @@ pub spec fn is_legal(
     )
 }
 
+// The leaves that these steps deliver are the letters of the word, in order, and no others.
+pub spec fn spells(steps: [Step], word: [u8], letters: [u8]) -> Bool {
+  carriers = steps.filter(step => step.has_leaf)
+  carriers.size == word.size and every i, step in carriers { letters.get(step.ant) == word[i] }
+}
+
+pub proof fn legal_shuffles_spell(
+  steps: [Step],
+  word: [u8],
+  line: Line,
+  letters: [u8],
+  stragglers: [Int],
+) {
+  require is_legal(steps, word, line, letters, stragglers)
+
+  claim spells(steps, word, letters) and steps.count(step => step.has_leaf) == word.size
+  claim every step in steps { step.has_leaf or stragglers.has(step.ant) }
+
+  if steps.first() is some(step) {
+    unspelled = if step.has_leaf { word[1..] } else { word }
+    legal_shuffles_spell(steps[1..], unspelled, line.without(step.ant), letters, stragglers)
+  }
+}
+
 pub fn drop_count(steps: [Step]) -> Int { steps.count(step => not step.has_leaf) }
 
 pub fn line_after(steps: [Step], line: Line) -> Line {
