@@ -1,5 +1,6 @@
 // One game: the words and drops that a player has made, and what they came to.
 import ./leaves { Leaves }
+import ./line { Line }
 import ./parade { Parade, Step }
 import ./scoring
 import ./shuffle
@@ -110,18 +111,14 @@ pub fn Game.preview(self, move: Move) -> Turn {
   claim succeeds == @allows(move, @letters())
   claim if succeeds { result.move == move and result.matches_its_move(@letters()) }
   claim if succeeds { result.steps.count(step => step.has_leaf) == move.leaves() }
+  claim if succeeds and move is :word(word) { @is_legal(result.steps, word, @letters()) }
+  claim if succeeds and move != :drop { settles_stragglers(result.steps, @parade.line) }
 
   if @is_over() { fail Refusal.game_over }
   :word(word) = move else return Turn.of_drop(@parade.line.first)
   if not dictionary.has(word) { fail Refusal.not_a_word }
   steps = shuffle.arrange(word, @parade.line, @letters()) else fail Refusal.out_of_reach
-  proof shuffle.legal_shuffles_spell(
-    steps,
-    word,
-    @parade.line,
-    @letters(),
-    shuffle.stragglers_of(@parade.line),
-  )
+  proof legal_words_keep_the_rules(self, steps, word)
   Turn.of_word(word, steps, @streak())
 }
 
@@ -140,14 +137,18 @@ pub fn Game.play(edit self, move: Move) {
   spec before = old @parade
   claim @parade.steps[..before.steps.size] == before.steps
   claim if succeeds and move is :word(word) {
-    shuffle.is_legal(
-      @parade.steps[before.steps.size..],
-      word,
-      before.line,
-      (old self).letters(),
-      shuffle.stragglers_of(before.line),
-    )
+    (old self).is_legal(@sent_since(before), word, (old self).letters())
   }
+
+  // No other assignment would have dropped fewer leaves, or as few with earlier ants.
+  claim every other: List<Step> {
+    if succeeds and move is :word(word) and (old self).is_legal(other, word, (old self).letters()) {
+      shuffle.is_preferred(@sent_since(before), other)
+        and @parade.dropped - before.dropped <= other.count(step => not step.has_leaf)
+    }
+  }
+
+  claim if succeeds and move != :drop { settles_stragglers(@sent_since(before), before.line) }
 
   // A drop sends just the front ant, without its leaf.
   claim if succeeds and move == :drop {
@@ -166,21 +167,51 @@ pub fn Game.play(edit self, move: Move) {
     @parade.send(step)
   }
 
-  prove @parade.steps[before.steps.size..] == turn.steps
   @turns.push(turn)
   @leaves.extend_to(@parade.line.gone + lookahead)
+  prove @sent_since(before) == (old self).preview(move).steps
 }
 
 // Until the game is over, a leaf can always be dropped, and a listed word is accepted exactly when
 // some assignment of ants makes it legal.
 pub spec fn Game.allows(self, move: Move, letters: [u8]) -> Bool {
-  line = @parade.line
   not @was_ended and @parade.dropped < 10 and match move {
     :drop => true
-    :word(word) => dictionary.all.has(word) and any steps: List<Step> {
-      shuffle.is_legal(steps, word, line, letters, shuffle.stragglers_of(line))
-    }
+    :word(word) => dictionary.all.has(word)
+      and any steps: List<Step> { @is_legal(steps, word, letters) }
   }
+}
+
+pub spec fn Game.is_legal(self, steps: [Step], word: [u8], letters: [u8]) -> Bool {
+  shuffle.is_legal(steps, word, @parade.line, letters, shuffle.stragglers_of(@parade.line))
+}
+
+// Each ant that was passed over joins the word or drops its leaf, and no other ant drops one.
+pub spec fn settles_stragglers(steps: [Step], line: Line) -> Bool {
+  (every ant: Int {
+    if line.is_passed_over(ant) { steps.any(step => step.ant == ant) }
+  }) and every step in steps { step.has_leaf or line.is_passed_over(step.ant) }
+}
+
+// Even the shortest word fills three places, which is as long as a straggler can wait.
+proof fn legal_words_keep_the_rules(game: Game, steps: [Step], word: [u8]) {
+  require game.is_legal(steps, word, game.letters()) and word.size >= 3
+  claim shuffle.spells(steps, word, game.letters())
+  claim steps.count(step => step.has_leaf) == word.size
+  claim settles_stragglers(steps, game.parade.line)
+
+  line = game.parade.line
+  stragglers = shuffle.stragglers_of(line)
+  shuffle.legal_shuffles_spell(steps, word, line, game.letters(), stragglers)
+  prove every ant: Int {
+    if line.is_passed_over(ant) { steps.any(step => step.ant == ant) }
+  } by {
+    shuffle.legal_shuffles_strand_nobody(steps, word, line, game.letters(), stragglers, ant)
+  }
+}
+
+pub spec fn Game.sent_since(self, before: Parade) -> [Step] {
+  @parade.steps[min(before.steps.size, @parade.steps.size)..]
 }
 
 proof fn enough_is_settled(game: Game, move: Move, further: [u8]) {

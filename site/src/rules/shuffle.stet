@@ -48,7 +48,48 @@ pub proof fn legal_shuffles_spell(
   }
 }
 
+// A legal shuffle sends every ant whose last possible place it fills.
+pub proof fn legal_shuffles_strand_nobody(
+  steps: [Step],
+  word: [u8],
+  line: Line,
+  letters: [u8],
+  stragglers: [Int],
+  ant: Int,
+) {
+  require is_legal(steps, word, line, letters, stragglers)
+  require line.is_waiting(ant) and ant + 2 < line.gone + steps.size
+  require line.gone + steps.size + 2 < Int.max_value()  // So that counting places can't overflow.
+  claim steps.any(step => step.ant == ant)
+
+  if steps.first() is some(step) and step.ant != ant {
+    unspelled = if step.has_leaf { word[1..] } else { word }
+    legal_shuffles_strand_nobody(
+      steps[1..],
+      unspelled,
+      line.without(step.ant),
+      letters,
+      stragglers,
+      ant,
+    )
+  }
+}
+
 pub fn drop_count(steps: [Step]) -> Int { steps.count(step => not step.has_leaf) }
+
+// The shuffle that drops fewer leaves is preferred. A tie is settled at the first step that
+// differs, for the earlier ant, or for the one that keeps its leaf.
+pub spec fn is_preferred(steps: [Step], other: [Step]) -> Bool {
+  drops = steps.count(step => not step.has_leaf)
+  other_drops = other.count(step => not step.has_leaf)
+  drops < other_drops or (drops == other_drops and is_no_later(steps, other))
+}
+
+spec fn is_no_later(steps: [Step], other: [Step]) -> Bool {
+  if steps.is_empty() or other.is_empty() { return true }
+  if steps[0] == other[0] { return is_no_later(steps[1..], other[1..]) }
+  steps[0].ant < other[0].ant or (steps[0].ant == other[0].ant and steps[0].has_leaf)
+}
 
 pub fn line_after(steps: [Step], line: Line) -> Line {
   var rest = line
@@ -68,7 +109,7 @@ pub fn arrange(word: [u8], line: Line, letters: [u8]) -> List<Step>? {
   claim if result is some(steps) { is_legal(steps, word, line, letters, stragglers) }
   claim every other: List<Step> {
     if is_legal(other, word, line, letters, stragglers) {
-      result is some(steps) and drop_count(steps) <= drop_count(other)
+      result is some(steps) and is_preferred(steps, other)
     }
   }
 
@@ -79,7 +120,7 @@ fn search(word: [u8], line: Line, letters: [u8], stragglers: [Int]) -> List<Step
   claim if result is some(steps) { is_legal(steps, word, line, letters, stragglers) }
   claim every other: List<Step> {
     if is_legal(other, word, line, letters, stragglers) {
-      result is some(steps) and drop_count(steps) <= drop_count(other)
+      result is some(steps) and is_preferred(steps, other)
     }
   }
 
@@ -89,9 +130,10 @@ fn search(word: [u8], line: Line, letters: [u8], stragglers: [Int]) -> List<Step
   var best: List<Step>? = none
   choices = openings(line)
   for tried, step in choices {
+    invariant if best is some(found) { found.size > 0 and choices[..tried].has(found[0]) }
     invariant every other: List<Step> {
       if is_legal(other, word, line, letters, stragglers) and choices[..tried].has(other[0]) {
-        best is some(found) and drop_count(found) <= drop_count(other)
+        best is some(found) and is_preferred(found, other)
       }
     }
 
