@@ -30,6 +30,14 @@ pub spec fn Turn.matches_its_move(self, letters: [u8]) -> Bool {
   }
 }
 
+// A word's `streak` is its position in its run, and any dropped leaf breaks the run before it. A
+// word of n letters scores n(n − 1)/2 times that position, up to five.
+pub spec fn Turn.is_scored_after(self, streak: Int) -> Bool {
+  :word(word) = @move else return @points == 0 and @streak == 0
+  position = if @steps.all(step => step.has_leaf) { streak + 1 } else { 1 }
+  @streak == position and @points == word.size * (word.size - 1) / 2 * min(position, 5)
+}
+
 pub fn Turn.dropped(self) -> Int { shuffle.drop_count(@steps) }
 
 // A word that makes a straggler drop its leaf breaks the run, and is the first of a new one.
@@ -62,11 +70,17 @@ pub type Game {
   claim every turn in @turns { turn.matches_its_move(@letters()) }
   claim @parade.delivered == @turns.sum(turn => turn.move.leaves())
   claim @parade.dropped == @turns.sum(turn => turn.steps.size - turn.move.leaves())
+  // Each turn is scored by the rules, and none loses points.
+  claim every i, turn in @turns {
+    turn.is_scored_after(if i == 0 { 0 } else { @turns[i - 1].streak })
+  }
+  claim every turn in @turns { turn.points >= 0 and turn.streak >= 0 }
   claim every method { @number == old @number and @turns.starts_with(old @turns) }
 
 // Games that have the same number have the same ants.
 pub fn Game.new(number: Int) -> Game {
-  claim result.number == number and result.turns.is_empty() and not result.is_over()
+  claim result.number == number and result.turns.is_empty()
+  claim result.score() == 0 and not result.is_over()
 
   var leaves = Leaves(number)
   leaves.extend_to(lookahead)
@@ -87,8 +101,23 @@ pub fn Game.end(edit self) {
 
 // Returns the words of each unbroken run.
 pub fn Game.runs(self) -> List<List<Text>> {
+  // Every word is there, in order, at the position in its run that it was scored for.
+  claim result.flat_map(run => run) == @turns.flat_map(turn => turn.words())
+  claim result.flat_map(positions) == @turns.flat_map(turn => turn.positions())
+
+  // The garden grows by a leaf for each letter, so it has just the leaves that were delivered.
+  claim result.sum(run => run.sum(word => word.size)) == @parade.delivered
+
   var runs = List<List<Text>>()
-  for turn in @turns {
+  for done, turn in @turns {
+    invariant runs.flat_map(run => run) == @turns[..done].flat_map(turn => turn.words())
+    invariant runs.flat_map(positions) == @turns[..done].flat_map(turn => turn.positions())
+    invariant runs.sum(run => run.sum(word => word.size))
+      == @turns[..done].sum(turn => turn.move.leaves())
+    invariant if done > 0 and @turns[done - 1].streak > 0 {
+      runs.last()?.size == @turns[done - 1].streak
+    }
+
     :word(word) = turn.move else continue
     if turn.streak == 1 { runs.push([]) }
     runs[runs.size - 1].push(word)
@@ -96,6 +125,16 @@ pub fn Game.runs(self) -> List<List<Text>> {
 
   runs
 }
+
+spec fn Turn.words(self) -> [Text] {
+  if @move is :word(word) { [word] } else { [] }
+}
+
+spec fn Turn.positions(self) -> [Int] {
+  if @move is :word(_) { [@streak] } else { [] }
+}
+
+spec fn positions(run: List<Text>) -> [Int] { range_list(1, run.size + 1) }
 
 // Counts the moves that two games make alike before they first differ.
 pub fn Game.moves_shared_with(self, other: Game) -> Int {
@@ -111,6 +150,10 @@ pub fn Game.preview(self, move: Move) -> Turn {
   claim succeeds == @allows(move, @letters())
   claim if succeeds { result.move == move and result.matches_its_move(@letters()) }
   claim if succeeds { result.steps.count(step => step.has_leaf) == move.leaves() }
+  claim if succeeds {
+    result.is_scored_after(@streak()) and result.points >= 0 and result.streak >= 0
+  }
+
   claim if succeeds and move is :word(word) { @is_legal(result.steps, word, @letters()) }
   claim if succeeds and move != :drop { settles_stragglers(result.steps, @parade.line) }
 
@@ -158,6 +201,10 @@ pub fn Game.play(edit self, move: Move) {
   // The move is recorded as one more turn, which is the one that its preview showed.
   claim if succeeds { @moves() == (old self).moves() + [move] }
   claim if succeeds { @turns == old @turns + [(old self).preview(move)] }
+  claim if succeeds {
+    @score() == (old self).score() + (old self).preview(move).points
+  }
+
   claim @was_ended == old @was_ended
 
   turn = @preview(move)
