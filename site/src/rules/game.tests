@@ -1,7 +1,14 @@
 // Parade 11 begins DUCKARGDENSUNRIEISEF. In a script, a minus drops a leaf.
-pub fn played(script: Str) -> Game {
+pub fn played(script: Str, number: Int = 11) -> Game {
   moves = script.words().list().map(word => if word == "-" { Move.drop } else { Move.word(word) })
-  Game.replayed(11, moves)
+  Game.replayed(number, moves)
+}
+
+// A game whose line begins with these letters, which no parade's number need bring.
+pub fn with_letters(letters: [u8]) -> Game {
+  var supply = leaves.beginning_with(letters)
+  supply.extend_to(lookahead)
+  Game { ..Game(0), leaves: supply }
 }
 
 test "a parade's number keeps its letters, since links and saved games rely on them" {

@@ -1,5 +1,12 @@
 import crc
 
+// A supply that begins with these letters, and then goes on as usual.
+pub fn beginning_with(letters: [u8]) -> Leaves {
+  var unlettered = Line()
+  for ant in 0..letters.size { unlettered = unlettered.without(ant) }
+  Leaves { rng: random.new(0), letters, unlettered }
+}
+
 test "a seed gives the same letters, however many are asked for at a time" (seed: u16, early: u8) {
   var at_once = Leaves(seed), in_two_goes = Leaves(seed)
   at_once.extend_to(300)

@@ -1,6 +1,6 @@
 // Searches the line for words, and for the best way through it. The scout only proposes moves, and
 // a parade that it finds is played through the game's own rules before anyone sees it.
-import ./game { Game, Move, Turn }
+import ./game { Game, Move, Turn, drop_limit }
 import ./line { Line }
 import ./parade { Step }
 import ./scoring
@@ -58,8 +58,15 @@ fn Route.then(self, index: Int, turn: Turn) -> Route {
 }
 
 // Returns the best route from `start` to every line that's at most `distance` places further on.
-// Each place has only six possible lines, so the work grows in step with the distance.
-fn explore(start: Game, letters: [u8], distance: Int) -> List<Route> {
+// Each place has only six possible lines, so the work grows in step with the distance. A route ends
+// once it has dropped `last_drop` leaves. A hint sets no such limit, since it has to find some
+// route.
+fn explore(
+  start: Game,
+  letters: [u8],
+  distance: Int,
+  last_drop: Int = Int.max_value(),
+) -> List<Route> {
   origin = Route { line: start.parade.line, streak: start.streak() }
   var arrivals = List.filled(distance + 1, List<Route>())
   arrivals[0].push(origin)
@@ -68,14 +75,15 @@ fn explore(start: Game, letters: [u8], distance: Int) -> List<Route> {
   for place in 0..=distance {
     var fits_by_line = Map<Line, List<Fit>>()
     for route in best_of_each_kind(arrivals[place]) {
+      index = routes.size
+      routes.push(route)
+      if route.dropped >= last_drop { continue }
       if not fits_by_line.has(route.line) { fits_by_line[route.line] = fits(route.line, letters) }
       for turn in turns_from(route, fits_by_line[route.line]) {
         if edit arrivals.get(place + turn.steps.size) is some(there) {
-          there.push(route.then(routes.size, turn))
+          there.push(route.then(index, turn))
         }
       }
-
-      routes.push(route)
     }
   }
 
@@ -116,6 +124,10 @@ pub fn hint(game: Game) -> Move {
   best_moves(explore(game, game.letters(), hint_range), line => line.gone > far_enough)[0]
 }
 
+fn best_way_to(goal: Line, start: Game, letters: [u8]) -> List<Move> {
+  best_moves(explore(start, letters, goal.gone, last_drop: drop_limit), line => line == goal)
+}
+
 // A better parade sends the very same ants, and drops fewer leaves, or as few for more points.
 pub fn better_parade(game: Game) -> Game? {
   claim if result is some(found) { found.parade.line == game.parade.line }
@@ -126,7 +138,7 @@ pub fn better_parade(game: Game) -> Game? {
   }
 
   goal = game.parade.line
-  moves = best_moves(explore(Game(game.number), game.letters(), goal.gone), line => line == goal)
+  moves = best_way_to(goal, Game(game.number), game.letters())
   rival = Game.replayed(game.number, moves) catch _ { return none }
   is_better = (rival.parade.dropped, -rival.score()) < (game.parade.dropped, -game.score())
   if is_better and rival.parade.line == goal { rival } else { none }

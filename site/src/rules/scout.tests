@@ -1,4 +1,4 @@
-import ./game { played }
+import ./game { played, with_letters }
 import ./leaves
 import ../words/coverage
 
@@ -58,6 +58,91 @@ test "no parade beats the one that the scout finds" (number: u16, choices: [u8; 
   best = better_parade(current) else current
   expect best_by_brute_force(Game(number), current.parade.line)
     == (best.parade.dropped, -best.score())
+}
+
+fn rank_of(current: Game) -> (Int, Int) { (current.parade.dropped, -current.score()) }
+
+// Returns the lowest rank that reaches each line within `places`, and with at most `drops`. It
+// plays every move by the game's own rules, and takes neither of the scout's shortcuts: a game only
+// gives way to one with more points and the very same line, streak and count of drops.
+fn best_ranks(start: Game, places: Int, drops: Int) -> Map<Line, (Int, Int)> {
+  var games = List.filled(places + 1, Map<(Line, Int, Int), Game>())
+  games[0][(start.parade.line, 0, 0)] = start
+
+  var ranks = Map<Line, (Int, Int)>()
+  for place in 0..=places {
+    for current in games[place].values() {
+      edit rank = ranks.get_or_insert(current.parade.line, rank_of(current))
+      if rank_of(current) < rank { rank = rank_of(current) }
+      if current.is_over() { continue }
+      for move in moves_in(current) {
+        var next = copy current
+        next.play(move)
+        (line, dropped) = (next.parade.line, next.parade.dropped)
+        if line.gone > places or dropped > drops { continue }
+        edit kept = games[line.gone].get_or_insert((line, next.streak(), dropped), next)
+        if next.score() > kept.score() { kept = next }
+      }
+    }
+  }
+
+  ranks
+}
+
+// Checks that nothing beats the parade that the page would show as the best, and returns it.
+fn unbeaten_rival(current: Game) -> Game {
+  best = better_parade(current) else current
+  goal = current.parade.line
+  expect best_ranks(Game(current.number), goal.gone, best.parade.dropped).get(goal) == rank_of(best)
+  expect best.letters() == current.letters()
+  best
+}
+
+test "no parade beats the scout's after a long game" (number: u16, choices: [u8; 20]) {
+  _ = unbeaten_rival(wander(number, choices))
+}
+
+test "no parade beats the scout's when its run goes past the top bonus" {
+  number = each(1..=8)
+  var current = Game(number)
+  for _ in 0..8 { current.play(hint(current)) }
+  while not current.is_over() { current.play(:drop) }
+  expect unbeaten_rival(current).turns.any(turn => turn.streak > 5)
+}
+
+// Checks the scout's way to every line that a game can reach within `places`. Returns the most
+// leaves that one of them has to drop.
+fn check_every_way(start: Game, letters: [u8], places: Int) -> Int {
+  ranks = best_ranks(start, places, Int.max_value())
+  for goal, rank in ranks {
+    var rival = copy start
+    for move in best_way_to(goal, start, letters) { rival.play(move) }
+    expect (rival.parade.line, rank_of(rival)) == (goal, rank)
+  }
+
+  ranks.values().map(rank => rank.0).max() else 0
+}
+
+// In their first 150 places, no other parades have a line that takes so many drops to reach.
+test "the scout finds the best way, even where that drops nine or ten leaves" {
+  (number, places, drops) = each((79621, 15, 9), (46520, 30, 9), (33345, 61, 10))
+  var supply = leaves.Leaves(number)
+  supply.extend_to(places + 64)
+  expect check_every_way(Game(number), supply.known(), places) == drops
+}
+
+test "the scout finds the best way after a stretch that has no words" (number: u16) {
+  start = with_letters(concat(["q".repeat(each(7, 8, 9)), Game(number).letters()]))
+  _ = check_every_way(start, start.letters(), 24)
+}
+
+// Either T can spell TOM, but dropping the first one would end the game before the word.
+test "the scout's way doesn't go on after the tenth drop" {
+  start = with_letters("qqqqqqqqqttrom")
+  moves = List.filled(9, Move.drop) + [Move.word("tom"), Move.drop]
+  var current = copy start
+  for move in moves { current.play(move) }
+  expect best_way_to(current.parade.line, start, start.letters()) == moves
 }
 
 test "a better parade saves the leaves that were dropped" {
