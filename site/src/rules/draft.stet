@@ -37,8 +37,17 @@ pub fn tidy(typed: Str) -> Text {
 }
 
 pub fn Draft.new(game: Game, text: Str) -> Draft {
+  // A word that's offered is accepted, for the ants that are lined up and the points that are
+  // shown.
+  claim if result.verdict is :ready(turn) {
+    game.preview(:word(text)) returns sent and turn == sent and result.steps == sent.steps
+  }
+
   var steps = List<Step>(), spelled = 0
   while spelled < text.size {
+    invariant spelled == 0
+      or shuffle.arrange(text[..spelled], game.parade.line, game.letters()) == steps
+
     steps = shuffle.arrange(text[..spelled + 1], game.parade.line, game.letters()) else break
     spelled += 1
   }

@@ -1,4 +1,5 @@
 import ./game { played }
+import ./scout { wander }
 
 expect tidy(" Du-ck 4é") == "duck"
 expect tidy("abcdefghij") == "abcdefgh"
@@ -44,4 +45,36 @@ test "an ant is only called too far if it would gain more than two" (number: u16
       else => continue
     }
   }
+}
+
+test "every word that fits is offered" (number: u16, choices: [u8; 5]) {
+  current = wander(number, choices)
+  if current.is_over() { return }
+  for fit in scout.fits(current.parade.line, current.letters()) {
+    expect Draft(current, fit.word).verdict == :ready(current.preview(:word(fit.word)))
+  }
+}
+
+test "each ant is shown once, within two places of its own, whatever is tapped" (
+  number: u16,
+  choices: [u8; 3],
+  taps: [u8; 10],
+) {
+  current = wander(number, choices)
+  gone = current.parade.steps.map(step => step.ant)
+  var word = Draft(current, "")
+  for tap in taps {
+    position = word.steps.size + Int(tap % 3)
+    word = Draft(current, tidy(word.after_tap(position, current.letters())))
+    ants = gone + word.lineup(20).map(standing => standing.ant)
+    expect ants.sorted() == List.filled_by(ants.size, ant => ant)
+    expect word.lineup(20).map(standing => standing.place) == List.filled_by(20, i => gone.size + i)
+    for place, ant in ants { expect (ant - place).abs() <= 2 }
+  }
+}
+
+// After DUCK and AGE, the line is RDNSUNRI, and the R is a straggler that has lost two places.
+test "a straggler is never given as the reason for a refusal" {
+  expect Draft(played("duck age"), "x").verdict == :missing('x')
+  expect Draft(played("duck age"), "i").verdict == :too_far(14, 6)
 }

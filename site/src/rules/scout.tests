@@ -3,7 +3,7 @@ import ./leaves
 import ../words/coverage
 
 // Plays a game in which each choice picks one of the words that fit, or a drop.
-fn wander(number: Int, choices: [u8]) -> Game {
+pub fn wander(number: Int, choices: [u8]) -> Game {
   var current = Game(number)
   for choice in choices {
     if current.is_over() { break }
@@ -160,6 +160,11 @@ test "every line has a way through that drops nothing" {
   supply.extend_to(240)
   expect explore(Game(0), supply.known(), 200)
     .any(route => route.line.gone > 192 and route.dropped == 0)
+}
+
+test "a hint is always a move that's accepted" (number: u16, choices: [u8; 8]) {
+  current = wander(number, choices)
+  if not current.is_over() { expect current.preview(hint(current)) succeeds }
 }
 
 test "following the hints keeps a run unbroken" {

@@ -1,3 +1,5 @@
+import random
+
 // Plays the words in turn, and shows which ants went. A minus marks one that dropped its leaf.
 fn order_for(letters: Str, words: [Str]) -> Text? {
   var line = Line(), shown = List<Text>()
@@ -69,4 +71,33 @@ test "two words that fit together without a drop also fit one at a time" {
       expect is_clean == can_assign(text, letters, [])
     }
   }
+}
+
+// Gives each place to an ant that's within two of it, as `picks` choose, without using Line at all.
+fn legal_order(picks: [u8]) -> List<Int> {
+  var order = List<Int>()
+  for place, pick in picks {
+    free = List.filled_by(5, i => place - 2 + i).filter(ant => ant >= 0 and not order.has(ant))
+    order.push(if free[0] == place - 2 { free[0] } else { free[Int(pick) % free.size] })
+  }
+
+  order
+}
+
+// With only two letters, nearly every word has a choice of ants, and could choose badly.
+test "many words that fit together without a drop also fit one at a time" (
+  line_bits: u32,
+  seed: u16,
+  sizes: [u8; 5],
+) {
+  letters = two_letter_text(line_bits, 32)
+  text = legal_order(random.new(seed).bytes(30)).map(ant => letters[ant]).utf8_lossy()
+  var words = List<Str>(), start = 0
+  for size in sizes {
+    end = start + 3 + Int(size % 4)
+    words.push(text[start..end])
+    start = end
+  }
+
+  expect order_for(letters, words) is some(order) and not order.has('-')
 }
