@@ -36,6 +36,13 @@ test "words deliver their leaves and build a run, which a drop breaks" {
   expect tab.value("Your word") == ""
 }
 
+test "the run bonus stops at five" {
+  tab = open_after("duck rag den sunrise")
+  expect figures(tab) == "105, ×5, 17, 0 of 10"
+  for word in ["fire", "daisy"] { send(tab, word) }
+  expect figures(tab) == "185, ×5, 26, 0 of 10"  // They score 6 × 5 and 10 × 5.
+}
+
 test "a refused word is explained, costs nothing and stays to be mended" {
   tab = open_after("duck")
   for (word, reason) in [

@@ -44,3 +44,11 @@ test "a hint may be a word that no line is made from" {
   tab.click("Hint (3)")
   expect tab.value("Your word") == "far"
 }
+
+test "a hint to drop a leaf is free" {
+  tab = open_after("duck garden sunrise - -")
+  tab.click("Hint (3)")
+  expect tab.is_visible("The scouts would drop a leaf here. That hint was free.")
+  expect tab.is_enabled("Hint (3)") and tab.value("Your word") == ""
+  expect figures(tab) == "99, ×1, 17, 2 of 10"
+}

@@ -26,6 +26,12 @@ test "the tenth dropped leaf ends the parade, and a stray Enter doesn't start an
   expect figures(tab) == "0, ×1, 0, 10"
 }
 
+test "no key or button makes a move once the parade is over" {
+  tab = finished("duck")
+  for key in ["r", "a", "g", "enter", "-", "?"] { tab.press(key) }
+  expect figures(tab) == "6, ×2, 4, 0" and not tab.is_visible("Drop a leaf")
+}
+
 test "a player who decides not to finish keeps their word" {
   tab = open_after("duck")
   tab.type("Your word", "gar")
@@ -39,6 +45,12 @@ test "the results set the two parades side by side" {
   expect track(tab, "Your parade") == "DUCK a r g DEN"
   expect track(tab, "The better parade") == "DUCK GARDEN"
   expect comparison(tab) == "The same ants could deliver 3 more leaves, for 36 points to your 9."
+}
+
+test "a better parade may deliver as many leaves, for more points" {
+  tab = finished("duck garden sun rise")
+  expect track(tab, "The better parade") == "DUCK RAG DEN SUNRISE"
+  expect comparison(tab) == "The same ants could deliver as many leaves, for 105 points to your 69."
 }
 
 test "a better parade may have a word that no line is made from" {

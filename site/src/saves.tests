@@ -59,3 +59,42 @@ test "the game goes on when storage is full" {
   send(tab, "garden")
   expect figures(tab) == "36, ×3, 10, 0 of 10"
 }
+
+test "a finished parade isn't the one that the plain address opens" {
+  tab = finished("duck garden")
+  tab.visit("/")
+  expect figures(tab) == "0, ×1, 0, 0 of 10" and not tab.is_visible("Parade 11 · Best: 36")
+}
+
+test "a link to a parade that doesn't exist opens the unfinished one" {
+  tab = open_after("duck")
+  for number in ["0", "100000", "-11", "leaf"] {
+    tab.visit("/?parade={number}")
+    expect tab.is_visible("Parade 11 · Best: 6")
+  }
+
+  tab.visit("/?parade=99999")
+  expect tab.is_visible("Parade 99999 · Best: 6")
+}
+
+test "the last twelve parades are kept, and the best score outlasts its parade" {
+  tab = open_after("")
+  records =
+    List.filled_by(12, i => Record { number: 22 - i, words: [none], hinted: [], is_over: false })
+  tab.store(:local, "leaf-parade", json.encode(Saved { records, best_score: 70 }))
+  tab.visit("/?parade=1")
+  send(tab, "salad")
+  for (number, expected) in [
+    (11, "0, ×1, 0, 0 of 10"), (12, "0, ×1, 0, 1 of 10"), (1, "10, ×2, 5, 0 of 10"),
+  ] {
+    tab.visit("/?parade={number}")
+    expect figures(tab) == expected and tab.is_visible("Parade {number} · Best: 70")
+  }
+}
+
+test "a reload doesn't give back a hint that was just taken" {
+  tab = open_after("")
+  tab.click("Hint (3)")
+  tab.reload()
+  expect tab.is_visible("Hint (2)")
+}

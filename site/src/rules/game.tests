@@ -1,3 +1,5 @@
+import ./scout
+
 // Parade 11 begins DUCKARGDENSUNRIEISEF. In a script, a minus drops a leaf.
 pub fn played(script: Str, number: Int = 11) -> Game {
   moves = script.words().list().map(word => if word == "-" { Move.drop } else { Move.word(word) })
@@ -44,4 +46,11 @@ test "the tenth dropped leaf ends the game" {
   expect not played("- ".repeat(9)).is_over()
   expect played("- ".repeat(10)).is_over()
   expect played("- ".repeat(10) + "sun") fails Refusal.game_over
+}
+
+test "a game's number and moves bring back the very same game" (number: u16, choices: [u8; 12]) {
+  current = scout.wander(number, choices)
+  again = Game.replayed(current.number, current.moves())
+  expect again.turns == current.turns and again.letters() == current.letters()
+  expect again.is_over() == current.is_over()
 }
