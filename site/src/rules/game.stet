@@ -6,6 +6,8 @@ import ./scoring
 import ./shuffle
 import ../words/dictionary
 
+part proofs/game
+
 pub const drop_limit = 10
 
 // Letters are settled this far ahead, which is more than a word can reach or a screen can show.
@@ -240,41 +242,8 @@ pub spec fn settles_stragglers(steps: [Step], line: Line) -> Bool {
   }) and every step in steps { step.has_leaf or line.is_passed_over(step.ant) }
 }
 
-// Even the shortest word fills three places, which is as long as a straggler can wait.
-proof fn legal_words_keep_the_rules(game: Game, steps: [Step], word: [u8]) {
-  require game.is_legal(steps, word, game.letters()) and word.size >= 3
-  claim shuffle.spells(steps, word, game.letters())
-  claim steps.count(step => step.has_leaf) == word.size
-  claim settles_stragglers(steps, game.parade.line)
-
-  line = game.parade.line
-  stragglers = shuffle.stragglers_of(line)
-  shuffle.legal_shuffles_spell(steps, word, line, game.letters(), stragglers)
-  prove every ant: Int {
-    if line.is_passed_over(ant) { steps.any(step => step.ant == ant) }
-  } by {
-    shuffle.legal_shuffles_strand_nobody(steps, word, line, game.letters(), stragglers, ant)
-  }
-}
-
 pub spec fn Game.sent_since(self, before: Parade) -> [Step] {
   @parade.steps[min(before.steps.size, @parade.steps.size)..]
-}
-
-proof fn enough_is_settled(game: Game, move: Move, further: [u8]) {
-  require further.starts_with(game.letters())
-  claim game.allows(move, further) == game.allows(move, game.letters())
-
-  if move is :word(word) and dictionary.has(word) {
-    line = game.parade.line
-    stragglers = shuffle.stragglers_of(line)
-    prove every steps: List<Step> {
-      shuffle.is_legal(steps, word, line, further, stragglers)
-        == shuffle.is_legal(steps, word, line, game.letters(), stragglers)
-    } by {
-      shuffle.far_letters_are_ignored(steps, word, line, game.letters(), further, stragglers)
-    }
-  }
 }
 
 // Plays the moves from the start, and fails if one of them is refused.

@@ -1,0 +1,36 @@
+// The lemmas behind a game's claims.
+part of game
+
+// Even the shortest word fills three places, which is as long as a straggler can wait.
+proof fn legal_words_keep_the_rules(game: Game, steps: [Step], word: [u8]) {
+  require game.is_legal(steps, word, game.letters()) and word.size >= 3
+  claim shuffle.spells(steps, word, game.letters())
+  claim steps.count(step => step.has_leaf) == word.size
+  claim settles_stragglers(steps, game.parade.line)
+
+  line = game.parade.line
+  stragglers = shuffle.stragglers_of(line)
+  shuffle.legal_shuffles_spell(steps, word, line, game.letters(), stragglers)
+  prove every ant: Int {
+    if line.is_passed_over(ant) { steps.any(step => step.ant == ant) }
+  } by {
+    shuffle.legal_shuffles_strand_nobody(steps, word, line, game.letters(), stragglers, ant)
+  }
+}
+
+// No listed word is long enough to reach a letter that isn't settled.
+proof fn enough_is_settled(game: Game, move: Move, further: [u8]) {
+  require further.starts_with(game.letters())
+  claim game.allows(move, further) == game.allows(move, game.letters())
+
+  if move is :word(word) and dictionary.has(word) {
+    line = game.parade.line
+    stragglers = shuffle.stragglers_of(line)
+    prove every steps: List<Step> {
+      shuffle.is_legal(steps, word, line, further, stragglers)
+        == shuffle.is_legal(steps, word, line, game.letters(), stragglers)
+    } by {
+      shuffle.far_letters_are_ignored(steps, word, line, game.letters(), further, stragglers)
+    }
+  }
+}
