@@ -251,11 +251,6 @@ pub fn Game.replayed(number: Int, moves: [Move]) -> Game {
   claim if succeeds { result.number == number and result.moves() == moves }
 
   var game = Game(number)
-  for made, move in moves {
-    invariant game.number == number and game.moves() == moves[..made]
-
-    game.play(move)
-  }
-
+  for move in moves { game.play(move) }
   game
 }

@@ -82,11 +82,6 @@ proof fn next_word_decides(words: [Text], text: Str, at: Int) {
   claim words.any(word => word.starts_with(text))
     == (at < words.size and words[at].starts_with(text))
 
-  prove every j in 0..words.size {
-    every i in 0..j { words[i] < words[j] }
-  }
-
-  prove every i in 0..words.size { (words[i] < text) == (i < at) }
   prove every i in 0..words.size {
     if words[i].starts_with(text) { i >= at and words[at].starts_with(text) }
   } by {

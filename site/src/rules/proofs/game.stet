@@ -11,6 +11,8 @@ proof fn legal_words_keep_the_rules(game: Game, steps: [Step], word: [u8]) {
   line = game.parade.line
   stragglers = shuffle.stragglers_of(line)
   shuffle.legal_shuffles_spell(steps, word, line, game.letters(), stragglers)
+
+  // A straggler's last possible place is one of the word's first three.
   prove every ant: Int {
     if line.is_passed_over(ant) { steps.any(step => step.ant == ant) }
   } by {
