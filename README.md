@@ -57,37 +57,67 @@ Irregular forms follow their word, as in `ride/rode/ridden`. Two things must alw
 
 ## What's proved
 
+These hold of every game, however it's played:
+
 - Every ant, sent or waiting, is within two places of where it began.
 - Every ant is either waiting or has been sent exactly once. The counts of delivered and dropped
   leaves match the ants that were sent, and add up to their number.
-- Until the game is over, a listed word is accepted if and only if it has a legal assignment from
-  the line as it stands. Looking a word up in the list is only tested.
-- The ants that are sent for a word spell it, and only those that were passed over drop leaves for
-  it. The search for an assignment finds one that drops the fewest.
-- No ant that was passed over is still waiting three places later. That every word has at least
-  three letters is only tested.
-- A refused move changes nothing, and no move disturbs the ants that have already gone.
+- The game's record of its moves has just those ants, in order. Each word's ants spell it, and there
+  are as many delivered leaves as the words have letters.
+- Each move's points and its position in its run follow the rules above, and the score is their sum.
+- The runs that the garden is given hold every word, in order, and just the delivered leaves.
+- An ant's letter never changes once it's settled, and letters are always settled further ahead than
+  a word can reach.
 
-These cover calls that return. It isn't proved that the code never panics.
+These hold of every move, in `Game.play`, which the page calls:
+
+- Until the game is finished or ten leaves are dropped, a drop is always accepted, and a word is
+  accepted if and only if it's listed and has a legal assignment from the line as it stands. That's
+  so however the line goes on beyond the settled letters. After that, no move is accepted.
+- The ants that are sent for a word are a legal assignment. None would drop fewer leaves, or as few
+  with earlier ants.
+- Each ant that was passed over joins the word or drops its leaf, and no other ant drops one for it.
+- A drop sends just the front ant, without its leaf.
+- A refused move changes nothing, and no move disturbs the ants or the moves that went before.
+
+A typed word that's shown as ready is accepted, with the ants and points that were worked out for
+it. Looking a word up finds it just when it's in the list. That relies on the list's being in
+order, with three to eight letters to a word, which is checked when the page is built.
+
+Where the proofs stop:
+
+- They cover calls that return. It isn't proved that the code never panics, or always ends.
+- "Legal" means what `is_legal` says, in site/src/rules/shuffle.stet. It takes the ants of earlier
+  words as final.
+- They're about the rules. What the page passes to them, and what it draws or saves, is only tested.
 
 That a "better parade" really is better, and sends the same ants, is checked on every call: the
-scout's moves are played through the rules, and thrown away unless they pass.
+scout's moves are played through the rules, on the same parade's number, and thrown away unless they
+pass. That one number always brings the same letters is only tested.
 
 ## What's only tested
 
-- Against brute force, on short lines: that two words which can be spelled together without a drop
-  can also be played one at a time without one, and that no parade beats the scout's.
+- That no parade beats the scout's. It's compared with brute force on games of three moves, and with
+  a plain search on games of up to twenty, on runs that pass the top bonus, and on lines where the
+  best way drops nine or ten leaves.
+- That words which can be spelled together without a drop can also be played one at a time without
+  one: for every pair of three-letter words in a two-letter alphabet, and for generated sets of five.
 - That a line has a way through with no drops, on twenty parades. Lines are made by shuffling words.
 - The word list's coverage, as above, and that it still has the 12,884 words that it began with.
-- That parades keep their ants, by checksums of planted.txt and of 20,000 ants in four parades.
-- Points, runs, hints, the count of words that fit, and the reasons given for a refusal.
-- The page: its figures, keys, taps, replay and saving, and sample pixels of the leaves, the badges
-  and the garden. The rest of the picture was checked by eye, and nobody has listened to the sound.
+- That parades keep their ants, by checksums of planted.txt and of 20,000 ants in four parades, and
+  that a game's number and moves bring back the same game.
+- That every word which fits is offered, and that while a word is typed, each ant is shown once and
+  within two places of its own.
+- Hints, the count of words that fit, and the reasons given for a refusal.
+- The page: its figures, keys, taps, links, replay and saving, and sample pixels of the leaves, the
+  badges and the garden. The rest of the picture was checked by eye, and nobody has listened to the
+  sound.
 
 ## The code
 
-In site/src, rules/ has the game and its proofs, words/ has the list, and scene/ draws the canvas.
-session, replay and saves hold the state, and most of the other files are views.
+In site/src, rules/ has the game and its claims, rules/proofs/ has their longer lemmas, words/ has
+the list, and scene/ draws the canvas. session, replay and saves hold the state, and most of the
+other files are views. Stet keeps the proofs that took a long search in proofs/found.
 
 The page uses Stet's look, icons, dialog, toasts and tooltips. It leaves out widgets/shortcuts, which
 ignores plain keys such as `-` while a text field has the focus, and extra/data_table, since the two
