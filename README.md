@@ -101,7 +101,7 @@ pass. That one number always brings the same letters is only tested.
   a plain search on games of up to twenty, on runs that pass the top bonus, and on lines where the
   best way drops nine or ten leaves.
 - That words which can be spelled together without a drop can also be played one at a time without
-  one: for every pair of three-letter words in a two-letter alphabet, and for generated sets of five.
+  one. That uses a two-letter alphabet, for every pair of three-letter words and for sets of five.
 - That a line has a way through with no drops, on twenty parades. Lines are made by shuffling words.
 - The word list's coverage, as above, and that it still has the 12,884 words that it began with.
 - That parades keep their ants, by checksums of planted.txt and of 20,000 ants in four parades, and
