@@ -98,3 +98,25 @@ test "a reload doesn't give back a hint that was just taken" {
   tab.reload()
   expect tab.is_visible("Hint (2)")
 }
+
+const caught_up = "This parade went on in another tab, so it’s been brought up to date."
+
+test "a tab that was left behind doesn't erase the moves of another" {
+  ahead = open_after("duck")
+  behind = open_tab("/")
+  for word in ["garden", "sunrise"] { send(ahead, word) }
+  send(behind, "rage")
+  ahead.reload()
+  expect figures(ahead) == "99, ×4, 17, 0 of 10"
+  expect figures(behind) == "99, ×4, 17, 0 of 10" and behind.is_visible(caught_up)
+}
+
+test "trying again in an old tab doesn't erase a try that's under way in another" {
+  behind = finished("duck")
+  ahead = open_tab("/?parade=11")
+  ahead.click("Try again")
+  for word in ["duck", "garden"] { send(ahead, word) }
+  behind.click("Try again")
+  ahead.reload()
+  expect figures(ahead) == "36, ×3, 10, 0 of 10"
+}
