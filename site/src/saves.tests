@@ -1,4 +1,4 @@
-import test_tabs { open_tab }
+import test_tabs { BrowserTab, open_tab }
 import ./app { figures, open_after, send }
 import ./results { finished }
 
@@ -119,4 +119,27 @@ test "trying again in an old tab doesn't erase a try that's under way in another
   behind.click("Try again")
   ahead.reload()
   expect figures(ahead) == "36, ×3, 10, 0 of 10"
+}
+
+fn act(tab: BrowserTab, deed: Str) {
+  match deed {
+    "drop" => tab.click("Drop a leaf")
+    "hint" => tab.click("Hint (3)")
+    "finish" => for label in ["Finish", "Finish it"] { tab.click(label) }
+    else => send(tab, deed)
+  }
+}
+
+test "whatever one tab has done to a parade, something else in another tab can't undo it" {
+  set_time_limit(120s)
+  deeds = ["garden", "drop", "hint", "finish"]
+  first = each(deeds)
+  second = each(deeds.filter(deed => deed != first))
+  ahead = open_after("duck")
+  behind = open_after("")
+  act(ahead, first)
+  kept = ahead.stored(:local, "leaf-parade")
+  act(behind, second)
+  expect behind.stored(:local, "leaf-parade") == kept
+  expect figures(behind) == figures(ahead) and behind.is_visible(caught_up)
 }
