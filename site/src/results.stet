@@ -15,10 +15,8 @@ pub view Results() {
   <Timeline/>
   <footer>
     if replay.better is not none { <ReplayButtons/> }
-    <button class.primary={replay.better is none} on.click={start(session.another_number())}>
-      "New parade"
-    </button>
-    <button on.click={start(session.current.number)}>"Try again"</button>
+    <button class.primary={replay.better is none} on.click={start_another()}>"New parade"</button>
+    <button on.click={try_again()}>"Try again"</button>
     <button on.click={copy_link()}>"Copy link"</button>
   </footer>
 }
@@ -34,9 +32,14 @@ view ReplayButtons() {
   <button disabled={replay.position is none} on.click={replay.close()}>"My garden"</button>
 }
 
-fn start(number: Int) {
+fn start_another() {
   replay.close()
-  session.start(number)
+  session.start_another()
+}
+
+fn try_again() {
+  replay.close()
+  session.try_again()
 }
 
 action copy_link() {

@@ -12,6 +12,11 @@ data Saved { records: List<Record> = [], best_score: Int = 0 }
 Record is Json
 Saved is Json
 
+fn Record.of_game(current: Game, hinted: [Int]) -> Record {
+  words = current.moves().map(move => if move is :word(word) { some(word) } else { none })
+  Record { number: current.number, words, hinted, is_over: current.is_over() }
+}
+
 // Returns none if the rules refuse what was saved.
 fn Record.game(self) -> Game? {
   moves = @words.map(word => if word is some(text) { Move.word(text) } else { Move.drop })
@@ -28,30 +33,55 @@ fn Record.goes_on_from(self, earlier: Record) -> Bool {
     and (@is_over or not earlier.is_over)
 }
 
-fn Saved.keep(edit self, record: Record, score: Int) {
+// Returns false, and changes nothing, if the parade has been saved with something that `record`
+// lacks.
+fn Saved.keep(edit self, record: Record, score: Int) -> Bool {
   // Whichever tab saves, no move is lost. Only the oldest of twelve parades may have to make room.
   claim every i, earlier in old @records {
     if i < 11 and earlier.game() is not none { @records.any(kept => kept.goes_on_from(earlier)) }
   }
 
-  claim @best_score >= old @best_score
+  claim if (old @records).all(
+    other => other.number != record.number or record.goes_on_from(other)
+  ) {
+    result
+  }
 
-  @records.retain(other => other.number != record.number)
+  claim if result {
+    @records.first() == record and @best_score == max(old @best_score, score)
+  } else {
+    identical(self, old self)
+  }
+
+  if @records.find_where(other => other.number == record.number) is some(at) {
+    if not record.goes_on_from(@records[at]) and @records[at].game() is not none { return false }
+    _ = @records.remove(at)
+  }
+
   @records.insert(0, record)
   @records.truncate(parades_kept)
   @best_score = max(@best_score, score)
+  true
 }
 
 live saved = storage.slot("leaf-parade", Saved {})
 
 pub live best_score = @saved.value.best_score
 
-pub fn save(current: Game, hinted: [Int]) {
-  words = current.moves().map(move => if move is :word(word) { some(word) } else { none })
-  record = Record { number: current.number, words, hinted, is_over: current.is_over() }
+// Returns false, and saves nothing, if the parade has gone on in another tab.
+pub fn save(current: Game, hinted: [Int]) -> Bool {
+  record = Record.of_game(current, hinted)
   score = current.score()
   @saved.change(it => it.keep(record, score))
 }
+
+// Makes way for another try at a parade, unless it has gone on in another tab.
+pub fn forget(current: Game, hinted: [Int]) {
+  record = Record.of_game(current, hinted)
+  @saved.change(it => it.records.retain(other => not record.goes_on_from(other)))
+}
+
+pub fn has(number: Int) -> Bool { @saved.value.records.any(it => it.number == number) }
 
 pub fn unfinished_number() -> Int? {
   latest = try @saved.value.records.first()

@@ -51,6 +51,9 @@ test "a saved parade that breaks the rules starts afresh" {
   tab.store(:local, "leaf-parade", json.encode(Saved { records: [record], best_score: 7 }))
   tab.reload()
   expect figures(tab) == "0, ×1, 0, 0 of 10" and tab.is_visible("Parade 11 · Best: 7")
+  for word in ["duck", "garden"] { send(tab, word) }
+  tab.reload()
+  expect figures(tab) == "36, ×3, 10, 0 of 10"
 }
 
 test "the game goes on when storage is full" {
@@ -142,4 +145,24 @@ test "whatever one tab has done to a parade, something else in another tab can't
   act(behind, second)
   expect behind.stored(:local, "leaf-parade") == kept
   expect figures(behind) == figures(ahead) and behind.is_visible(caught_up)
+}
+
+test "a tab that missed the news of a save doesn't erase it" {
+  tab = open_after("duck")
+  record = Record { number: 11, words: ["duck", "garden"], hinted: [], is_over: false }
+  tab.store(:local, "leaf-parade", json.encode(Saved { records: [record] }), is_heard: false)
+  send(tab, "rage")
+  expect figures(tab) == "36, ×3, 10, 0 of 10"
+}
+
+test "a second try goes on while storage is full, and is saved once there's room" {
+  tab = finished("duck rag den")
+  tab.set_storage_full(true)
+  tab.click("Try again")
+  for word in ["duck", "garden"] { send(tab, word) }
+  expect figures(tab) == "36, ×3, 10, 0 of 10"
+  tab.set_storage_full(false)
+  send(tab, "sunrise")
+  tab.reload()
+  expect figures(tab) == "99, ×4, 17, 0 of 10"
 }

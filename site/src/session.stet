@@ -1,6 +1,7 @@
 // The game that's being played, and the word that's being typed.
 import browser
 import router
+import widgets/toasts
 import ./rules/draft { Draft, tidy }
 import ./rules/game { Game, Move }
 import ./rules/scout
@@ -10,7 +11,7 @@ import ./sound
 const highest_number = 99_999
 pub const hints_per_parade = 3
 
-var loaded = saves.load(linked_number() else saves.unfinished_number() else random_number())
+var loaded = saves.load(linked_number() else saves.unfinished_number() else unplayed_number())
 
 pub var current = @loaded.0
 pub var games_started = 0
@@ -31,17 +32,25 @@ fn linked_number() -> Int? {
   if 1 <= number <= highest_number { number } else { none }
 }
 
-fn random_number() -> Int { 1 + Random.below(highest_number) }
-
-pub fn another_number() -> Int {
-  1 + (@current.number + Random.below(highest_number - 1)) % highest_number
+fn unplayed_number() -> Int {
+  loop {
+    number = 1 + Random.below(highest_number)
+    if not saves.has(number) { return number }
+  }
 }
 
 pub fn link() -> Text {
   "{window.location.origin}{window.location.pathname}?parade={@current.number}"
 }
 
-pub fn start(number: Int) {
+pub fn start_another() { start(unplayed_number()) }
+
+pub fn try_again() {
+  saves.forget(@current, @hinted)
+  start(@current.number)
+}
+
+fn start(number: Int) {
   @current = Game(number)
   @hinted = []
   @games_started += 1
@@ -71,7 +80,7 @@ pub fn take_hint() -> Bool {
   :word(text) = scout.hint(@current) else return false
   if not @hinted.has(@current.parade.line.gone) { @hinted.push(@current.parade.line.gone) }
   set_typed(text)
-  saves.save(@current, @hinted)
+  save()
   true
 }
 
@@ -93,5 +102,16 @@ fn play(move: Move) {
 
 fn clear_and_save() {
   set_typed("")
-  saves.save(@current, @hinted)
+  save()
+}
+
+// If another tab has taken the parade further, what was just done here gives way to that.
+fn save() {
+  if saves.save(@current, @hinted) { return }
+  (latest, its_hints) = saves.load(@current.number)
+  @current = latest
+  @hinted = its_hints
+  @games_started += 1
+  set_typed("")
+  toasts.show("This parade went on in another tab, so it’s been brought up to date.")
 }
