@@ -166,3 +166,19 @@ test "a second try goes on while storage is full, and is saved once there's room
   tab.reload()
   expect figures(tab) == "99, ×4, 17, 0 of 10"
 }
+
+test "a parade that was played at the plain address still shows its results after a reload" {
+  tab = open_after("duck")
+  tab.visit("/")
+  for deed in ["garden", "finish"] { act(tab, deed) }
+  tab.reload()
+  expect figures(tab) == "36, ×3, 10, 0"
+}
+
+test "an unfinished parade isn't lost by finishing one from a link" {
+  tab = open_after("duck")
+  tab.visit("/?parade=1")
+  for deed in ["salad", "finish"] { act(tab, deed) }
+  tab.visit("/")
+  expect figures(tab) == "6, ×2, 4, 0 of 10"
+}
