@@ -64,6 +64,17 @@ fn Saved.keep(edit self, record: Record, score: Int) -> Bool {
   true
 }
 
+fn Saved.unfinished_number(self) -> Int? {
+  // There's a parade to go back to until every one is over, and it's the one that was played last.
+  claim (result is none) == @records.all(record => record.is_over)
+  claim every i, record in @records {
+    if not record.is_over and @records[..i].all(newer => newer.is_over) { result == record.number }
+  }
+
+  latest = try @records.first()
+  if latest.is_over { none } else { latest.number }
+}
+
 live saved = storage.slot("leaf-parade", Saved {})
 
 pub live best_score = @saved.value.best_score
@@ -83,10 +94,7 @@ pub fn forget(current: Game, hinted: [Int]) {
 
 pub fn has(number: Int) -> Bool { @saved.value.records.any(it => it.number == number) }
 
-pub fn unfinished_number() -> Int? {
-  latest = try @saved.value.records.first()
-  if latest.is_over { none } else { latest.number }
-}
+pub fn unfinished_number() -> Int? { @saved.value.unfinished_number() }
 
 // Returns a parade as it was left, with the places of its hints. It starts afresh if it wasn't
 // saved, or if the rules refuse what was.

@@ -1,4 +1,4 @@
-import test_tabs { BrowserTab, open_tab }
+import test_tabs { BrowserTab, css, open_tab }
 import ./app { figures, open_after, send }
 import ./results { finished }
 
@@ -181,4 +181,15 @@ test "an unfinished parade isn't lost by finishing one from a link" {
   for deed in ["salad", "finish"] { act(tab, deed) }
   tab.visit("/")
   expect figures(tab) == "6, ×2, 4, 0 of 10"
+}
+
+test "a reload brings back the tab's own parade, however it was opened and whatever was done" {
+  (address, deed) = each(("/", "drop"), ("/", "hint"), ("/?parade=leaf", "finish"))
+  tab = open_tab(address)
+  act(tab, deed)
+  (shown, title) = (figures(tab), tab.texts(css("hgroup p")))
+  other = open_after("-")
+  other.close()
+  tab.reload()
+  expect (figures(tab), tab.texts(css("hgroup p"))) == (shown, title)
 }
