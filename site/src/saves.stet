@@ -71,8 +71,7 @@ fn Saved.unfinished_number(self) -> Int? {
     if not record.is_over and @records[..i].all(newer => newer.is_over) { result == record.number }
   }
 
-  latest = try @records.first()
-  if latest.is_over { none } else { latest.number }
+  @records.first_where(record => not record.is_over)?.number
 }
 
 live saved = storage.slot("leaf-parade", Saved {})

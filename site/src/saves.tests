@@ -193,3 +193,10 @@ test "a reload brings back the tab's own parade, however it was opened and whate
   tab.reload()
   expect (figures(tab), tab.texts(css("hgroup p"))) == (shown, title)
 }
+
+test "the field keeps the focus when the first word gives the page its address" {
+  tab = open_after("duck")
+  tab.visit("/")
+  send(tab, "garden")
+  expect tab.address() == "/?parade=11" and tab.is_focused("Your word")
+}

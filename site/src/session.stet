@@ -55,7 +55,6 @@ fn start(number: Int) {
   @hinted = []
   @games_started += 1
   clear_and_save()
-  router.replace("?parade={number}")
 }
 
 pub fn finish() {
@@ -105,9 +104,14 @@ fn clear_and_save() {
   save()
 }
 
-// If another tab has taken the parade further, what was just done here gives way to that.
 fn save() {
-  if saves.save(@current, @hinted) { return }
+  // The address names the parade, so that a reload finds it whatever else has been saved since.
+  if linked_number() != @current.number { router.replace("?parade={@current.number}") }
+  if not saves.save(@current, @hinted) { catch_up() }
+}
+
+// Another tab has taken the parade further, so what was just done here gives way to that.
+fn catch_up() {
   (latest, its_hints) = saves.load(@current.number)
   @current = latest
   @hinted = its_hints
