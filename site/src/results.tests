@@ -120,3 +120,17 @@ test "nothing that's pressed at random breaks the page" {
   tab.set_frame_rate(2)
   tab.run_random_steps(40)
 }
+
+test "an ant that was passed over drops its leaf when the parade is finished" {
+  tab = finished("duck rage")
+  expect track(tab, "Your parade") == "DUCK RAGE d" and figures(tab) == "18, ×1, 8, 1"
+  expect comparison(tab).starts_with("The same ants could deliver 1 more leaf")
+}
+
+// NURSE passes over two ants, and the first of their leaves is the tenth.
+test "the tenth drop leaves no ant that was passed over holding its leaf" {
+  tab = open_after("- ".repeat(9) + "nurse -")
+  expect tab.is_visible("The parade is over.") and figures(tab) == "10, ×1, 5, 11"
+  tab.reload()
+  expect tab.is_visible("The parade is over.") and figures(tab) == "10, ×1, 5, 11"
+}
