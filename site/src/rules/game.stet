@@ -77,6 +77,8 @@ pub type Game {
     turn.is_scored_after(if i == 0 { 0 } else { @turns[i - 1].streak })
   }
   claim every turn in @turns { turn.points >= 0 and turn.streak >= 0 }
+  // However a parade ends, every ant that was passed over has delivered its leaf or dropped it.
+  claim every ant: Int { not (@is_over() and @parade.line.is_passed_over(ant)) }
   claim every method { @number == old @number and @turns.starts_with(old @turns) }
 
 // Games that have the same number have the same ants.
