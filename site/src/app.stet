@@ -11,6 +11,7 @@ import ./scoreboard { Scoreboard }
 import ./session
 import ./sound
 import ./stage { Stage }
+import ./wording
 
 view Page() {
   <main class="dark" on.keydown={controls.press(event)} style.height="{stage.frame.height}px">
@@ -70,10 +71,9 @@ view Tools() {
 }
 
 fn ask_to_finish() {
-  detail = "The scouts will then look for a better way to send the same ants."
   if await dialog.confirm(
     "Finish this parade?",
-    detail: detail,
+    detail: wording.ending(session.current),
     accept: "Finish it",
     decline: "Keep playing",
   ) {

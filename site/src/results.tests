@@ -48,9 +48,15 @@ test "the results set the two parades side by side" {
 }
 
 test "a better parade may deliver as many leaves, for more points" {
+  tab = finished("duck rag den")
+  expect track(tab, "The better parade") == "DUCK GARDEN"
+  expect comparison(tab) == "The same ants could deliver as many leaves, for 36 points to your 21."
+}
+
+test "a better parade may deliver the leaf of an ant that was passed over at the end" {
   tab = finished("duck garden sun rise")
-  expect track(tab, "The better parade") == "DUCK RAG DEN SUNRISE"
-  expect comparison(tab) == "The same ants could deliver as many leaves, for 105 points to your 69."
+  expect track(tab, "The better parade") == "DUCK GRAND ENSUE IRIS"
+  expect comparison(tab) == "The same ants could deliver 1 more leaf, for 80 points to your 69."
 }
 
 test "a better parade may have a word that no line is made from" {
@@ -125,6 +131,18 @@ test "an ant that was passed over drops its leaf when the parade is finished" {
   tab = finished("duck rage")
   expect track(tab, "Your parade") == "DUCK RAGE d" and figures(tab) == "18, ×1, 8, 1"
   expect comparison(tab).starts_with("The same ants could deliver 1 more leaf")
+}
+
+test "a player is told which leaves will drop before they finish" {
+  (script, warning) = each(
+    ("duck", "The scouts will"),
+    ("duck rage", "D was passed over, and will drop its leaf. The scouts will"),
+    ("duck age", "R and D were passed over, and will drop their leaves. The scouts will"),
+  )
+
+  tab = open_after(script)
+  tab.click("Finish")
+  expect tab.texts(css("dialog p")).join("").starts_with(warning)
 }
 
 // NURSE passes over two ants, and the first of their leaves is the tenth.

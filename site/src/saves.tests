@@ -45,6 +45,16 @@ test "a parade that was saved with the first word list opens as it was left" {
   expect app.remark(tab).starts_with("I was passed over")
 }
 
+test "a parade that was saved as over, with a straggler still waiting, can be opened and tried again" {
+  tab = open_after("")
+  record = Record { number: 11, words: ["duck", "rage"], hinted: [], is_over: true }
+  tab.store(:local, "leaf-parade", json.encode(Saved { records: [record] }))
+  tab.reload()
+  expect figures(tab) == "18, ×1, 8, 1"
+  tab.click("Try again")
+  expect figures(tab) == "0, ×1, 0, 0 of 10"
+}
+
 test "a saved parade that breaks the rules starts afresh" {
   tab = open_after("")
   record = Record { number: 11, words: ["duck", "zebra"], hinted: [], is_over: false }

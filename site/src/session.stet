@@ -96,6 +96,7 @@ fn play(move: Move) {
   }
 
   if @current.turns.last() is some(turn) { sound.outcome(turn) }
+  if @current.is_out_of_drops() { @current.end() }
   clear_and_save()
 }
 

@@ -59,6 +59,18 @@ fn offer(game: Game, shown: Str, turn: Turn) -> Text {
   "{shown} is worth {turn.points} points, but drops {letters_of(game, dropping)}."
 }
 
+// Says what finishing the parade now would do.
+pub fn ending(game: Game) -> Text {
+  search = "The scouts will then look for a better way to send the same ants."
+  stragglers = shuffle.stragglers_of(game.parade.line)
+  names = letters_of(game, stragglers)
+  match stragglers.size {
+    0 => search
+    1 => "{names} was passed over, and will drop its leaf. {search}"
+    else => "{names} were passed over, and will drop their leaves. {search}"
+  }
+}
+
 pub fn comparison(yours: Game, better: Game?) -> Text {
   rival = better else return "The scouts found no better way to send those ants."
   saved = rival.parade.delivered - yours.parade.delivered

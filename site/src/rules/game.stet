@@ -77,8 +77,8 @@ pub type Game {
     turn.is_scored_after(if i == 0 { 0 } else { @turns[i - 1].streak })
   }
   claim every turn in @turns { turn.points >= 0 and turn.streak >= 0 }
-  // However a parade ends, every ant that was passed over has delivered its leaf or dropped it.
-  claim every ant: Int { not (@is_over() and @parade.line.is_passed_over(ant)) }
+  // A game that has been ended has no stragglers left.
+  claim not (@was_ended and @parade.line.has_stragglers())
   claim every method { @number == old @number and @turns.starts_with(old @turns) }
 
 // Games that have the same number have the same ants.
@@ -95,10 +95,41 @@ pub fn Game.letters(self) -> [u8] { @leaves.known() }
 pub fn Game.moves(self) -> List<Move> { @turns.map(turn => turn.move) }
 pub fn Game.score(self) -> Int { @turns.sum(turn => turn.points) }
 pub fn Game.streak(self) -> Int { @turns.last()?.streak else 0 }
-pub fn Game.is_over(self) -> Bool { @was_ended or @parade.dropped >= drop_limit }
+pub fn Game.is_out_of_drops(self) -> Bool { @parade.dropped >= drop_limit }
 
+// No word can follow the tenth drop, but any stragglers still have to drop their leaves.
+pub fn Game.is_over(self) -> Bool {
+  // However a parade ends, every ant that was passed over has delivered its leaf or dropped it.
+  claim every ant: Int { not (result and @parade.line.is_passed_over(ant)) }
+
+  @was_ended or (@is_out_of_drops() and not @parade.line.has_stragglers())
+}
+
+// The ants that were passed over have no word left to join, so they drop their leaves.
 pub fn Game.end(edit self) {
-  claim identical(self, Game { ..old self, was_ended: true })
+  spec before = old @parade
+  claim @is_over() and @turns.sum(turn => turn.points) == (old @turns).sum(turn => turn.points)
+  claim @parade.steps.starts_with(before.steps) and @parade.delivered == before.delivered
+  claim every ant: Int {
+    @parade.line.is_waiting(ant)
+      == (before.line.is_waiting(ant) and not before.line.is_passed_over(ant))
+  }
+
+  claim if not before.line.has_stragglers() {
+    identical(self, Game { ..old self, was_ended: true })
+  }
+
+  while @parade.line.has_stragglers() {
+    invariant @turns.sum(turn => turn.points) == (old @turns).sum(turn => turn.points)
+    invariant @parade.steps.starts_with(before.steps) and @parade.delivered == before.delivered
+    invariant before.line.has_stragglers() or identical(self, old self)
+    invariant every ant: Int {
+      (@parade.line.is_waiting(ant) and not @parade.line.is_passed_over(ant))
+        == (before.line.is_waiting(ant) and not before.line.is_passed_over(ant))
+    }
+
+    @play(:drop) catch _ { panic("a straggler can always drop its leaf") }
+  }
 
   @was_ended = true
 }
@@ -163,6 +194,7 @@ pub fn Game.preview(self, move: Move) -> Turn {
 
   if @is_over() { fail Refusal.game_over }
   :word(word) = move else return Turn.of_drop(@parade.line.first)
+  if @is_out_of_drops() { fail Refusal.game_over }
   if not dictionary.has(word) { fail Refusal.not_a_word }
   steps = shuffle.arrange(word, @parade.line, @letters()) else fail Refusal.out_of_reach
   proof legal_words_keep_the_rules(self, steps, word)
@@ -200,6 +232,7 @@ pub fn Game.play(edit self, move: Move) {
   // A drop sends just the front ant, without its leaf.
   claim if succeeds and move == :drop {
     @parade.steps == before.steps + [Step { ant: before.line.first, has_leaf: false }]
+      and @parade.line == before.line.without(before.line.first)
   }
 
   // The move is recorded as one more turn, which is the one that its preview showed.
@@ -214,6 +247,9 @@ pub fn Game.play(edit self, move: Move) {
   turn = @preview(move)
   for sent, step in turn.steps {
     invariant @parade.steps == before.steps + turn.steps[..sent]
+    invariant if move == :drop {
+      @parade.line == if sent == 0 { before.line } else { before.line.without(before.line.first) }
+    }
 
     @parade.send(step)
   }
@@ -223,12 +259,13 @@ pub fn Game.play(edit self, move: Move) {
   prove @sent_since(before) == (old self).preview(move).steps
 }
 
-// Until the game is over, a leaf can always be dropped, and a listed word is accepted exactly when
-// some assignment of ants makes it legal.
+// Until the tenth drop, a leaf can always be dropped, and a listed word is accepted exactly when
+// some assignment of ants makes it legal. After it, only a straggler can drop its leaf.
 pub spec fn Game.allows(self, move: Move, letters: [u8]) -> Bool {
-  not @was_ended and @parade.dropped < 10 and match move {
-    :drop => true
-    :word(word) => dictionary.all.has(word)
+  not @was_ended and match move {
+    :drop => @parade.dropped < 10 or @parade.line.is_passed_over(@parade.line.first)
+    :word(word) => @parade.dropped < 10
+      and dictionary.all.has(word)
       and any steps: List<Step> { @is_legal(steps, word, letters) }
   }
 }

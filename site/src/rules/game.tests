@@ -48,6 +48,14 @@ test "the tenth dropped leaf ends the game" {
   expect played("- ".repeat(10) + "sun") fails Refusal.game_over
 }
 
+// NURSE passes over two ants.
+test "after the tenth drop, a straggler can drop its leaf but can't join a word" {
+  script = "- ".repeat(9) + "nurse - "
+  expect not played(script).is_over() and played(script + "-").is_over()
+  expect played(script + "ire") fails Refusal.game_over
+  expect played(script + "- -") fails Refusal.game_over
+}
+
 test "a game's number and moves bring back the very same game" (number: u16, choices: [u8; 12]) {
   current = scout.wander(number, choices)
   again = Game.replayed(current.number, current.moves())

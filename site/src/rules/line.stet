@@ -37,6 +37,12 @@ pub fn Line.is_passed_over(self, ant: Int) -> Bool {
   @is_waiting(ant) and ant < @furthest_gone()
 }
 
+pub fn Line.has_stragglers(self) -> Bool {
+  claim result == any ant: Int { @is_passed_over(ant) }
+
+  @is_passed_over(@first)
+}
+
 fn Line.furthest_gone(self) -> Int {
   if @second <= @gone { @gone + 1 } else if @first < @gone { @gone } else { @gone - 1 }
 }

@@ -77,9 +77,8 @@ fn explore(
     for route in best_of_each_kind(arrivals[place]) {
       index = routes.size
       routes.push(route)
-      if route.dropped >= last_drop { continue }
       if not fits_by_line.has(route.line) { fits_by_line[route.line] = fits(route.line, letters) }
-      for turn in turns_from(route, fits_by_line[route.line]) {
+      for turn in turns_from(route, fits_by_line[route.line], last_drop) {
         if edit arrivals.get(place + turn.steps.size) is some(there) {
           there.push(route.then(index, turn))
         }
@@ -90,9 +89,13 @@ fn explore(
   routes
 }
 
-fn turns_from(route: Route, choices: [Fit]) -> List<Turn> {
-  choices.map(fit => Turn.of_word(fit.word, fit.steps, route.streak))
-    + [Turn.of_drop(route.line.first)]
+fn turns_from(route: Route, choices: [Fit], last_drop: Int) -> List<Turn> {
+  drop = Turn.of_drop(route.line.first)
+  if route.dropped >= last_drop {
+    return if route.line.has_stragglers() { [drop] } else { [] }
+  }
+
+  choices.map(fit => Turn.of_word(fit.word, fit.steps, route.streak)) + [drop]
 }
 
 // Routes that have the same line and streak have the same future, so only the best is kept.

@@ -15,6 +15,7 @@ pub fn wander(number: Int, choices: [u8]) -> Game {
 }
 
 fn moves_in(current: Game) -> List<Move> {
+  if current.is_out_of_drops() { return [Move.drop] }
   fits(current.parade.line, current.letters()).map(fit => Move.word(fit.word)) + [Move.drop]
 }
 
@@ -100,6 +101,13 @@ fn unbeaten_rival(current: Game) -> Game {
 
 test "no parade beats the scout's after a long game" (number: u16, choices: [u8; 20]) {
   _ = unbeaten_rival(wander(number, choices))
+}
+
+test "no parade beats the scout's once a game has been finished" (number: u16, choices: [u8; 4]) {
+  var current = wander(number, choices)
+  current.end()
+  expect unbeaten_rival(current).parade.steps.map(step => step.ant).sorted()
+    == List.filled_by(current.parade.steps.size, ant => ant)
 }
 
 test "no parade beats the scout's when its run goes past the top bonus" {
