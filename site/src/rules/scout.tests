@@ -180,3 +180,7 @@ test "following the hints keeps a run unbroken" {
   for _ in 0..30 { current.play(hint(current)) }
   expect current.parade.dropped == 0
 }
+
+test "with one drop left, a hint offers the word that fits, and doesn't give up" {
+  expect hint(played("- ".repeat(9), number: 8)) == :word("down")
+}
