@@ -184,3 +184,14 @@ test "following the hints keeps a run unbroken" {
 test "with one drop left, a hint offers the word that fits, and doesn't give up" {
   expect hint(played("- ".repeat(9), number: 8)) == :word("down")
 }
+
+test "hints never drop their way to the end while a word fits" (number: u16, choices: [u8; 2]) {
+  var current = wander(number, choices)
+  dropped = each(7, 8, 9)
+  while current.parade.dropped < dropped { current.play(:drop) }
+  if fits(current.parade.line, current.letters()).is_empty() { return }
+  while hint(current) == :drop {
+    current.play(:drop)
+    expect not current.is_out_of_drops()
+  }
+}
