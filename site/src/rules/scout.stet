@@ -42,10 +42,12 @@ fn collect_words(start: Str, line: Line, letters: [u8], stragglers: [Int], edit 
 
 // The best known way to reach a line with a given streak. `last` is its final move, and the index
 // of the route that it continues.
-data Route { line: Line, streak: Int, dropped: Int = 0, score: Int = 0, last: (Move, Int)? = none }
+data Route { line: Line, streak: Int, dropped: Int, score: Int = 0, last: (Move, Int)? = none }
 
 // The lower rank is the better route.
 fn Route.rank(self) -> (Int, Int) { (@dropped, -@score) }
+
+fn Route.is_out_of_drops(self) -> Bool { @dropped >= drop_limit }
 
 fn Route.then(self, index: Int, turn: Turn) -> Route {
   Route {
@@ -58,16 +60,9 @@ fn Route.then(self, index: Int, turn: Turn) -> Route {
 }
 
 // Returns the best route from `start` to every line that's at most `distance` places further on.
-// Each place has only six possible lines, so the work grows in step with the distance. A route ends
-// once it has dropped `last_drop` leaves. A hint sets no such limit, since it has to find some
-// route.
-fn explore(
-  start: Game,
-  letters: [u8],
-  distance: Int,
-  last_drop: Int = Int.max_value(),
-) -> List<Route> {
-  origin = Route { line: start.parade.line, streak: start.streak() }
+// Each place has only six possible lines, so the work grows in step with the distance.
+fn explore(start: Game, letters: [u8], distance: Int) -> List<Route> {
+  origin = Route { line: start.parade.line, streak: start.streak(), dropped: start.parade.dropped }
   var arrivals = List.filled(distance + 1, List<Route>())
   arrivals[0].push(origin)
 
@@ -78,7 +73,7 @@ fn explore(
       index = routes.size
       routes.push(route)
       if not fits_by_line.has(route.line) { fits_by_line[route.line] = fits(route.line, letters) }
-      for turn in turns_from(route, fits_by_line[route.line], last_drop) {
+      for turn in turns_from(route, fits_by_line[route.line]) {
         if edit arrivals.get(place + turn.steps.size) is some(there) {
           there.push(route.then(index, turn))
         }
@@ -89,9 +84,9 @@ fn explore(
   routes
 }
 
-fn turns_from(route: Route, choices: [Fit], last_drop: Int) -> List<Turn> {
+fn turns_from(route: Route, choices: [Fit]) -> List<Turn> {
   drop = Turn.of_drop(route.line.first)
-  if route.dropped >= last_drop {
+  if route.is_out_of_drops() {
     return if route.line.has_stragglers() { [drop] } else { [] }
   }
 
@@ -109,9 +104,12 @@ fn best_of_each_kind(routes: [Route]) -> List<Route> {
   best.values()
 }
 
-fn best_moves(routes: [Route], is_goal: fn(Line) -> Bool) -> List<Move> {
-  best = routes.filter(route => is_goal(route.line)).min_by(route => route.rank()) else return []
-  var moves = List<Move>(), last = best.last
+fn best_of(routes: [Route], is_goal: fn(Route) -> Bool) -> Route? {
+  routes.filter(is_goal).min_by(route => route.rank())
+}
+
+fn Route.moves(self, routes: [Route]) -> List<Move> {
+  var moves = List<Move>(), last = @last
   while last is some((move, index)) {
     moves.push(move)
     last = routes[index].last
@@ -120,15 +118,22 @@ fn best_moves(routes: [Route], is_goal: fn(Line) -> Bool) -> List<Move> {
   moves.reversed()
 }
 
-// Returns the move that begins the best way through the next stretch of the line.
+// Returns the move that begins the best way through the next stretch of the line. If the parade
+// can't last that long, it's the way that scores the most before the end.
 pub fn hint(game: Game) -> Move {
+  require not game.is_over()
+
   // A route may stop short, since the range is likely to end in the middle of a word.
   far_enough = game.parade.line.gone + hint_range - dictionary.longest
-  best_moves(explore(game, game.letters(), hint_range), line => line.gone > far_enough)[0]
+  routes = explore(game, game.letters(), hint_range)
+  lasting = best_of(routes, route => route.line.gone > far_enough and not route.is_out_of_drops())
+  richest = routes[1..].max_by(route => route.score) else panic("a leaf can always be dropped")
+  (lasting else richest).moves(routes)[0]
 }
 
 fn best_way_to(goal: Line, start: Game, letters: [u8]) -> List<Move> {
-  best_moves(explore(start, letters, goal.gone, last_drop: drop_limit), line => line == goal)
+  routes = explore(start, letters, goal.gone)
+  best_of(routes, route => route.line == goal)?.moves(routes) else []
 }
 
 // A better parade sends the very same ants, and drops fewer leaves, or as few for more points.
