@@ -7,7 +7,9 @@ you can watch a better way to send the same ants, if one was found.
 
 Enter sends a word, Esc clears it, `-` drops the front ant's leaf, and `?` takes one of three hints.
 A parade's number, as in `/?parade=11`, always brings the same ants. The browser keeps your last
-twelve parades and your best score.
+twelve parades and your best score. The plain address opens the latest one that's unfinished, and the
+address takes a parade's number once you've played in it. If a parade has gone on in another tab,
+your next move brings this tab up to date, and isn't made.
 
 It's written in Stet, whose pages are experimental. It has been tried only in Chromium.
 
@@ -15,6 +17,18 @@ It's written in Stet, whose pages are experimental. It has been tried only in Ch
     stet test           # the page's tests need Chromium
     stet prove
     stet release        # writes the site to site/dist
+
+## Open questions
+
+- **Should a word be able to change which ants spelled an earlier one?** It can't now. On parade 150,
+  SAIL takes the first L, and TIT is then refused. With the second L, the first would have been passed
+  over, and TIT could have dropped its leaf. In a model of 90,000 positions, about 4% had such a
+  word, and in 1.5% dropping leaves by hand didn't bring it within reach. Each cost a leaf. Allowing
+  it would move ants that are already in the nest. Or a tap could choose between like ants.
+- **Should a word be able to drop the leaf of an ant that it passes over itself?** It can't now, so
+  XCAT doesn't spell CAT until the X has been dropped by hand.
+- **Should more be kept?** Try again replaces the finished try without asking, and a thirteenth
+  parade pushes out the oldest, even if that's unfinished.
 
 ## The rules
 
@@ -35,6 +49,9 @@ Where the brief was silent, these were decided:
 - Words have three to eight letters, and may be repeated. One of n letters scores n(n − 1)/2, times
   its position in the run, up to five. Any dropped leaf breaks the run.
 - The line never runs out. A parade ends once ten or more leaves are dropped, or when you finish it.
+  Any ant that was passed over then drops its leaf, since it has no word left to join.
+- A hint begins the way that drops the fewest leaves over the next twenty or so places. If the parade
+  can't last that long, it plays for points.
 - A better parade sends exactly the same ants, and delivers more leaves, or as many for more points.
 
 ## The word list
@@ -66,6 +83,8 @@ These hold of every game, however it's played:
   are as many delivered leaves as the words have letters.
 - Each move's points and its position in its run follow the rules above, and the score is their sum.
 - The runs that the garden is given hold every word, in order, and just the delivered leaves.
+- Once a game is over, no ant that was passed over is still waiting. Finishing sends just those ants,
+  without their leaves, and leaves the score as it was.
 - An ant's letter never changes once it's settled, and letters are always settled further ahead than
   a word can reach.
 
@@ -73,7 +92,8 @@ These hold of every move, in `Game.play`, which the page calls:
 
 - Until the game is finished or ten leaves are dropped, a drop is always accepted, and a word is
   accepted if and only if it's listed and has a legal assignment from the line as it stands. That's
-  so however the line goes on beyond the settled letters. After that, no move is accepted.
+  so however the line goes on beyond the settled letters. After the tenth drop, the only move
+  that's accepted is a drop by an ant that was passed over. After finishing, none is.
 - The ants that are sent for a word are a legal assignment. None would drop fewer leaves, or as few
   with earlier ants.
 - Each ant that was passed over joins the word or drops its leaf, and no other ant drops one for it.
@@ -84,12 +104,19 @@ A typed word that's shown as ready is accepted, with the ants and points that we
 it. Looking a word up finds it just when it's in the list. That relies on the list's being in
 order, with three to eight letters to a word, which is checked when the page is built.
 
+Saving a move never loses one that was saved before, from any tab, except in the oldest of twelve
+parades or in one that the rules refuse. A save that only adds to its parade is always taken. The
+parade that's offered for the plain address is the latest unfinished one.
+
 Where the proofs stop:
 
 - They cover calls that return. It isn't proved that the code never panics, or always ends.
 - "Legal" means what `is_legal` says, in site/src/rules/shuffle.stet. It takes the ants of earlier
   words as final.
-- They're about the rules. What the page passes to them, and what it draws or saves, is only tested.
+- They're about the rules and the list of saved parades. What the page passes to them, and what it
+  draws, is only tested. So are turning a game into a save and back, what Try again erases, and
+  `goes_on_from` in site/src/saves.stet, which says whether one save has all that another had.
+- The browser has no lock on its storage, so two tabs that save within milliseconds can lose a move.
 
 That a "better parade" really is better, and sends the same ants, is checked on every call: the
 scout's moves are played through the rules, on the same parade's number, and thrown away unless they
@@ -109,9 +136,9 @@ pass. That one number always brings the same letters is only tested.
 - That every word which fits is offered, and that while a word is typed, each ant is shown once and
   within two places of its own.
 - Hints, the count of words that fit, and the reasons given for a refusal.
-- The page: its figures, keys, taps, links, replay and saving, and sample pixels of the leaves, the
-  badges and the garden. The rest of the picture was checked by eye, and nobody has listened to the
-  sound.
+- The page: its figures, keys, taps, links, replay and saving, one parade in two tabs, and sample
+  pixels of the leaves, the badges and the garden. The rest of the picture was checked by eye, and
+  nobody has listened to the sound.
 
 ## The code
 

@@ -82,6 +82,7 @@ proof fn next_word_decides(words: [Text], text: Str, at: Int) {
   claim words.any(word => word.starts_with(text))
     == (at < words.size and words[at].starts_with(text))
 
+  // The prover can do without this step, but it shows why the second claim holds.
   prove every i in 0..words.size {
     if words[i].starts_with(text) { i >= at and words[at].starts_with(text) }
   } by {
