@@ -6,10 +6,10 @@ places. Every unbroken run of words grows a chamber of the garden below. When th
 you can watch a better way to send the same ants, if one was found.
 
 Enter sends a word, Esc clears it, `-` drops the front ant's leaf, and `?` takes one of three hints.
-A parade's number, as in `/?parade=11`, always brings the same ants. The browser keeps your last
-twelve parades and your best score. The plain address opens the latest one that's unfinished, and the
+A parade's number, as in `/?parade=11`, always brings the same ants. The browser keeps twelve of
+your parades and your best score. The plain address opens the latest one that's unfinished, and the
 address takes a parade's number once you've played in it. If a parade has gone on in another tab,
-your next move brings this tab up to date, and isn't made.
+your next move brings this tab up to date, with the other's moves and hints, and isn't made.
 
 It's written in Stet, whose pages are experimental. It has been tried only in Chromium.
 
@@ -17,18 +17,6 @@ It's written in Stet, whose pages are experimental. It has been tried only in Ch
     stet test           # the page's tests need Chromium
     stet prove
     stet release        # writes the site to site/dist
-
-## Open questions
-
-- **Should a word be able to change which ants spelled an earlier one?** It can't now. On parade 150,
-  SAIL takes the first L, and TIT is then refused. With the second L, the first would have been passed
-  over, and TIT could have dropped its leaf. In a model of 90,000 positions, about 4% had such a
-  word, and in 1.5% dropping leaves by hand didn't bring it within reach. Each cost a leaf. Allowing
-  it would move ants that are already in the nest. Or a tap could choose between like ants.
-- **Should a word be able to drop the leaf of an ant that it passes over itself?** It can't now, so
-  XCAT doesn't spell CAT until the X has been dropped by hand.
-- **Should more be kept?** Try again replaces the finished try without asking, and a thirteenth
-  parade pushes out the oldest, even if that's unfinished.
 
 ## The rules
 
@@ -39,13 +27,28 @@ From [the brief](SPEC.md):
 - An ant that's passed over must join the next word or drop its leaf.
 - Every leaf is counted once, as delivered or dropped.
 
-Where the brief was silent, these were decided:
+The owner has decided:
+
+- "Some assignment" means the ants of the word that's being sent. A word never changes which ants
+  spelled an earlier one.
+- A word never drops the leaf of an ant that it passes over itself, so XCAT doesn't spell CAT until
+  the X has been dropped by hand.
+- Try again replaces the finished try without asking, and never touches another parade.
+- When a thirteenth parade is saved, the one that goes is the finished parade, among the twelve, that
+  was played longest ago. Only if all twelve are unfinished does the one played longest ago go.
+- No hint and no better parade has one of the 39 coarse words in site/src/words/coarse.txt, even if
+  the player sent it. The scouts give the best way that they can find with the other words, which
+  include longer ones such as PASS and HELLO. A coarse word that's typed is accepted and scored like
+  any other, and it counts among the words that fit.
+- A sentence that begins with an ant's letter begins with "The", as in "The I was passed over".
+
+Where the brief was silent, these were decided too:
 
 - An ant that drops its leaf still takes a place, within two of its own, and walks in empty-handed.
   That place may be in the middle of a word.
 - A word can only drop the leaves of ants that an earlier word passed over. It drops as few as it
   can, and the page says which before it's sent. You can also drop the front ant's leaf at any time.
-- Among equal assignments the earliest ants go, and once a word is sent its ants are final.
+- Among equal assignments the earliest ants go.
 - Words have three to eight letters, and may be repeated. One of n letters scores n(n − 1)/2, times
   its position in the run, up to five. Any dropped leaf breaks the run.
 - The line never runs out. A parade ends once ten or more leaves are dropped, or when you finish it.
@@ -58,8 +61,8 @@ Where the brief was silent, these were decided:
 
 The list was written for this game, and has 27,701 words, counting their endings. It's meant to hold
 everyday English, with each verb's past forms and each noun's plural. Rarer words may be missing. It
-takes no names, abbreviations or slurs. Since a hint can offer any listed word, it also leaves out
-obscene words, unless they have an ordinary meaning too.
+takes no names, abbreviations or slurs. It also leaves out obscene words, unless they have an
+ordinary meaning too. The scouts can suggest any listed word that isn't in coarse.txt.
 
 Its coverage is checked against about 3,000 forms in site/src/words/checks, which were gathered
 apart from the list: everyday words by topic, and English's irregular verbs and plurals. The tests
