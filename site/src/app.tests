@@ -46,8 +46,8 @@ test "the run bonus stops at five" {
 test "a refused word is explained, costs nothing and stays to be mended" {
   tab = open_after("duck")
   for (word, reason) in [
-    ("drag", "D would gain 3 places, and the limit is two."),
-    ("green", "A has lost two places, so it has to come next."),
+    ("drag", "The D would gain 3 places, and the limit is two."),
+    ("green", "The A has lost two places, so it has to come next."),
     ("axe", "No ant nearby has a spare X."),
     ("rga", "No word in the list begins with RGA."),
     ("gard", "GARD isn’t in the word list."),
@@ -62,7 +62,7 @@ test "a refused word is explained, costs nothing and stays to be mended" {
 
 test "a player is warned before a word drops a straggler's leaf" {
   tab = open_after("duck rage")
-  expect remark(tab).starts_with("D was passed over, and must join this word or drop its leaf.")
+  expect remark(tab).starts_with("The D was passed over, and must join this word or drop its leaf.")
   tab.type("Your word", "sun")
   expect remark(tab) == "SUN is worth 3 points, but drops D."
   tab.click("Send")
@@ -114,7 +114,7 @@ test "the page says how many words fit, and when it's time to drop a leaf" {
 
 test "a word drops the leaf of each straggler that it leaves out" {
   tab = open_after("duck age")
-  expect remark(tab).starts_with("R and D were passed over")
+  expect remark(tab).starts_with("The R and D were passed over")
   tab.type("Your word", "run")
   expect remark(tab) == "RUN is worth 3 points, but drops D."
   tab.type("Your word", "sun")
@@ -125,9 +125,9 @@ test "a word drops the leaf of each straggler that it leaves out" {
 
 test "an everyday word is accepted, and the page names the ants that it passed over" {
   (number, word, expected, passed_over) = each(
-    (28489, "far", "3, ×2, 3, 0 of 10", ""),              // FRARMJ
-    (47325, "ran", "3, ×2, 3, 0 of 10", "Y and D were"),  // ARYDNT
-    (22376, "same", "6, ×2, 4, 0 of 10", "T was"),        // SETAMW
+    (28489, "far", "3, ×2, 3, 0 of 10", ""),                  // FRARMJ
+    (47325, "ran", "3, ×2, 3, 0 of 10", "The Y and D were"),  // ARYDNT
+    (22376, "same", "6, ×2, 4, 0 of 10", "The T was"),        // SETAMW
   )
 
   tab = open_tab("/?parade={number}")

@@ -136,8 +136,8 @@ test "an ant that was passed over drops its leaf when the parade is finished" {
 test "a player is told which leaves will drop before they finish" {
   (script, warning) = each(
     ("duck", "The scouts will"),
-    ("duck rage", "D was passed over, and will drop its leaf. The scouts will"),
-    ("duck age", "R and D were passed over, and will drop their leaves. The scouts will"),
+    ("duck rage", "The D was passed over, and will drop its leaf. The scouts will"),
+    ("duck age", "The R and D were passed over, and will drop their leaves. The scouts will"),
   )
 
   tab = open_after(script)
@@ -151,4 +151,12 @@ test "the tenth drop leaves no ant that was passed over holding its leaf" {
   expect tab.is_visible("The parade is over.") and figures(tab) == "10, ×1, 5, 11"
   tab.reload()
   expect tab.is_visible("The parade is over.") and figures(tab) == "10, ×1, 5, 11"
+}
+
+test "an ant's letter doesn't read as a word, in a refusal or in the question before finishing" {
+  tab = open_after("duck drag")
+  expect app.remark(tab) == "The D would gain 3 places, and the limit is two."
+  send(tab, "rage")
+  tab.click("Finish")
+  expect tab.has_text(css("dialog p"), "The D was passed over, and will drop its leaf.")
 }

@@ -10,7 +10,7 @@ test "a parade goes on from where it was left, with its stragglers and hints" {
   tab.press("enter")
   tab.visit("/")
   expect figures(tab) == "51, ×3, 14, 3 of 10"
-  expect app.remark(tab).starts_with("I was passed over")
+  expect app.remark(tab).starts_with("The I was passed over")
   expect tab.is_visible("Hint (2)")
 }
 
@@ -42,7 +42,7 @@ test "a parade that was saved with the first word list opens as it was left" {
   tab.store(:local, "leaf-parade", `{"records":[` + record + `],"best_score":99}`)
   tab.reload()
   expect figures(tab) == "99, ×4, 17, 0 of 10"
-  expect app.remark(tab).starts_with("I was passed over")
+  expect app.remark(tab).starts_with("The I was passed over")
 }
 
 test "a parade that was saved as over, with a straggler still waiting, can be opened and tried again" {

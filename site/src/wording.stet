@@ -23,9 +23,10 @@ pub fn remark(game: Game, word: Draft, was_refused: Bool) -> Remark {
     :unfinished if shown.size < dictionary.shortest => "A word needs at least three letters."
     :unfinished => "{shown} isn’t in the word list."
     :unlisted => "No word in the list begins with {shown}."
-    :must_go_next(ant) => "{letters_of(game, [ant])} has lost two places, so it has to come next."
+    :must_go_next(ant) =>
+      "The {letters_of(game, [ant])} has lost two places, so it has to come next."
     :too_far(ant, gain) =>
-      "{letters_of(game, [ant])} would gain {gain} places, and the limit is two."
+      "The {letters_of(game, [ant])} would gain {gain} places, and the limit is two."
     :missing(letter) => "No ant nearby has a spare {capital(letter)}."
   }
 
@@ -48,8 +49,8 @@ fn prompt(game: Game) -> Text {
     0 if game.turns.is_empty() =>
       "Spell a word with the leading ants. Each will move up to two places."
     0 => choices
-    1 => "{names} was passed over, and must join this word or drop its leaf. {choices}"
-    else => "{names} were passed over, and must join this word or drop their leaves. {choices}"
+    1 => "The {names} was passed over, and must join this word or drop its leaf. {choices}"
+    else => "The {names} were passed over, and must join this word or drop their leaves. {choices}"
   }
 }
 
@@ -66,8 +67,8 @@ pub fn ending(game: Game) -> Text {
   names = letters_of(game, stragglers)
   match stragglers.size {
     0 => search
-    1 => "{names} was passed over, and will drop its leaf. {search}"
-    else => "{names} were passed over, and will drop their leaves. {search}"
+    1 => "The {names} was passed over, and will drop its leaf. {search}"
+    else => "The {names} were passed over, and will drop their leaves. {search}"
   }
 }
 
