@@ -8,7 +8,7 @@ const parades_kept = 12
 // Only the moves are saved, and they're played again through the rules when they're loaded. A move
 // with no word is a drop.
 data Record { number: Int, words: List<Text?>, hinted: List<Int>, is_over: Bool }
-data Saved { records: List<Record> = [], best_score: Int = 0 }
+data Saved { records: List<Record> = [], best_score: Int = 0 }  // The latest played comes first.
 Record is Json
 Saved is Json
 
@@ -36,9 +36,33 @@ fn Record.goes_on_from(self, earlier: Record) -> Bool {
 // Returns false, and changes nothing, if the parade has been saved with something that `record`
 // lacks.
 fn Saved.keep(edit self, record: Record, score: Int) -> Bool {
-  // Whichever tab saves, no move is lost. Only the oldest of twelve parades may have to make room.
-  claim every i, earlier in old @records {
-    if i < 11 and earlier.game() is not none { @records.any(kept => kept.goes_on_from(earlier)) }
+  spec before = old @records
+  spec is_thirteenth = before.size >= 12 and before.all(other => other.number != record.number)
+
+  // Whichever tab saves, no move is lost, except in the parade that makes room for a thirteenth.
+  claim every i, earlier in before {
+    if earlier.game() is not none and not (is_thirteenth and is_first_to_go(before, i)) {
+      @records.any(kept => kept.goes_on_from(earlier))
+    }
+  }
+
+  // That parade does go, and no other, and the rest stay in the order that they were played.
+  claim every i in 0..before.size {
+    if is_thirteenth and is_first_to_go(before, i) {
+      @records == [record] + before[..i] + before[i + 1..]
+    }
+  }
+
+  claim if not is_thirteenth {
+    @records.filter(it => it.number != record.number)
+      == before.filter(it => it.number != record.number)
+  }
+
+  // Making room never costs an unfinished parade while there's a finished one.
+  claim every earlier in before {
+    if earlier.number != record.number and not earlier.is_over and before.any(it => it.is_over) {
+      @records.has(earlier)
+    }
   }
 
   claim if (old @records).all(
@@ -56,12 +80,23 @@ fn Saved.keep(edit self, record: Record, score: Int) -> Bool {
   if @records.find_where(other => other.number == record.number) is some(at) {
     if not record.goes_on_from(@records[at]) and @records[at].game() is not none { return false }
     _ = @records.remove(at)
+  } else if @records.size >= parades_kept {
+    oldest_finished = @records.find_last_where(other => other.is_over)
+    _ = @records.remove(oldest_finished else (@records.size - 1))
   }
 
   @records.insert(0, record)
-  @records.truncate(parades_kept)
   @best_score = max(@best_score, score)
   true
+}
+
+// The finished parade that was played longest ago goes first, or if none is finished, the oldest.
+spec fn is_first_to_go(records: [Record], at: Int) -> Bool {
+  if records.any(record => record.is_over) {
+    records[at].is_over and records[at + 1..].all(older => not older.is_over)
+  } else {
+    at == records.size - 1
+  }
 }
 
 fn Saved.unfinished_number(self) -> Int? {

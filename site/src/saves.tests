@@ -210,3 +210,57 @@ test "the field keeps the focus when the first word gives the page its address" 
   send(tab, "garden")
   expect tab.address() == "/?parade=11" and tab.is_focused("Your word")
 }
+
+fn figures_of(tab: BrowserTab, number: Int) -> Text {
+  tab.visit("/?parade={number}")
+  figures(tab)
+}
+
+test "an unfinished parade outlasts twelve that were finished after it" {
+  set_time_limit(120s)
+  tab = open_after("duck garden sunrise")
+  for number in 20..=31 {
+    tab.visit("/?parade={number}")
+    for deed in ["drop", "finish"] { act(tab, deed) }
+  }
+
+  tab.visit("/")
+  expect figures(tab) == "99, ×4, 17, 0 of 10" and tab.is_visible("Parade 11 · Best: 99")
+  expect figures_of(tab, 20) == "0, ×1, 0, 0 of 10"
+  expect figures_of(tab, 21) == "0, ×1, 0, 1" and tab.is_visible("The parade is over.")
+}
+
+test "if all twelve parades are unfinished, the one that was played longest ago makes room" {
+  set_time_limit(120s)
+  tab = open_after("")
+  for number in 20..=32 {
+    tab.visit("/?parade={number}")
+    act(tab, "drop")
+  }
+
+  expect figures_of(tab, 20) == "0, ×1, 0, 0 of 10"
+  expect figures_of(tab, 21) == "0, ×1, 0, 1 of 10"
+}
+
+data Played { time: Int, is_over: Bool }
+
+// Twelve parades are saved first. The moves are then in any of fifteen, so some are played again.
+test "the parades that are kept agree with a plain list of when each was played" (
+  endings: [Bool; 12],
+  later: [(u8, Bool); 24],
+) {
+  moves = List.filled_by(12, i => (i, endings[i])) + later.map(it => (Int(it.0) % 15, it.1))
+  var kept = Saved {}, model = Map<Int, Played>()
+  for time, (number, is_over) in moves {
+    if model.get(number)?.is_over == true { continue }
+    if model.size == 12 and not model.has(number) {
+      by_age = model.keys().sorted_by(other => model[other].time)
+      leaving = by_age.first_where(other => model[other].is_over) else by_age[0]
+      _ = model.swap_remove(leaving)
+    }
+
+    model[number] = Played { time, is_over }
+    expect kept.keep(Record { number, words: [], hinted: [], is_over }, 0)
+    expect kept.records.map(it => it.number) == model.keys().sorted_by(other => -model[other].time)
+  }
+}
