@@ -99,6 +99,30 @@ spec fn is_first_to_go(records: [Record], at: Int) -> Bool {
   }
 }
 
+// Erases the save of the try that `record` ends, unless it has something that `record` lacks.
+fn Saved.forget(edit self, record: Record) {
+  // Every other parade stays as it was, in its place, and so does the best score.
+  claim @records.filter(it => it.number != record.number)
+    == (old @records).filter(it => it.number != record.number)
+  claim @best_score == old @best_score
+
+  // The try itself goes, but not one that has gone another way, or further, in another tab.
+  claim every earlier in old @records { @records.has(earlier) == not record.goes_on_from(earlier) }
+
+  proof forgetting_spares_other_parades(@records, record)
+  @records.retain(other => not record.goes_on_from(other))
+}
+
+proof fn forgetting_spares_other_parades(records: [Record], record: Record) {
+  spec left = records.filter(other => not record.goes_on_from(other))
+  claim left.filter(it => it.number != record.number)
+    == records.filter(it => it.number != record.number)
+
+  if records.size > 0 {
+    forgetting_spares_other_parades(records[..records.size - 1], record)
+  }
+}
+
 fn Saved.unfinished_number(self) -> Int? {
   // There's a parade to go back to until every one is over, and it's the one that was played last.
   claim (result is none) == @records.all(record => record.is_over)
@@ -123,7 +147,7 @@ pub fn save(current: Game, hinted: [Int]) -> Bool {
 // Makes way for another try at a parade, unless it has gone on in another tab.
 pub fn forget(current: Game, hinted: [Int]) {
   record = Record.of_game(current, hinted)
-  @saved.change(it => it.records.retain(other => not record.goes_on_from(other)))
+  @saved.change(it => it.forget(record))
 }
 
 pub fn has(number: Int) -> Bool { @saved.value.records.any(it => it.number == number) }

@@ -264,3 +264,32 @@ test "the parades that are kept agree with a plain list of when each was played"
     expect kept.records.map(it => it.number) == model.keys().sorted_by(other => -model[other].time)
   }
 }
+
+test "trying a parade again leaves another as it was" {
+  tab = open_after("duck garden")
+  tab.visit("/?parade=1")
+  for deed in ["salad", "finish"] { act(tab, deed) }
+  tab.click("Try again")
+  expect figures_of(tab, 11) == "36, ×3, 10, 0 of 10"
+  expect figures_of(tab, 1) == "0, ×1, 0, 0 of 10"
+}
+
+// Some of the other eleven have the same moves as the try, or fewer, and some are finished.
+test "trying again changes nothing that's saved but its own parade, even with twelve saved" {
+  tab = open_after("")
+  others = List.filled_by(11, i => Record {
+    number: 20 + i,
+    words: List.filled(i % 3, none),
+    hinted: [],
+    is_over: i % 2 == 0,
+  })
+
+  fresh = Record { number: 11, words: [], hinted: [], is_over: false }
+  tried = Record { ..fresh, words: [none], hinted: [0], is_over: true }
+  records = others[..5] + [tried] + others[5..]
+  tab.store(:local, "leaf-parade", json.encode(Saved { records, best_score: 70 }))
+  tab.reload()
+  tab.click("Try again")
+  expect tab.stored(:local, "leaf-parade")
+    == json.encode(Saved { records: [fresh] + others, best_score: 70 })
+}
