@@ -1,4 +1,4 @@
-import test_tabs { BrowserTab, css, open_tab }
+import test_tabs { BrowserTab, css, open_tab, wait }
 import ./app { figures, open_after, send }
 import ./results { finished }
 
@@ -155,6 +155,42 @@ test "whatever one tab has done to a parade, something else in another tab can't
   act(behind, second)
   expect behind.stored(:local, "leaf-parade") == kept
   expect figures(behind) == figures(ahead) and behind.is_visible(caught_up)
+
+  // The tab has the other's hints and not its own, and what's done in it next is saved.
+  if first == "finish" { behind.click("Try again") }
+  expect behind.is_visible(if first == "hint" { "Hint (2)" } else { "Hint (3)" })
+  expect behind.value("Your word") == ""
+  act(behind, "drop")
+  expect behind.stored(:local, "leaf-parade") != kept
+}
+
+test "a tab that's been brought up to date has the other tab's hints, and can play on" {
+  ahead = open_after("duck")
+  behind = open_after("")
+  act(ahead, "hint")
+  send(behind, "garden")
+  expect figures(behind) == "6, ×2, 4, 0 of 10" and behind.is_visible(caught_up)
+  expect behind.is_visible("Hint (2)")
+  send(behind, "garden")
+  expect figures(behind) == "36, ×3, 10, 0 of 10"
+  behind.reload()
+  expect figures(behind) == "36, ×3, 10, 0 of 10" and behind.is_visible("Hint (2)")
+}
+
+test "a tab that's brought up to date with a shorter second try gets its hints back, and plays on" {
+  set_time_limit(120s)
+  behind = open_after("duck garden")
+  act(behind, "hint")
+  ahead = finished("")
+  ahead.click("Try again")
+  act(ahead, "drop")
+  wait(1s)
+  send(behind, "sunrise")
+  wait(1s)  // The picture has to go back too, and would panic in its next frame if it didn't.
+  expect figures(behind) == "0, ×1, 0, 1 of 10" and behind.is_visible("Hint (3)")
+  act(behind, "drop")
+  behind.reload()
+  expect figures(behind) == "0, ×1, 0, 2 of 10"
 }
 
 test "a tab that missed the news of a save doesn't erase it" {
