@@ -1,5 +1,5 @@
 import test_tabs { open_tab }
-import ./app { figures, open_after }
+import ./app { figures, open_after, remark, send }
 
 with test_tabs
 
@@ -51,4 +51,23 @@ test "a hint to drop a leaf is free" {
   expect tab.is_visible("The scouts would drop a leaf here. That hint was free.")
   expect tab.is_enabled("Hint (3)") and tab.value("Your word") == ""
   expect figures(tab) == "99, ×1, 17, 2 of 10"
+}
+
+test "a hint isn't a coarse word, though that's accepted when it's typed" {
+  tab = open_tab("/?parade=34")  // ASSESONTEAM
+  tab.click("Hint (3)")
+  expect tab.value("Your word") == "sea"
+  tab.press("escape")
+  send(tab, "ass")
+  expect figures(tab) == "3, ×2, 3, 0 of 10"
+}
+
+test "where only a coarse word fits, it's counted, but the scouts would drop a leaf" {
+  tab = open_tab("/?parade=14")
+  send(tab, "sears")  // That leaves only POO.
+  expect remark(tab)
+    == "The N was passed over, and must join this word or drop its leaf. 1 word fits here."
+  tab.click("Hint (3)")
+  expect tab.is_visible("The scouts would drop a leaf here. That hint was free.")
+  expect tab.is_enabled("Hint (3)") and tab.value("Your word") == ""
 }

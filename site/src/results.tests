@@ -160,3 +160,12 @@ test "an ant's letter doesn't read as a word, in a refusal or in the question be
   tab.click("Finish")
   expect tab.has_text(css("dialog p"), "The D was passed over, and will drop its leaf.")
 }
+
+test "a better parade is the best that has no coarse word" {
+  tab = open_tab("/?parade=187")
+  for word in ["lizard", "poster"] { send(tab, word) }
+  for label in ["Finish", "Finish it"] { tab.click(label) }
+  expect figures(tab) == "30, ×1, 12, 2"
+  expect comparison(tab) == "The same ants could deliver 2 more leaves, for 51 points to your 30."
+  expect track(tab, "The better parade") is "ZIT LAD ROTS PERM" | "ZIT LAD SORT PERM"
+}

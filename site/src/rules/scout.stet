@@ -40,6 +40,11 @@ fn collect_words(start: Str, line: Line, letters: [u8], stragglers: [Int], edit 
   }
 }
 
+// The scout plans with these words alone.
+fn polite_fits(line: Line, letters: [u8]) -> List<Fit> {
+  fits(line, letters).filter(fit => not dictionary.coarse.has(fit.word))
+}
+
 // The best known way to reach a line with a given streak. `last` is its final move, and the index
 // of the route that it continues.
 data Route { line: Line, streak: Int, dropped: Int, score: Int = 0, last: (Move, Int)? = none }
@@ -72,7 +77,10 @@ fn explore(start: Game, letters: [u8], distance: Int) -> List<Route> {
     for route in best_of_each_kind(arrivals[place]) {
       index = routes.size
       routes.push(route)
-      if not fits_by_line.has(route.line) { fits_by_line[route.line] = fits(route.line, letters) }
+      if not fits_by_line.has(route.line) {
+        fits_by_line[route.line] = polite_fits(route.line, letters)
+      }
+
       for turn in turns_from(route, fits_by_line[route.line]) {
         if edit arrivals.get(place + turn.steps.size) is some(there) {
           there.push(route.then(index, turn))

@@ -19,6 +19,19 @@ fn moves_in(current: Game) -> List<Move> {
   fits(current.parade.line, current.letters()).map(fit => Move.word(fit.word)) + [Move.drop]
 }
 
+// This is the owner's list. It's written out again so that a slip in coarse.txt isn't in both.
+const never_suggested: Str = """
+  anal anus anuses ass asses cock cocks damn damned damns fart farted farting farts hell hells
+  penis penises poo pooed pooing poos poop pooped pooping poops sex sexed sexes sexing sexy sexier
+  sexiest sperm sperms tit tits vagina vaginas
+  """
+
+const coarse_moves = never_suggested.words().list().map(word => Move.word(word))
+
+fn polite_moves_in(current: Game) -> List<Move> {
+  moves_in(current).filter(move => not coarse_moves.has(move))
+}
+
 test "the scout finds just the listed words that can be arranged" (number: u16, choices: [u8; 3]) {
   current = wander(number, choices)
   (line, letters) = (current.parade.line, current.letters())
@@ -40,12 +53,12 @@ test "an everyday word that the ants can spell is accepted, and counted" (
   }
 }
 
-// Tries every sequence of moves, and returns the lowest (dropped, -score) that reaches the goal.
+// Tries every sequence of polite moves, and returns the lowest (dropped, -score) at the goal.
 fn best_by_brute_force(current: Game, goal: Line) -> (Int, Int)? {
   if current.parade.line == goal { return (current.parade.dropped, -current.score()) }
   if current.parade.line.gone >= goal.gone or current.is_over() { return none }
   var ranks = List<(Int, Int)>()
-  for move in moves_in(current) {
+  for move in polite_moves_in(current) {
     var next = copy current
     next.play(move)
     if best_by_brute_force(next, goal) is some(rank) { ranks.push(rank) }
@@ -56,16 +69,29 @@ fn best_by_brute_force(current: Game, goal: Line) -> (Int, Int)? {
 
 test "no parade beats the one that the scout finds" (number: u16, choices: [u8; 3]) {
   current = wander(number, choices)
-  best = better_parade(current) else current
-  expect best_by_brute_force(Game(number), current.parade.line)
-    == (best.parade.dropped, -best.score())
+  _ = check_better_parade(current, best_by_brute_force(Game(number), current.parade.line))
+}
+
+// `polite_best` is the lowest rank that reaches the game's line with no coarse word. Only a game
+// that has such a word can beat that. Returns the parade that the page would show as the best.
+fn check_better_parade(current: Game, polite_best: (Int, Int)?) -> Game {
+  better = better_parade(current)
+  if polite_best is some(rank) and rank < rank_of(current) {
+    found = better else panic("a better parade was missed")
+    expect rank_of(found) == rank and not found.moves().any(move => coarse_moves.has(move))
+  } else {
+    expect better is none
+    expect polite_best == rank_of(current) or current.moves().any(move => coarse_moves.has(move))
+  }
+
+  better else current
 }
 
 fn rank_of(current: Game) -> (Int, Int) { (current.parade.dropped, -current.score()) }
 
 // Returns the lowest rank that reaches each line within `places`, and with at most `drops`. It
-// plays every move by the game's own rules, and takes neither of the scout's shortcuts: a game only
-// gives way to one with more points and the very same line, streak and count of drops.
+// plays every polite move by the game's own rules, and takes neither of the scout's shortcuts: a
+// game only gives way to one with more points and the very same line, streak and count of drops.
 fn best_ranks(start: Game, places: Int, drops: Int) -> Map<Line, (Int, Int)> {
   var games = List.filled(places + 1, Map<(Line, Int, Int), Game>())
   games[0][(start.parade.line, 0, 0)] = start
@@ -76,7 +102,7 @@ fn best_ranks(start: Game, places: Int, drops: Int) -> Map<Line, (Int, Int)> {
       edit rank = ranks.get_or_insert(current.parade.line, rank_of(current))
       if rank_of(current) < rank { rank = rank_of(current) }
       if current.is_over() { continue }
-      for move in moves_in(current) {
+      for move in polite_moves_in(current) {
         var next = copy current
         next.play(move)
         (line, dropped) = (next.parade.line, next.parade.dropped)
@@ -90,11 +116,11 @@ fn best_ranks(start: Game, places: Int, drops: Int) -> Map<Line, (Int, Int)> {
   ranks
 }
 
-// Checks that nothing beats the parade that the page would show as the best, and returns it.
+// Checks that no polite way beats the parade that the page would show as the best, and returns it.
 fn unbeaten_rival(current: Game) -> Game {
-  best = better_parade(current) else current
+  drops = (better_parade(current) else current).parade.dropped
   goal = current.parade.line
-  expect best_ranks(Game(current.number), goal.gone, best.parade.dropped).get(goal) == rank_of(best)
+  best = check_better_parade(current, best_ranks(Game(current.number), goal.gone, drops).get(goal))
   expect best.letters() == current.letters()
   best
 }
@@ -131,7 +157,8 @@ fn check_every_way(start: Game, letters: [u8], places: Int) -> Int {
   ranks.values().map(rank => rank.0).max() else 0
 }
 
-// In their first 150 places, no other parades have a line that takes so many drops to reach.
+// In their first 150 places, no other parades have a line that takes so many drops to reach,
+// unless it's for want of a coarse word.
 test "the scout finds the best way, even where that drops nine or ten leaves" {
   (number, places, drops) = each((79621, 15, 9), (46520, 30, 9), (33345, 61, 10))
   var supply = leaves.Leaves(number)
@@ -185,13 +212,46 @@ test "with one drop left, a hint offers the word that fits, and doesn't give up"
   expect hint(played("- ".repeat(9), number: 8)) == :word("down")
 }
 
-test "hints never drop their way to the end while a word fits" (number: u16, choices: [u8; 2]) {
+test "hints never drop their way to the end while a polite word fits" (
+  number: u16,
+  choices: [u8; 2],
+) {
   var current = wander(number, choices)
   dropped = each(7, 8, 9)
   while current.parade.dropped < dropped { current.play(:drop) }
-  if fits(current.parade.line, current.letters()).is_empty() { return }
+  if polite_moves_in(current) == [Move.drop] { return }
   while hint(current) == :drop {
     current.play(:drop)
     expect not current.is_out_of_drops()
   }
+}
+
+test "the coarse words are just the owner's 39" {
+  expect coarse_moves.size == 39 and dictionary.coarse.map(word => Move.word(word)) == coarse_moves
+}
+
+test "each coarse word is accepted, scored and counted, but never suggested" {
+  word = each(never_suggested.words().list())
+  start = with_letters("{word}{"q".repeat(40)}")
+  expect fits(start.parade.line, start.letters()).any(fit => fit.word == word)
+
+  var sent = copy start
+  sent.play(:word(word))
+  expect (sent.parade.delivered, sent.score()) == (word.size, word.size * (word.size - 1) / 2)
+
+  expect not coarse_moves.has(hint(start))
+  way = best_way_to(sent.parade.line, start, start.letters())
+  expect not way.is_empty() and not way.any(move => coarse_moves.has(move))
+}
+
+test "a longer word that only contains a coarse one is still suggested" {
+  word = each("pass", "hello", "title", "cockpit")
+  expect hint(with_letters("{word}{"q".repeat(40)}")) == :word(word)
+}
+
+// Parade 34 begins ASSESONTEAM.
+test "a better parade leaves out a coarse word that the player sent" {
+  expect better_parade(played("ass", number: 34)) is none
+  current = played("ass - - - - - - - -", number: 34)
+  expect unbeaten_rival(current).parade.delivered > current.parade.delivered
 }

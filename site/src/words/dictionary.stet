@@ -11,9 +11,13 @@ const adjectives: Str = embed "adjectives.txt"
 const irregular: Str = embed "irregular.txt"  // Each is followed by forms that no rule gives.
 const others: Str = embed "others.txt"        // These take no endings that fit in eight letters.
 const planted_text: Str = embed "planted.txt"
+const coarse_text: Str = embed "coarse.txt"
 
 // The familiar words that the line of ants is made from. Any edit changes every numbered parade.
 pub const planted: List<Text> = planted_text.words().list().map(word => "{word}")
+
+// A player may send these like any other listed word, but the scouts never suggest one.
+pub const coarse: List<Text> = coarse_text.words().list().map(word => "{word}")
 
 // The build stops unless the list meets these conditions, so proofs can rely on them.
 type WordList = List<Text> where it.all(is_playable_size) and is_in_order(it)
