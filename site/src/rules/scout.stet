@@ -40,14 +40,21 @@ fn collect_words(start: Str, line: Line, letters: [u8], stragglers: [Int], edit 
   }
 }
 
+spec fn is_polite(move: Move) -> Bool {
+  if move is :word(word) { not dictionary.coarse.has(word) } else { true }
+}
+
 // The scout plans with these words alone.
 fn polite_fits(line: Line, letters: [u8]) -> List<Fit> {
+  claim every fit in result { not dictionary.coarse.has(fit.word) }
+
   fits(line, letters).filter(fit => not dictionary.coarse.has(fit.word))
 }
 
 // The best known way to reach a line with a given streak. `last` is its final move, and the index
 // of the route that it continues.
-data Route { line: Line, streak: Int, dropped: Int, score: Int = 0, last: (Move, Int)? = none }
+type Route { line: Line, streak: Int, dropped: Int, score: Int = 0, last: (Move, Int)? = none }
+  claim if @last is some((move, _)) { is_polite(move) }
 
 // The lower rank is the better route.
 fn Route.rank(self) -> (Int, Int) { (@dropped, -@score) }
@@ -55,6 +62,8 @@ fn Route.rank(self) -> (Int, Int) { (@dropped, -@score) }
 fn Route.is_out_of_drops(self) -> Bool { @dropped >= drop_limit }
 
 fn Route.then(self, index: Int, turn: Turn) -> Route {
+  proved require is_polite(turn.move)
+
   Route {
     line: shuffle.line_after(turn.steps, @line),
     streak: min(turn.streak, scoring.top_multiplier - 1),  // Longer streaks all score alike.
@@ -75,6 +84,10 @@ fn explore(start: Game, letters: [u8], distance: Int) -> List<Route> {
   for place in 0..=distance {
     var fits_by_line = Map<Line, List<Fit>>()
     for route in best_of_each_kind(arrivals[place]) {
+      invariant every _, choices in fits_by_line {
+        every fit in choices { not dictionary.coarse.has(fit.word) }
+      }
+
       index = routes.size
       routes.push(route)
       if not fits_by_line.has(route.line) {
@@ -117,8 +130,12 @@ fn best_of(routes: [Route], is_goal: fn(Route) -> Bool) -> Route? {
 }
 
 fn Route.moves(self, routes: [Route]) -> List<Move> {
+  claim every move in result { is_polite(move) }
+
   var moves = List<Move>(), last = @last
   while last is some((move, index)) {
+    invariant moves.all(is_polite) and if last is some((next, _)) { is_polite(next) }
+
     moves.push(move)
     last = routes[index].last
   }
@@ -130,6 +147,7 @@ fn Route.moves(self, routes: [Route]) -> List<Move> {
 // can't last that long, it's the way that scores the most before the end.
 pub fn hint(game: Game) -> Move {
   require not game.is_over()
+  claim is_polite(result)
 
   // A route may stop short, since the range is likely to end in the middle of a word.
   far_enough = game.parade.line.gone + hint_range - dictionary.longest
@@ -148,6 +166,7 @@ fn best_way_to(goal: Line, start: Game, letters: [u8]) -> List<Move> {
 pub fn better_parade(game: Game) -> Game? {
   claim if result is some(found) { found.parade.line == game.parade.line }
   claim if result is some(found) { found.number == game.number }
+  claim if result is some(found) { found.moves().all(is_polite) }
   claim if result is some(found) {
     found.parade.delivered > game.parade.delivered
       or (found.parade.delivered == game.parade.delivered and found.score() > game.score())
