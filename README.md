@@ -56,6 +56,8 @@ Where the brief was silent, these were decided too:
 - A hint begins the way that drops the fewest leaves over the next twenty or so places. If the parade
   can't last that long, it plays for points.
 - A better parade sends exactly the same ants, and delivers more leaves, or as many for more points.
+- If a parade has made room while its results were still open in a tab, a second try isn't saved until
+  its first move or hint, so that Try again itself pushes out no other.
 
 ## The word list
 

@@ -152,6 +152,8 @@ pub fn forget(current: Game, hinted: [Int]) {
 
 pub fn has(number: Int) -> Bool { @saved.value.records.any(it => it.number == number) }
 
+pub fn has_room_for(number: Int) -> Bool { has(number) or @saved.value.records.size < parades_kept }
+
 pub fn unfinished_number() -> Int? { @saved.value.unfinished_number() }
 
 // Returns a parade as it was left, with the places of its hints. It starts afresh if it wasn't

@@ -329,3 +329,16 @@ test "trying again changes nothing that's saved but its own parade, even with tw
   expect tab.stored(:local, "leaf-parade")
     == json.encode(Saved { records: [fresh] + others, best_score: 70 })
 }
+
+test "trying again at a parade that has made room pushes out no other, until a move is made" {
+  tab = finished("duck")
+  records =
+    List.filled_by(12, i => Record { number: 31 - i, words: [none], hinted: [], is_over: false })
+  twelve_others = json.encode(Saved { records })
+  tab.store(:local, "leaf-parade", twelve_others, is_heard: each(true, false))
+  tab.click("Try again")
+  expect figures(tab) == "0, ×1, 0, 0 of 10" and tab.stored(:local, "leaf-parade") == twelve_others
+  send(tab, "duck")
+  expect figures_of(tab, 11) == "6, ×2, 4, 0 of 10"
+  expect figures_of(tab, 20) == "0, ×1, 0, 0 of 10"
+}

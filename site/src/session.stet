@@ -43,18 +43,24 @@ pub fn link() -> Text {
   "{window.location.origin}{window.location.pathname}?parade={@current.number}"
 }
 
-pub fn start_another() { start(unplayed_number()) }
+pub fn start_another() {
+  start(unplayed_number())
+  save()
+}
 
 pub fn try_again() {
   saves.forget(@current, @hinted)
   start(@current.number)
+
+  // If this parade has made room for another tab's, it mustn't push one out until it's played.
+  if saves.has_room_for(@current.number) { save() }
 }
 
 fn start(number: Int) {
   @current = Game(number)
   @hinted = []
   @games_started += 1
-  clear_and_save()
+  set_typed("")
 }
 
 pub fn finish() {
