@@ -109,9 +109,18 @@ A typed word that's shown as ready is accepted, with the ants and points that we
 it. Looking a word up finds it just when it's in the list. That relies on the list's being in
 order, with three to eight letters to a word, which is checked when the page is built.
 
-Saving a move never loses one that was saved before, from any tab, except in the oldest of twelve
-parades or in one that the rules refuse. A save that only adds to its parade is always taken. The
-parade that's offered for the plain address is the latest unfinished one.
+No hint and no better parade has a word that's in coarse.txt.
+
+These hold of the saved parades:
+
+- Saving a move never loses one that was saved before, from any tab, except in the parade that makes
+  room for a thirteenth, or in one that the rules refuse. A save that only adds to its parade is
+  always taken.
+- Just one parade makes room. It's the finished one that was saved longest ago, or if none is
+  finished, the oldest. So no unfinished parade goes while one of the twelve is finished.
+- Erasing a try, as Try again does, leaves every other parade and the best score as they were. That
+  saving the fresh try then pushes out no other is only tested.
+- The parade that's offered for the plain address is the latest unfinished one.
 
 Where the proofs stop:
 
@@ -119,8 +128,9 @@ Where the proofs stop:
 - "Legal" means what `is_legal` says, in site/src/rules/shuffle.stet. It takes the ants of earlier
   words as final.
 - They're about the rules and the list of saved parades. What the page passes to them, and what it
-  draws, is only tested. So are turning a game into a save and back, what Try again erases, and
-  `goes_on_from` in site/src/saves.stet, which says whether one save has all that another had.
+  draws, is only tested. So are turning a game into a save and back, and `goes_on_from` in
+  site/src/saves.stet, which says whether one save has all that another had. That also decides
+  whether Try again erases its own parade's save, or finds that it has gone on in another tab.
 - The browser has no lock on its storage, so two tabs that save within milliseconds can lose a move.
 
 That a "better parade" really is better, and sends the same ants, is checked on every call: the
@@ -129,9 +139,11 @@ pass. That one number always brings the same letters is only tested.
 
 ## What's only tested
 
-- That no parade beats the scout's. It's compared with brute force on games of three moves, and with
-  a plain search on games of up to twenty, on runs that pass the top bonus, and on lines where the
-  best way drops nine or ten leaves.
+- That no parade without a coarse word beats the scout's. It's compared with brute force on games of
+  three moves, and with a plain search on games of up to twenty, on runs that pass the top bonus, and
+  on lines where the best way drops nine or ten leaves.
+- That coarse.txt has just the owner's 39 words, that each is listed, scored and counted, and that
+  longer words which contain one are still suggested.
 - That words which can be spelled together without a drop can also be played one at a time without
   one. That uses a two-letter alphabet, for every pair of three-letter words and for sets of five.
 - That a line has a way through with no drops, on twenty parades. Lines are made by shuffling words.
@@ -140,10 +152,11 @@ pass. That one number always brings the same letters is only tested.
   that a game's number and moves bring back the same game.
 - That every word which fits is offered, and that while a word is typed, each ant is shown once and
   within two places of its own.
-- Hints, the count of words that fit, and the reasons given for a refusal.
-- The page: its figures, keys, taps, links, replay and saving, one parade in two tabs, and sample
-  pixels of the leaves, the badges and the garden. The rest of the picture was checked by eye, and
-  nobody has listened to the sound.
+- Which move a hint gives, the count of words that fit, and the reasons given for a refusal.
+- That a tab which is brought up to date has the other's moves and hints, and can play on.
+- The page: its figures, keys, taps, links, replay and saving, and sample pixels of the leaves, the
+  badges and the garden. The rest of the picture was checked by eye, and nobody has listened to the
+  sound.
 
 ## The code
 
