@@ -6,10 +6,13 @@ places. Every unbroken run of words grows a chamber of the garden below. When th
 you can watch a better way to send the same ants, if one was found.
 
 Enter sends a word, Esc clears it, `-` drops the front ant's leaf, and `?` takes one of three hints.
-A parade's number, as in `/?parade=11`, always brings the same ants. The browser keeps twelve of
-your parades and your best score. The plain address opens the latest one that's unfinished, and the
-address takes a parade's number once you've played in it. If a parade has gone on in another tab,
-your next move brings this tab up to date, with the other's moves and hints, and isn't made.
+Each day has a parade of its own, the same for everyone, with a last ant and a target. Its address
+is like `/?day=2027-03-01`. A numbered parade, as in `/?parade=11`, never runs out, and always brings
+the same ants. The browser keeps every day that you've played in, twelve of your numbered parades
+and your best score in those, and the Parades button lists them. The plain address opens the latest
+numbered parade that's unfinished, or else today's, and the address takes a parade's number or day
+once you've played in it. If a parade has gone on in another tab, your next move brings this tab up
+to date, with the other's moves and hints, and isn't made.
 
 It's written in Stet, whose pages are experimental. It has been tried only in Chromium.
 
@@ -42,7 +45,27 @@ The owner has decided:
   any other, and it counts among the words that fit.
 - A sentence that begins with an ant's letter begins with "The", as in "The I was passed over".
 
-Where the brief was silent, these were decided too:
+The owner's rules for the daily parade:
+
+- A day's line is that of the parade whose number is its date, as in 20270301, cut at the smallest
+  count of ants, from 60 up, that can all be delivered with the words of planted.txt. No ant follows
+  the last. It's over when the last has gone, at ten drops, or on Finish.
+- The target is the most points that can be scored with no drop and no coarse word. A player may
+  beat it with either.
+- A hint begins the way that drops the fewest leaves from here to the last ant, and among those
+  scores the most. If the parade can't last that long, it plays for points.
+- The first try is the day's result once it's over, and nothing in any tab changes it. Try again
+  starts a practice, which is never saved and can't be shared.
+- Share copies the day, the points and the target, the hints that were used up, a 🍃 for each word
+  and a 🍂 for each dropped leaf, and the day's address.
+- Every day that's been played in is kept for good. Days aren't among the twelve saved parades, and
+  don't count toward the best score.
+- Today goes by the device's calendar, and midnight leaves an open parade alone. An address can name
+  any day from 1 January 2027 to tomorrow. Any other value opens today's, and the page says so.
+- The list has today, then the other days that were played in, latest date first, and then the
+  numbered parades, last played first. Opening one changes nothing that's saved.
+
+Where the owner was silent, these were decided too:
 
 - An ant that drops its leaf still takes a place, within two of its own, and walks in empty-handed.
   That place may be in the middle of a word.
@@ -51,13 +74,19 @@ Where the brief was silent, these were decided too:
 - Among equal assignments the earliest ants go.
 - Words have three to eight letters, and may be repeated. One of n letters scores n(n − 1)/2, times
   its position in the run, up to five. Any dropped leaf breaks the run.
-- The line never runs out. A parade ends once ten or more leaves are dropped, or when you finish it.
-  Any ant that was passed over then drops its leaf, since it has no word left to join.
-- A hint begins the way that drops the fewest leaves over the next twenty or so places. If the parade
-  can't last that long, it plays for points.
+- A parade ends once ten or more leaves are dropped, or when you finish it. Any ant that was passed
+  over then drops its leaf, since it has no word left to join.
+- In a numbered parade, a hint begins the way that drops the fewest leaves over the next twenty or so
+  places. If the parade can't last that long, it plays for points.
 - A better parade sends exactly the same ants, and delivers more leaves, or as many for more points.
 - If a parade has made room while its results were still open in a tab, a second try isn't saved until
   its first move or hint, so that Try again itself pushes out no other.
+- A day's last ant has gone when none is left. If its last word passes over an ant, that one still
+  has to drop its leaf.
+- A way that sends a day's last ant lasts long enough for a hint, even if that's its tenth drop.
+- A move, a hint that's used up, or Finish counts as playing in a day. Just opening it doesn't.
+- Opening a parade from the list names it in the address, so that a reload brings it back.
+- An address that has both a day and a parade's number goes by the day.
 
 ## The word list
 
@@ -74,7 +103,7 @@ can spell it. That's a sample, so it can't show that no everyday word is missing
 To add a word, put it in each file of site/src/words that gives it endings that it should have.
 Irregular forms follow their word, as in `ride/rode/ridden`. Two things must always hold:
 
-- planted.txt stays as it is, since every numbered parade is made from it.
+- planted.txt stays as it is, since every parade is made from it.
 - No word leaves the list, since a saved parade is replayed through it.
 
 ## What's proved
