@@ -26,7 +26,7 @@ pub live cuts = session.games_started + @jumps
 
 pub fn watch_from(turn: Int) {
   rival = @better else return
-  @replayed = Game.replayed(rival.number, rival.moves()[..turn]) catch _ {
+  @replayed = Game.replayed(rival.number, rival.moves()[..turn], length: rival.length) catch _ {
     panic("a move of the better parade was refused")
   }
 

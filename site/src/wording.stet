@@ -86,7 +86,7 @@ pub fn lineup(game: Game, word: Draft) -> Text {
     if standing.gain() == 0 { letter } else { "{letter} {signed(standing.gain())}" }
   })
 
-  "The line: {ants.join(", ")}"
+  if ants.is_empty() { "The line: no ants are left" } else { "The line: {ants.join(", ")}" }
 }
 
 pub fn signed(number: Int) -> Text {

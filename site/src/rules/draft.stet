@@ -14,8 +14,9 @@ pub type Verdict =
   | too_far(ant: Int, gain: Int)
   | missing(letter: u8)
 
-// `steps` spell as much of the text as the ants can, and `rest` is the line behind them.
-pub data Draft { text: Text, steps: List<Step>, rest: Line, verdict: Verdict }
+// `steps` spell as much of the text as the ants can, and `rest` is the line behind them. `length`
+// is the game's.
+pub data Draft { text: Text, steps: List<Step>, rest: Line, length: Size?, verdict: Verdict }
 
 pub type Role = chosen | dropping | within_reach | waiting
 pub data Standing { ant: Int, place: Int, role: Role }
@@ -59,7 +60,7 @@ pub fn Draft.new(game: Game, text: Str) -> Draft {
     judge(game, text)
   }
 
-  Draft { text, steps, rest, verdict }
+  Draft { text, steps, rest, length: game.length, verdict }
 }
 
 fn judge(game: Game, text: Str) -> Verdict {
@@ -80,25 +81,33 @@ fn obstacle(game: Game, rest: Line, letter: u8) -> Verdict {
   if line.is_front_due() { return :must_go_next(line.first) }
   for position in 0..nearby {
     ant = line.ant_at(position)
-    if game.letters()[ant] == letter { return :too_far(ant, ant - line.gone) }
+    if game.letters().get(ant) == letter { return :too_far(ant, ant - line.gone) }
   }
 
   :missing(letter)
 }
 
+// Says how many of the first `count` positions have an ant.
+fn Draft.occupied(self, count: Int) -> Int {
+  if @length is some(length) { min(count, length - @start()) } else { count }
+}
+
+fn Draft.start(self) -> Int { @rest.gone - @steps.size }
+
 // Returns the text after a tap on the ant at `position`. That adds its letter, or if it's already
 // in the word, takes it out with all those behind it.
 pub fn Draft.after_tap(self, position: Size, letters: [u8]) -> Text {
+  if @occupied(position + 1) <= position { return @text }
   var ants =
     @steps[..min(position, @steps.size)].filter(step => step.has_leaf).map(step => step.ant)
   if position >= @steps.size { ants.push(@rest.ant_at(position - @steps.size)) }
   ants.map(ant => letters[ant]).utf8_lossy()
 }
 
-// Returns the first `count` ants, as they stand while this is being typed.
+// Returns the first `count` ants, or all that are left, as they stand while this is being typed.
 pub fn Draft.lineup(self, count: Int) -> List<Standing> {
-  start = @rest.gone - @steps.size
-  List.filled_by(count, position => {
+  start = @start()
+  List.filled_by(@occupied(count), position => {
     if @steps.get(position) is some(step) { return Standing.of_step(step, start + position) }
     ant = @rest.ant_at(position - @steps.size)
     role: Role = if @rest.can_send(ant) { :within_reach } else { :waiting }

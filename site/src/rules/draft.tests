@@ -78,3 +78,27 @@ test "a straggler is never given as the reason for a refusal" {
   expect Draft(played("duck age"), "x").verdict == :missing('x')
   expect Draft(played("duck age"), "i").verdict == :too_far(14, 6)
 }
+
+// Cut at nine ants, the line after DUCK is ARGDE.
+test "nothing behind the last ant is shown, tapped or given as a reason" {
+  current = played("duck", length: 9)
+  word = Draft(current, "rax")
+  expect word.lineup(10).map(standing => standing.ant) == [5, 4, 6, 7, 8]
+  expect word.after_tap(4, current.letters()) == "rae"
+  expect word.after_tap(5, current.letters()) == "rax"
+  expect Draft(current, "garden").verdict == :missing('n')
+}
+
+test "just the ants that are left are shown, whatever is played and tapped" (
+  number: u16,
+  choices: [u8; 3],
+  taps: [u8; 6],
+) {
+  current = wander(number, choices, length: 14)
+  var word = Draft(current, "")
+  for tap in taps {
+    word = Draft(current, tidy(word.after_tap(word.steps.size + Int(tap % 4), current.letters())))
+    ants = current.parade.steps.map(step => step.ant) + word.lineup(20).map(it => it.ant)
+    expect ants.sorted() == List.filled_by(14, ant => ant)
+  }
+}

@@ -59,13 +59,19 @@ pub fn Turn.of_drop(ant: Int) -> Turn {
 
 pub type Game {
   pub readonly number: Int,
+  pub readonly length: Size?,  // This is none if the line never runs out.
   pub readonly parade: Parade,
   pub readonly turns: List<Turn>,
   leaves: Leaves,
   was_ended: Bool,
 }
-  // The letters are always settled far ahead of the line, and a settled letter never changes.
-  claim @letters().size >= @parade.line.gone + lookahead
+  // An endless line's letters are always settled far ahead. One that has a last ant has all of its
+  // letters and no others, and no ant that's behind the last is ever sent.
+  claim match @length {
+    none => @letters().size >= @parade.line.gone + lookahead
+    some(length) => @letters().size == length and @parade.line.is_within(length)
+  }
+  // A settled letter never changes.
   claim every method { @letters().starts_with((old self).letters()) }
   // The turns hold just the ants of the parade, in order, and one that's been made never changes.
   claim @parade.steps == @turns.flat_map(turn => turn.steps)
@@ -79,19 +85,24 @@ pub type Game {
   claim every turn in @turns { turn.points >= 0 and turn.streak >= 0 }
   // A game that has been ended has no stragglers left.
   claim not (@was_ended and @parade.line.has_stragglers())
-  claim every method { @number == old @number and @turns.starts_with(old @turns) }
+  claim every method { @number == old @number and @length == old @length }
+  claim every method { @turns.starts_with(old @turns) }
 
-// Games that have the same number have the same ants.
-pub fn Game.new(number: Int) -> Game {
-  claim result.number == number and result.turns.is_empty()
-  claim result.score() == 0 and not result.is_over()
+// Games that have the same number have the same ants. With a `length`, the line is cut short.
+pub fn Game.new(number: Int, length: Size? = none) -> Game {
+  claim result.number == number and result.length == length and result.turns.is_empty()
+  claim result.score() == 0 and result.is_over() == (length == 0)
 
   var leaves = Leaves(number)
-  leaves.extend_to(lookahead)
-  Game { number, parade: Parade(), turns: [], leaves, was_ended: false }
+  leaves.extend_to(length else lookahead)
+  Game { number, length, parade: Parade(), turns: [], leaves, was_ended: false }
 }
 
-pub fn Game.letters(self) -> [u8] { @leaves.known() }
+pub fn Game.letters(self) -> [u8] {
+  if @length is some(length) { @leaves.known()[..length] } else { @leaves.known() }
+}
+
+pub fn Game.ants_left(self) -> Int? { (try @length) - @parade.line.gone }
 pub fn Game.moves(self) -> List<Move> { @turns.map(turn => turn.move) }
 pub fn Game.score(self) -> Int { @turns.sum(turn => turn.points) }
 pub fn Game.streak(self) -> Int { @turns.last()?.streak else 0 }
@@ -102,7 +113,7 @@ pub fn Game.is_over(self) -> Bool {
   // However a parade ends, every ant that was passed over has delivered its leaf or dropped it.
   claim every ant: Int { not (result and @parade.line.is_passed_over(ant)) }
 
-  @was_ended or (@is_out_of_drops() and not @parade.line.has_stragglers())
+  @was_ended or @ants_left() == 0 or (@is_out_of_drops() and not @parade.line.has_stragglers())
 }
 
 // The ants that were passed over have no word left to join, so they drop their leaves.
@@ -202,10 +213,12 @@ pub fn Game.preview(self, move: Move) -> Turn {
 }
 
 pub fn Game.play(edit self, move: Move) {
-  // A move is judged as if the whole endless line were known, however that goes on.
+  // A move is judged by the whole line. If that's endless, it makes no difference how it goes on.
   claim succeeds == (old self).allows(move, (old self).letters())
   claim every further: List<u8> {
-    if further.starts_with((old self).letters()) { succeeds == (old self).allows(move, further) }
+    if @length is none and further.starts_with((old self).letters()) {
+      succeeds == (old self).allows(move, further)
+    }
   } by {
     enough_is_settled(old self, move, further)
   }
@@ -260,9 +273,10 @@ pub fn Game.play(edit self, move: Move) {
 }
 
 // Until the tenth drop, a leaf can always be dropped, and a listed word is accepted exactly when
-// some assignment of ants makes it legal. After it, only a straggler can drop its leaf.
+// some assignment of ants makes it legal. After it, only a straggler can drop its leaf. No move
+// follows the last ant.
 pub spec fn Game.allows(self, move: Move, letters: [u8]) -> Bool {
-  not @was_ended and match move {
+  not @was_ended and @length != @parade.steps.size and match move {
     :drop => @parade.dropped < 10 or @parade.line.is_passed_over(@parade.line.first)
     :word(word) => @parade.dropped < 10
       and dictionary.all.has(word)
@@ -286,10 +300,11 @@ pub spec fn Game.sent_since(self, before: Parade) -> [Step] {
 }
 
 // Plays the moves from the start, and fails if one of them is refused.
-pub fn Game.replayed(number: Int, moves: [Move]) -> Game {
+pub fn Game.replayed(number: Int, moves: [Move], length: Size? = none) -> Game {
   claim if succeeds { result.number == number and result.moves() == moves }
+  claim if succeeds { result.length == length }
 
-  var game = Game(number)
+  var game = Game(number, length: length)
   for move in moves { game.play(move) }
   game
 }

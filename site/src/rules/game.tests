@@ -1,9 +1,9 @@
 import ./scout
 
 // Parade 11 begins DUCKARGDENSUNRIEISEF. In a script, a minus drops a leaf.
-pub fn played(script: Str, number: Int = 11) -> Game {
+pub fn played(script: Str, number: Int = 11, length: Size? = none) -> Game {
   moves = script.words().list().map(word => if word == "-" { Move.drop } else { Move.word(word) })
-  Game.replayed(number, moves)
+  Game.replayed(number, moves, length: length)
 }
 
 // A game whose line begins with these letters, which no parade's number need bring.
@@ -61,4 +61,25 @@ test "a game's number and moves bring back the very same game" (number: u16, cho
   again = Game.replayed(current.number, current.moves())
   expect again.turns == current.turns and again.letters() == current.letters()
   expect again.is_over() == current.is_over()
+}
+
+test "a line that's cut short has just its first ants, and is over when they've gone" {
+  expect played("", length: 10).letters() == "duckargden".bytes
+  expect played("duck", length: 10).ants_left() == 6 and played("duck").ants_left() is none
+  expect not played("duck rag - -", length: 10).is_over()
+  for script in ["duck garden", "duck rag - - -"] {
+    expect played(script, length: 10).is_over()
+    expect played("{script} -", length: 10) fails Refusal.game_over
+  }
+}
+
+test "no word takes an ant from behind the last" {
+  expect played("duck rage", length: 9) succeeds
+  expect played("duck rage", length: 8) fails Refusal.out_of_reach
+}
+
+test "an ant that the last word passes over still has to drop its leaf" {
+  expect not played("duck rage", length: 9).is_over()
+  current = played("duck rage -", length: 9)
+  expect current.is_over() and (current.parade.delivered, current.parade.dropped) == (8, 1)
 }

@@ -33,7 +33,8 @@ fn collect_words(start: Str, line: Line, letters: [u8], stragglers: [Int], edit 
     rest = line.without(ant)
     if stragglers.has(ant) { collect_words(start, rest, letters, stragglers, edit words) }
 
-    longer = "{start}{Char(letters[ant])}"
+    letter = letters.get(ant) else continue  // There's none behind the last ant.
+    longer = "{start}{Char(letter)}"
     entry = dictionary.look_up(longer)
     if entry == :word { words.add(longer) }
     if entry != :nothing { collect_words(longer, rest, letters, stragglers, edit words) }
@@ -165,7 +166,7 @@ fn best_way_to(goal: Line, start: Game, letters: [u8]) -> List<Move> {
 // A better parade sends the very same ants, and drops fewer leaves, or as few for more points.
 pub fn better_parade(game: Game) -> Game? {
   claim if result is some(found) { found.parade.line == game.parade.line }
-  claim if result is some(found) { found.number == game.number }
+  claim if result is some(found) { found.number == game.number and found.length == game.length }
   claim if result is some(found) { found.moves().all(is_polite) }
   claim if result is some(found) {
     found.parade.delivered > game.parade.delivered
@@ -173,8 +174,8 @@ pub fn better_parade(game: Game) -> Game? {
   }
 
   goal = game.parade.line
-  moves = best_way_to(goal, Game(game.number), game.letters())
-  rival = Game.replayed(game.number, moves) catch _ { return none }
+  moves = best_way_to(goal, Game(game.number, length: game.length), game.letters())
+  rival = Game.replayed(game.number, moves, length: game.length) catch _ { return none }
   is_better = (rival.parade.dropped, -rival.score()) < (game.parade.dropped, -game.score())
   if is_better and rival.parade.line == goal { rival } else { none }
 }

@@ -3,8 +3,8 @@ import ./leaves
 import ../words/coverage
 
 // Plays a game in which each choice picks one of the words that fit, or a drop.
-pub fn wander(number: Int, choices: [u8]) -> Game {
-  var current = Game(number)
+pub fn wander(number: Int, choices: [u8], length: Size? = none) -> Game {
+  var current = Game(number, length: length)
   for choice in choices {
     if current.is_over() { break }
     moves = moves_in(current)
@@ -120,7 +120,8 @@ fn best_ranks(start: Game, places: Int, drops: Int) -> Map<Line, (Int, Int)> {
 fn unbeaten_rival(current: Game) -> Game {
   drops = (better_parade(current) else current).parade.dropped
   goal = current.parade.line
-  best = check_better_parade(current, best_ranks(Game(current.number), goal.gone, drops).get(goal))
+  start = Game(current.number, length: current.length)
+  best = check_better_parade(current, best_ranks(start, goal.gone, drops).get(goal))
   expect best.letters() == current.letters()
   best
 }
@@ -254,4 +255,23 @@ test "a better parade leaves out a coarse word that the player sent" {
   expect better_parade(played("ass", number: 34)) is none
   current = played("ass - - - - - - - -", number: 34)
   expect unbeaten_rival(current).parade.delivered > current.parade.delivered
+}
+
+test "near the last ant, the scout finds just the words that are accepted" (
+  number: u16,
+  choices: [u8; 2],
+  length: u8,
+) {
+  current = wander(number, choices, length: length % 16)
+  expect fits(current.parade.line, current.letters()).map(fit => fit.word).sorted()
+    == dictionary.all.filter(word => is_accepted(current, word))
+}
+
+fn is_accepted(current: Game, word: Str) -> Bool {
+  _ = current.preview(:word(word)) catch _ { return false }
+  true
+}
+
+test "no parade beats the scout's on a line that's cut short" (number: u16, choices: [u8; 12]) {
+  _ = unbeaten_rival(wander(number, choices, length: 20))
 }

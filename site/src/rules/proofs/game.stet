@@ -22,7 +22,7 @@ proof fn legal_words_keep_the_rules(game: Game, steps: [Step], word: [u8]) {
 
 // No listed word is long enough to reach a letter that isn't settled.
 proof fn enough_is_settled(game: Game, move: Move, further: [u8]) {
-  require further.starts_with(game.letters())
+  require game.length is none and further.starts_with(game.letters())
   claim game.allows(move, further) == game.allows(move, game.letters())
 
   if move is :word(word) and dictionary.has(word) {
