@@ -163,6 +163,19 @@ fn best_way_to(goal: Line, start: Game, letters: [u8]) -> List<Move> {
   best_of(routes, route => route.line == goal)?.moves(routes) else []
 }
 
+// Returns the richest way to deliver all of the first `length` leaves, if there's one that does.
+pub fn perfect_parade(number: Int, length: Size) -> Game? {
+  claim if result is some(found) { found.number == number and found.length == length }
+  claim if result is some(found) { found.parade.delivered == length and found.parade.dropped == 0 }
+  claim if result is some(found) { found.moves().all(is_polite) }
+
+  start = Game(number, length: length)
+  routes = explore(start, start.letters(), length)
+  best = try best_of(routes, route => route.line.gone == length)
+  found = Game.replayed(number, best.moves(routes), length: length) catch _ { return none }
+  if found.parade.delivered == length { found } else { none }
+}
+
 // A better parade sends the very same ants, and drops fewer leaves, or as few for more points.
 pub fn better_parade(game: Game) -> Game? {
   claim if result is some(found) { found.parade.line == game.parade.line }

@@ -1,0 +1,45 @@
+// A day's parade. It follows from the date alone, so it's the same for everyone.
+import time { Date }
+import ./game { Game, lookahead }
+import ./leaves { Leaves }
+import ./line { Line }
+import ./scout
+import ./shuffle
+import ../words/dictionary
+
+const fewest_ants = 60
+
+pub type Day { pub readonly date: Date, pub readonly length: Size, pub readonly target: Int }
+
+pub fn Day.new(date: Date) -> Day {
+  claim result.date == date and result.length >= 60
+
+  length = length_of(number_of(date))
+  perfect = scout.perfect_parade(number_of(date), length)
+    else panic("the words that set a day's length deliver all of its leaves")
+  Day { date, length, target: perfect.score() }
+}
+
+pub fn Day.start(self) -> Game { Game(number_of(@date), length: @length) }
+
+// 1 March 2027 has the ants of parade 20270301.
+pub fn number_of(date: Date) -> Int { Int(date.year) * 10_000 + Int(date.month) * 100 + date.day }
+
+// Finds the first place, from `fewest_ants` on, where planted words can stop with no leaf dropped
+// and no ant passed over. It reads no other words, so adding one to the list changes no day's ants.
+fn length_of(number: Int) -> Size {
+  claim result >= 60
+
+  var leaves = Leaves(number)
+  var reached: List<Line> = [Line()]
+  loop {
+    line = reached.min_by(it => it.gone) else panic("a line can be spelled as it was planted")
+    if line.gone >= fewest_ants and not line.has_stragglers() { return line.gone }
+    reached.retain(it => it != line)
+    leaves.extend_to(line.gone + lookahead)
+    for word in dictionary.planted {
+      steps = shuffle.arrange(word, line, leaves.known()) else continue
+      if shuffle.drop_count(steps) == 0 { reached.push(shuffle.line_after(steps, line)) }
+    }
+  }
+}

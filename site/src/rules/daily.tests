@@ -1,0 +1,104 @@
+import crc
+
+pub fn day_of(text: Str) -> Day { Day(Date.parse(text) else panic("that isn't a date")) }
+
+// Returns the day that's this many after 1 January 2027.
+pub fn day_after(days: Int) -> Day {
+  Day(Date { year: 2027, month: 1, day: 1 }.plus_days(days) else panic("that's too far off"))
+}
+
+test "the owner's days have their lengths and targets" {
+  (date, length, target) = each(
+    ("2027-01-01", 67, 609),
+    ("2027-01-09", 82, 855),
+    ("2027-01-10", 60, 458),
+    ("2027-03-01", 63, 535),
+    ("2027-03-02", 67, 605),
+  )
+
+  day = day_of(date)
+  expect (day.length, day.target) == (length, target)
+}
+
+test "a day's line begins the line whose number is its date" {
+  start = day_of("2027-03-01").start()
+  expect start.letters().starts_with("panioduwsk")
+  expect start.letters() == Game(20270301).letters()[..63]
+}
+
+// The model below takes none of the game's code. It gives each place any unused ant that's within
+// two of it, and lets a later word change which ants spelled an earlier one.
+type Progress { place: Int, used: List<Int> }
+
+// Returns every way to go on from `from` by spelling `word` with no drop.
+fn spellings(word: [u8], from: Progress, letters: [u8]) -> List<Progress> {
+  letter = word.first() else return [from]
+  var ways = List<Progress>()
+  for ant in max(from.place - 2, 0)..min(from.place + 3, letters.size) {
+    if letters[ant] != letter or from.used.has(ant) { continue }
+    used = from.used + [ant]
+    if from.place >= 2 and not used.has(from.place - 2) { continue }
+    next = Progress { place: from.place + 1, used: used.filter(it => it > from.place - 2).sorted() }
+    ways.append(spellings(word[1..], next, letters))
+  }
+
+  ways
+}
+
+// Returns the most points for delivering all of `letters` with these words, if that can be done.
+fn most_points(letters: [u8], words: [Text]) -> Int? {
+  // Each place has the best score for each way of being there, by the bonus that comes next.
+  var best = List.filled(letters.size + 1, Map<Progress, Map<Int, Int>>())
+  best[0].get_or_insert(Progress { place: 0, used: [] }, Map())[1] = 0
+  for place in 0..letters.size {
+    if best[place].is_empty() { continue }
+    nearby = letters[max(place - 2, 0)..min(place + 10, letters.size)]
+    likely = words.filter(word => word.bytes.all(letter => nearby.has(letter)))
+    for from, scores in copy best[place] {
+      for word in likely {
+        for next in spellings(word, from, letters) {
+          for bonus, score in scores {
+            edit kept =
+              best[next.place].get_or_insert(next, Map()).get_or_insert(min(bonus + 1, 5), 0)
+            kept = max(kept, score + word.size * (word.size - 1) / 2 * bonus)
+          }
+        }
+      }
+    }
+  }
+
+  best[letters.size].values().flat_map(scores => scores.values()).max()
+}
+
+test "a day has the fewest ants, from 60 up, that planted words can all deliver" (days: u16) {
+  day = day_after(days)
+  var supply = Leaves("{day.date}".replace("-", "").to_int() else panic("that isn't a number"))
+  supply.extend_to(day.length)
+  expect day.length >= 60 and day.start().letters() == supply.known()[..day.length]
+  for count in 60..=day.length {
+    expect (most_points(supply.known()[..count], dictionary.planted) is none)
+      == (count < day.length)
+  }
+}
+
+const polite_words = dictionary.all.filter(word => not dictionary.coarse.has(word))
+
+test "the target is the most that can be scored with no drop and no coarse word" (days: u16) {
+  day = day_after(days)
+  expect most_points(day.start().letters(), polite_words) == day.target
+}
+
+// POO would be worth more here.
+test "the target leaves out coarse words" {
+  day = day_of("2027-01-10")
+  expect most_points(day.start().letters(), polite_words) == 458
+  expect most_points(day.start().letters(), dictionary.all) == 463
+}
+
+// Results are saved and shared with these. A new word in the list can raise a target.
+test "the days of 2027 have the same ants and targets as ever" {
+  set_time_limit(120s)
+  days = List.filled_by(365, day_after)
+  expect crc.crc32(0, days.flat_map(day => day.start().letters() + [' '])) == 1850673161
+  expect crc.crc32(0, days.map(day => "{day.target}").join(" ")) == 1209543325
+}
