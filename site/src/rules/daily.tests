@@ -102,3 +102,11 @@ test "the days of 2027 have the same ants and targets as ever" {
   expect crc.crc32(0, days.flat_map(day => day.start().letters() + [' '])) == 1850673161
   expect crc.crc32(0, days.map(day => "{day.target}").join(" ")) == 1209543325
 }
+
+test "following the hints delivers every leaf of a day, for just its target" (days: u16) {
+  day = day_after(days)
+  var current = day.start()
+  while not current.is_over() { current.play(scout.hint(current)) }
+  expect (current.score(), current.parade.delivered) == (day.target, day.length)
+  expect current.parade.dropped == 0 and scout.better_parade(current) is none
+}

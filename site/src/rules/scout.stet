@@ -7,7 +7,7 @@ import ./scoring
 import ./shuffle
 import ../words/dictionary
 
-// A hint looks this many places down the line.
+// A hint looks this many places down an endless line.
 const hint_range = 28
 
 pub data Fit { word: Text, steps: List<Step> }
@@ -75,8 +75,9 @@ fn Route.then(self, index: Int, turn: Turn) -> Route {
 }
 
 // Returns the best route from `start` to every line that's at most `distance` places further on.
-// Each place has only six possible lines, so the work grows in step with the distance.
-fn explore(start: Game, letters: [u8], distance: Int) -> List<Route> {
+// Each place has only six possible lines, so the work grows in step with the distance. With
+// `by_drops`, it returns the best for each count of drops.
+fn explore(start: Game, letters: [u8], distance: Int, by_drops: Bool = false) -> List<Route> {
   origin = Route { line: start.parade.line, streak: start.streak(), dropped: start.parade.dropped }
   var arrivals = List.filled(distance + 1, List<Route>())
   arrivals[0].push(origin)
@@ -84,7 +85,7 @@ fn explore(start: Game, letters: [u8], distance: Int) -> List<Route> {
   var routes = List<Route>()
   for place in 0..=distance {
     var fits_by_line = Map<Line, List<Fit>>()
-    for route in best_of_each_kind(arrivals[place]) {
+    for route in best_of_each_kind(arrivals[place], by_drops) {
       invariant every _, choices in fits_by_line {
         every fit in choices { not dictionary.coarse.has(fit.word) }
       }
@@ -116,10 +117,11 @@ fn turns_from(route: Route, choices: [Fit]) -> List<Turn> {
 }
 
 // Routes that have the same line and streak have the same future, so only the best is kept.
-fn best_of_each_kind(routes: [Route]) -> List<Route> {
-  var best = Map<(Line, Int), Route>()
+fn best_of_each_kind(routes: [Route], by_drops: Bool) -> List<Route> {
+  var best = Map<(Line, Int, Int), Route>()
   for route in routes {
-    edit kept = best.get_or_insert((route.line, route.streak), route)
+    kind = (route.line, route.streak, if by_drops { route.dropped } else { 0 })
+    edit kept = best.get_or_insert(kind, route)
     if route.rank() < kept.rank() { kept = route }
   }
 
@@ -144,18 +146,37 @@ fn Route.moves(self, routes: [Route]) -> List<Move> {
   moves.reversed()
 }
 
-// Returns the move that begins the best way through the next stretch of the line. If the parade
-// can't last that long, it's the way that scores the most before the end.
+// Returns the move that begins the best way to the last ant, or through the next stretch of an
+// endless line. If the parade can't last that long, it's the way that scores the most before the
+// end.
 pub fn hint(game: Game) -> Move {
   require not game.is_over()
   claim is_polite(result)
+
+  if game.ants_left() is some(left) { return way_to_last_ant(game, left)[0] }
 
   // A route may stop short, since the range is likely to end in the middle of a word.
   far_enough = game.parade.line.gone + hint_range - dictionary.longest
   routes = explore(game, game.letters(), hint_range)
   lasting = best_of(routes, route => route.line.gone > far_enough and not route.is_out_of_drops())
-  richest = routes[1..].max_by(route => route.score) else panic("a leaf can always be dropped")
-  (lasting else richest).moves(routes)[0]
+  (lasting else richest(routes)).moves(routes)[0]
+}
+
+fn richest(routes: [Route]) -> Route {
+  routes[1..].max_by(route => route.score) else panic("a leaf can always be dropped")
+}
+
+fn way_to_last_ant(game: Game, left: Int) -> List<Move> {
+  claim every move in result { is_polite(move) }
+
+  routes = explore(game, game.letters(), left)
+  if best_of(routes, route => route.line.gone == game.length) is some(lasting) {
+    return lasting.moves(routes)
+  }
+
+  // Now that only points matter, a route that has dropped more leaves may be the better one.
+  doomed = explore(game, game.letters(), left, by_drops: true)
+  richest(doomed).moves(doomed)
 }
 
 fn best_way_to(goal: Line, start: Game, letters: [u8]) -> List<Move> {
@@ -166,7 +187,10 @@ fn best_way_to(goal: Line, start: Game, letters: [u8]) -> List<Move> {
 // Returns the richest way to deliver all of the first `length` leaves, if there's one that does.
 pub fn perfect_parade(number: Int, length: Size) -> Game? {
   claim if result is some(found) { found.number == number and found.length == length }
-  claim if result is some(found) { found.parade.delivered == length and found.parade.dropped == 0 }
+  claim if result is some(found) {
+    found.parade.delivered == length and found.parade.dropped == 0
+  }
+
   claim if result is some(found) { found.moves().all(is_polite) }
 
   start = Game(number, length: length)

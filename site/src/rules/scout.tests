@@ -275,3 +275,65 @@ fn is_accepted(current: Game, word: Str) -> Bool {
 test "no parade beats the scout's on a line that's cut short" (number: u16, choices: [u8; 12]) {
   _ = unbeaten_rival(wander(number, choices, length: 20))
 }
+
+// The best that can come of a game: whether it ends before its last ant, the leaves that it drops
+// if it doesn't, and its points negated. The lowest is the best.
+type Outlook = (Bool, Int, Int)
+
+// Tries every polite move by the game's own rules, to the very end. The points are those to come.
+fn outlook(current: Game, edit known: Map<(Line, Int, Int), Outlook>) -> Outlook {
+  if current.ants_left() == 0 { return (false, current.parade.dropped, 0) }
+  if current.is_over() { return (true, 0, 0) }
+  state = (current.parade.line, min(current.streak(), 5), current.parade.dropped)
+  if known.get(state) is some(found) { return found }
+
+  var outlooks = List<Outlook>()
+  for move in polite_moves_in(current) { outlooks.push(outlook_after(move, current, edit known)) }
+  best = outlooks.min() else panic("a leaf can always be dropped")
+  known[state] = best
+  best
+}
+
+fn outlook_after(move: Move, current: Game, edit known: Map<(Line, Int, Int), Outlook>) -> Outlook {
+  var next = copy current
+  next.play(move)
+  (falls_short, dropped, points) = outlook(next, edit known)
+  (falls_short, dropped, points - (next.score() - current.score()))
+}
+
+// Follows the hints to the end, and checks that none of them gives anything up.
+fn follow_hints(take start: Game) -> Game {
+  var current = start, known = Map<(Line, Int, Int), Outlook>()
+  while not current.is_over() {
+    move = hint(current)
+    expect outlook_after(move, current, edit known) == outlook(current, edit known)
+    current.play(move)
+  }
+
+  current
+}
+
+test "each hint begins the best way to the last ant, or else the richest" (
+  number: u16,
+  choices: [u8; 3],
+  dropped: u8,
+) {
+  var current = wander(number, choices, length: 44)
+  while current.parade.dropped < dropped % 10 { current.play(:drop) }
+  _ = follow_hints(current)
+}
+
+// DOC and OPAL would save a leaf, and score less in the end.
+test "a hint that plays for points will spend a drop to get them" {
+  (number, dropped) = each((1546, 6), (1795, 8))
+  start = played("- ".repeat(dropped), number: number, length: 30)
+  expect hint(start) == :drop and follow_hints(start).ants_left() != 0
+}
+
+// APP would score more, but the parade would end with ants left.
+test "a hint goes for the last ant, even if that's the tenth drop" {
+  start = played("- ".repeat(9), number: 126, length: 30)
+  expect hint(start) == :word("apple")
+  end = follow_hints(start)
+  expect end.ants_left() == 0 and end.is_out_of_drops()
+}
