@@ -10,15 +10,24 @@ header {
 hgroup { display: block }
 h1 { margin: 0; font: italic 700 28px/1.1 var(--font-heading); white-space: nowrap }
 hgroup p { margin: 0; color: #c3dcb4; font-size: 13px }
-hgroup p.replaying { color: var(--lime); font-weight: 700 }
+hgroup span { white-space: nowrap }
+hgroup p.replaying, hgroup strong { color: var(--lime); font-weight: 700 }
 .tools { display: flex; justify-content: end; gap: 6px }
 
 /* The margin on the left keeps clear of the shaft that leads down to the garden. */
 section { position: absolute; left: 9%; right: 9% }
 
+@media (width < 1100px) {
+  header { column-gap: 8px; padding-inline: 16px }
+  h1 { font-size: clamp(21px, 2.7vw, 28px) }
+}
+
+/* The line under the title runs on below the tools, since a day's is long. */
 @media (width < 760px) {
-  header { grid-template-columns: 1fr auto; padding: 8px 12px }
-  h1 { font-size: 21px }
-  hgroup p { font-size: 11px }
+  header { grid-template-columns: 1fr auto; gap: 0 6px; padding: 6px 12px }
+  hgroup { display: contents }
+  h1 { font-size: min(21px, 5.4vw) }
+  hgroup p { grid-area: 2 / 1 / 3 / 3; margin: -1px 0 3px; font-size: 11px }
+  .tools { gap: 4px }
   section { left: 32px; right: 12px }
 }

@@ -33,13 +33,18 @@ view Page() {
 view Title() {
   <hgroup>
     <h1>"The Leaf Parade"</h1>
-    if replay.position is none {
+    if replay.position is not none {
+      <p class="replaying">"Replay of a better parade"</p>
+    } else if session.day is some(day) {
+      <p>
+        if session.mode is :practice(_) { <strong>"Practice"</strong>" · " }
+        <span>{wording.day_name(day.date)}</span>" · "<span>"Target: {day.target.with_commas()}"</span>
+      </p>
+    } else {
       <p>
         "Parade {session.current.number}"
         if saves.best_score > 0 { " · Best: {saves.best_score.with_commas()}" }
       </p>
-    } else {
-      <p class="replaying">"Replay of a better parade"</p>
     }
   </hgroup>
 }

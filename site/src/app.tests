@@ -18,8 +18,11 @@ pub fn send(tab: BrowserTab, word: Str) {
   tab.press("enter")
 }
 
-// Returns the points, the run bonus, and the leaves that were delivered and dropped.
+// Returns the points, the run bonus, the leaves that were delivered and dropped, and on a day, the
+// ants that are left.
 pub fn figures(tab: BrowserTab) -> Text { tab.texts(css("header dd")).join(", ") }
+
+pub fn subtitle(tab: BrowserTab) -> Text { tab.texts(css("hgroup p")).join("") }
 
 pub fn remark(tab: BrowserTab) -> Text { tab.texts(css("#remark")).join("") }
 

@@ -10,6 +10,7 @@ pub view Results() {
   // The focus goes to the heading, so that one Enter too many can't press a button.
   <div class="summary">
     <h2 tabindex="-1" autofocus>"The parade is over."</h2>
+    if session.day is some(day) { <p id="target">{wording.against_target(session.current, day)}</p> }
     <p id="comparison">{wording.comparison(session.current, replay.better)}</p>
   </div>
   <Timeline/>

@@ -15,7 +15,7 @@ fn track(tab: BrowserTab, name: Str) -> Text {
   tab.texts(css("[aria-label='{name}'] li")).map(text => text.replace(" ", "")).join(" ")
 }
 
-fn comparison(tab: BrowserTab) -> Text { tab.texts(css("#comparison")).join("") }
+pub fn comparison(tab: BrowserTab) -> Text { tab.texts(css("#comparison")).join("") }
 
 test "the tenth dropped leaf ends the parade, and a stray Enter doesn't start another" {
   tab = open_after("- ".repeat(9))

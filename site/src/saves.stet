@@ -1,4 +1,4 @@
-// What the browser keeps between visits.
+// What the browser keeps of the numbered parades between visits.
 import json { Json }
 import storage
 import ./rules/game { Game, Move }
@@ -7,26 +7,26 @@ const parades_kept = 12
 
 // Only the moves are saved, and they're played again through the rules when they're loaded. A move
 // with no word is a drop.
-data Record { number: Int, words: List<Text?>, hinted: List<Int>, is_over: Bool }
+pub data Record { number: Int, words: List<Text?>, hinted: List<Int>, is_over: Bool }
 data Saved { records: List<Record> = [], best_score: Int = 0 }  // The latest played comes first.
-Record is Json
+pub Record is Json
 Saved is Json
 
-fn Record.of_game(current: Game, hinted: [Int]) -> Record {
+pub fn Record.of_game(current: Game, hinted: [Int]) -> Record {
   words = current.moves().map(move => if move is :word(word) { some(word) } else { none })
   Record { number: current.number, words, hinted, is_over: current.is_over() }
 }
 
 // Returns none if the rules refuse what was saved.
-fn Record.game(self) -> Game? {
+pub fn Record.game(self, length: Size? = none) -> Game? {
   moves = @words.map(word => if word is some(text) { Move.word(text) } else { Move.drop })
-  var resumed = Game.replayed(@number, moves) catch _ { return none }
+  var resumed = Game.replayed(@number, moves, length: length) catch _ { return none }
   if @is_over { resumed.end() }
   resumed
 }
 
 // Whether this is the same parade as `earlier`, with all of its moves and hints, and its ending.
-fn Record.goes_on_from(self, earlier: Record) -> Bool {
+pub fn Record.goes_on_from(self, earlier: Record) -> Bool {
   @number == earlier.number
     and @words.starts_with(earlier.words)
     and @hinted.starts_with(earlier.hinted)

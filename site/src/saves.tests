@@ -1,5 +1,5 @@
 import test_tabs { BrowserTab, css, open_tab, wait }
-import ./app { figures, open_after, send }
+import ./app { figures, open_after, send, subtitle }
 import ./results { finished }
 
 with test_tabs
@@ -76,7 +76,7 @@ test "the game goes on when storage is full" {
 test "a finished parade isn't the one that the plain address opens" {
   tab = finished("duck garden")
   tab.visit("/")
-  expect figures(tab) == "0, ×1, 0, 0 of 10" and not tab.is_visible("Parade 11 · Best: 36")
+  expect figures(tab) == "0, ×1, 0, 0 of 10, 63" and subtitle(tab) == "1 March 2027 · Target: 535"
 }
 
 test "a link to a parade that doesn't exist opens the unfinished one" {
@@ -112,7 +112,7 @@ test "a reload doesn't give back a hint that was just taken" {
   expect tab.is_visible("Hint (2)")
 }
 
-const caught_up = "This parade went on in another tab, so it’s been brought up to date."
+pub const caught_up = "This parade went on in another tab, so it’s been brought up to date."
 
 test "a tab that was left behind doesn't erase the moves of another" {
   ahead = open_after("duck")
@@ -134,7 +134,7 @@ test "trying again in an old tab doesn't erase a try that's under way in another
   expect figures(ahead) == "36, ×3, 10, 0 of 10"
 }
 
-fn act(tab: BrowserTab, deed: Str) {
+pub fn act(tab: BrowserTab, deed: Str) {
   match deed {
     "drop" => tab.click("Drop a leaf")
     "hint" => tab.click("Hint (3)")

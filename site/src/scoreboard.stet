@@ -2,7 +2,7 @@ import ./rules/game { Game, drop_limit }
 import ./rules/scoring
 
 pub view Scoreboard(shown: Game) {
-  <dl>
+  <dl class.five={shown.ants_left() is not none}>
     <div><dt>"Points"</dt><dd>{shown.score().with_commas()}</dd></div>
     <div>
       <dt>"Run bonus"</dt>
@@ -16,5 +16,6 @@ pub view Scoreboard(shown: Game) {
         if not shown.is_over() { <small>" of {drop_limit}"</small> }
       </dd>
     </div>
+    if shown.ants_left() is some(left) { <div><dt>"Ants left"</dt><dd>"{left}"</dd></div> }
   </dl>
 }

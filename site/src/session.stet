@@ -1,7 +1,11 @@
 // The game that's being played, and the word that's being typed.
 import browser
+import locale
 import router
+import time { Date }
 import widgets/toasts
+import ./diary
+import ./rules/daily { Day }
 import ./rules/draft { Draft, tidy }
 import ./rules/game { Game, Move }
 import ./rules/scout
@@ -11,9 +15,13 @@ import ./sound
 const highest_number = 99_999
 pub const hints_per_parade = 3
 
-var loaded = saves.load(linked_number() else saves.unfinished_number() else unplayed_number())
+pub type Mode = numbered | first_try(Day) | practice(Day)
+data Sitting { mode: Mode, game: Game, hinted: List<Int> = [] }
 
-pub var current = @loaded.0
+var loaded = load_addressed()
+
+pub var mode = @loaded.mode
+pub var current = @loaded.game
 pub var games_started = 0
 pub var typed = ""
 
@@ -21,11 +29,45 @@ pub var typed = ""
 pub var was_refused = false
 
 // These are the places where a hint was given. It costs nothing to hear one again.
-var hinted = @loaded.1
+var hinted = @loaded.hinted
 
+pub live day: Day? = if @mode is :first_try(day) | :practice(day) { day } else { none }
 pub live hints_left = hints_per_parade - @hinted.size
 pub live can_hint = @hints_left > 0 or @hinted.has(@current.parade.line.gone)
 pub live word = Draft(@current, @typed)
+
+pub fn today() -> Date {
+  locale.local_date(Clock.now()) else panic("the device’s clock is beyond the calendar")
+}
+
+fn load_addressed() -> Sitting {
+  if router.query("day") is not none { return load_day(Day(linked_day() else today())) }
+  if (linked_number() else saves.unfinished_number()) is some(number) {
+    return load_numbered(number)
+  }
+
+  load_day(Day(today()))
+}
+
+task explain_address {
+  if router.query("day") is not none and linked_day() is none {
+    toasts.show("There’s no parade for that day.", duration: 0s)
+  }
+}
+
+fn load_numbered(number: Int) -> Sitting {
+  (game, its_hints) = saves.load(number)
+  Sitting { mode: :numbered, game, hinted: its_hints }
+}
+
+fn load_day(day: Day) -> Sitting {
+  (game, its_hints) = diary.load(day) else return practice(day)
+  Sitting { mode: :first_try(day), game, hinted: its_hints }
+}
+
+fn practice(day: Day) -> Sitting { Sitting { mode: :practice(day), game: day.start() } }
+
+fn linked_day() -> Date? { daily.linked(try router.query("day"), today()) }
 
 fn linked_number() -> Int? {
   number = try router.query("parade")?.to_int()
@@ -39,26 +81,36 @@ fn unplayed_number() -> Int {
   }
 }
 
+fn address() -> Href {
+  if @day is some(day) { "?day={day.date}" } else { "?parade={@current.number}" }
+}
+
 pub fn link() -> Text {
-  "{window.location.origin}{window.location.pathname}?parade={@current.number}"
+  "{window.location.origin}{window.location.pathname}{address()}"
 }
 
 pub fn start_another() {
-  start(unplayed_number())
+  start(Sitting { mode: :numbered, game: Game(unplayed_number()) })
   save()
 }
 
 pub fn try_again() {
+  if @day is some(day) {
+    start(practice(day))
+    return
+  }
+
   saves.forget(@current, @hinted)
-  start(@current.number)
+  start(Sitting { mode: :numbered, game: Game(@current.number) })
 
   // If this parade has made room for another tab's, it mustn't push one out until it's played.
   if saves.has_room_for(@current.number) { save() }
 }
 
-fn start(number: Int) {
-  @current = Game(number)
-  @hinted = []
+fn start(sitting: Sitting) {
+  @mode = sitting.mode
+  @current = sitting.game
+  @hinted = sitting.hinted
   @games_started += 1
   set_typed("")
 }
@@ -112,17 +164,28 @@ fn clear_and_save() {
 }
 
 fn save() {
-  // The address names the parade, so that a reload finds it whatever else has been saved since.
-  if linked_number() != @current.number { router.replace("?parade={@current.number}") }
-  if not saves.save(@current, @hinted) { catch_up() }
+  update_address()
+  match @mode {
+    :numbered => if not saves.save(@current, @hinted) { catch_up(load_numbered(@current.number)) }
+    :first_try(day) => if not diary.save(day, @current, @hinted) { catch_up(load_day(day)) }
+    :practice(_) => return
+  }
+}
+
+// The address names the parade, so that a reload finds it whatever else has been saved since.
+fn update_address() {
+  named = (router.query("day"), linked_number())
+  is_named = if @day is some(day) {
+    named.0 == "{day.date}"
+  } else {
+    named == (none, @current.number)
+  }
+
+  if not is_named { router.replace(address()) }
 }
 
 // Another tab has taken the parade further, so what was just done here gives way to that.
-fn catch_up() {
-  (latest, its_hints) = saves.load(@current.number)
-  @current = latest
-  @hinted = its_hints
-  @games_started += 1
-  set_typed("")
+fn catch_up(latest: Sitting) {
+  start(latest)
   toasts.show("This parade went on in another tab, so it’s been brought up to date.")
 }

@@ -1,4 +1,7 @@
 // The sentences that tell a player where they stand.
+import time { Date }
+import zone
+import ./rules/daily { Day }
 import ./rules/draft { Draft }
 import ./rules/game { Game, Turn }
 import ./rules/scout
@@ -9,6 +12,8 @@ pub type Tone = neutral | good | bad
 pub data Remark { tone: Tone, text: Text }
 
 pub fn capital(letter: u8) -> Text { "{Char(letter)}".upper_ascii() }
+
+pub fn day_name(date: Date) -> Text { zone.format("%-d %B %Y", date.start_of_day()) }
 
 fn letters_of(game: Game, ants: [Int]) -> Text {
   ants.map(ant => capital(game.letters()[ant])).join(" and ")
@@ -70,6 +75,13 @@ pub fn ending(game: Game) -> Text {
     1 => "The {names} was passed over, and will drop its leaf. {search}"
     else => "The {names} were passed over, and will drop their leaves. {search}"
   }
+}
+
+pub fn against_target(game: Game, day: Day) -> Text {
+  (score, target) = (game.score().with_commas(), day.target.with_commas())
+  if game.score() == day.target { return "You met the target of {target} points." }
+  if game.score() > day.target { return "Your {score} points beat the target of {target}." }
+  "You scored {score}, and the target is {target}."
 }
 
 pub fn comparison(yours: Game, better: Game?) -> Text {

@@ -8,6 +8,7 @@ import ./shuffle
 import ../words/dictionary
 
 const fewest_ants = 60
+const first_day = Date { year: 2027, month: 1, day: 1 }
 
 pub type Day { pub readonly date: Date, pub readonly length: Size, pub readonly target: Int }
 
@@ -21,6 +22,19 @@ pub fn Day.new(date: Date) -> Day {
 }
 
 pub fn Day.start(self) -> Game { Game(number_of(@date), length: @length) }
+
+// Returns the day that an address names, if it has a parade. Tomorrow has, since it's already today
+// further east.
+pub fn linked(text: Str, today: Date) -> Date? {
+  claim match Date.parse(text) {
+    some(date) if date.year >= 2027 and date.day_number() <= today.day_number() + 1 =>
+      result == date
+    else => result is none
+  }
+
+  date = try Date.parse(text)
+  if date >= first_day and date.day_number() - today.day_number() <= 1 { date } else { none }
+}
 
 // 1 March 2027 has the ants of parade 20270301.
 pub fn number_of(date: Date) -> Int { Int(date.year) * 10_000 + Int(date.month) * 100 + date.day }

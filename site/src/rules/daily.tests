@@ -110,3 +110,14 @@ test "following the hints delivers every leaf of a day, for just its target" (da
   expect (current.score(), current.parade.delivered) == (day.target, day.length)
   expect current.parade.dropped == 0 and scout.better_parade(current) is none
 }
+
+test "an address can name any day from the first to tomorrow" {
+  today = Date { year: 2027, month: 12, day: 31 }
+  for text in ["2027-01-01", "2027-02-28", "2027-12-31", "2028-01-01"] {
+    expect linked(text, today) == Date.parse(text) and Date.parse(text) is not none
+  }
+
+  for text in ["2026-12-31", "2028-01-02", "9999-12-31", "2027-02-29", "2027-3-1", "20270301", ""] {
+    expect linked(text, today) is none
+  }
+}

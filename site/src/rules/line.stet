@@ -49,7 +49,9 @@ fn Line.furthest_gone(self) -> Int {
 
 // Whether every ant that has gone is one of the first `count`.
 pub spec fn Line.is_within(self, count: Int) -> Bool {
-  claim if count >= 0 { result == every ant: Int { ant < count or @is_waiting(ant) } }
+  claim if count >= 0 {
+    result == every ant: Int { ant < count or @is_waiting(ant) }
+  }
 
   @furthest_gone() < count
 }

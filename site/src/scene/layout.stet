@@ -18,7 +18,7 @@ pub data Layout {
   garden: Area,
 }
 
-pub fn Layout.new(window_width: Int, window_height: Int, is_over: Bool = false) -> Layout {
+pub fn Layout.new(window_width: Int, window_height: Int, is_over: Bool = false, is_daily: Bool = false) -> Layout {
   is_narrow = window_width < narrow_width
   width = max(F64(window_width), 280.0)
   pitch = if is_narrow {
@@ -32,7 +32,8 @@ pub fn Layout.new(window_width: Int, window_height: Int, is_over: Bool = false) 
   front_x = nest_x + pitch * (if is_narrow { 1.2 } else { 1.55 })
 
   panel_top = ground + 56.0
-  top = panel_top + panel_height(window_width, is_over)
+  target_line = if is_over and is_daily { 22.0 } else { 0.0 }
+  top = panel_top + panel_height(window_width, is_over) + target_line
   height = max(F64(window_height), top + 220.0)
   left = nest_x + pitch * 0.5
   garden = Area { left, top, width: width - left - pitch * 0.4, height: height - top }

@@ -1,0 +1,78 @@
+// What the browser keeps of each day's first try. It has a slot of its own, so days and numbered
+// parades can't push each other out, and a tab with an older page can't lose them.
+import json { Json }
+import storage
+import time { Date }
+import ./rules/daily { Day }
+import ./rules/game { Game }
+import ./saves { Record }
+
+// The points and the target are saved too, so that listing the days needs no search and no replay.
+data Entry { record: Record, score: Int, target: Int }
+data Diary { entries: Map<Date, Entry> = Map() }
+Entry is Json
+Diary is Json
+
+// Returns false, and changes nothing, if the day has another result, or has been saved with
+// something that `entry` lacks.
+fn Diary.keep(edit self, day: Day, entry: Entry) -> Bool {
+  // No day is ever lost, and a result never changes.
+  claim every date, earlier in old @entries {
+    @entries.has(date) and if earlier.record.is_over { @entries[date] == earlier }
+  }
+
+  // Nor is a move lost from a try that's under way, unless the rules refuse what was saved.
+  claim if (old @entries).get(day.date) is some(earlier) {
+    if earlier.record.game(length: day.length) is not none {
+      @entries[day.date].record.goes_on_from(earlier.record) or identical(self, old self)
+    }
+  }
+
+  // A day's first save is always taken, and so is one that only adds to a try that's under way.
+  claim if (old @entries).get(day.date) is some(earlier) {
+    if not earlier.record.is_over and entry.record.goes_on_from(earlier.record) { result }
+  } else {
+    result
+  }
+
+  claim if result {
+    @entries.get(day.date)?.record == entry.record
+  } else {
+    identical(self, old self)
+  }
+
+  claim every date: Date {
+    date == day.date or @entries.get(date) == (old @entries).get(date)
+  }
+
+  if @entries.get(day.date)?.record is some(earlier) {
+    if earlier.is_over { return entry.record == earlier }
+    if not entry.record.goes_on_from(earlier) and earlier.game(length: day.length) is not none {
+      return false
+    }
+  }
+
+  @entries[day.date] = entry
+  true
+}
+
+live diary = storage.slot("leaf-parade-days", Diary {})
+
+// Returns false, and saves nothing, if the day has gone on in another tab.
+pub fn save(day: Day, current: Game, hinted: [Int]) -> Bool {
+  entry = Entry {
+    record: Record.of_game(current, hinted),
+    score: current.score(),
+    target: day.target,
+  }
+
+  @diary.change(it => it.keep(day, entry))
+}
+
+// Returns a day's first try as it was left, with the places of its hints. It starts afresh if it
+// wasn't saved, or if the rules refuse what was. A result can't start afresh, so that gives none.
+pub fn load(day: Day) -> (Game, List<Int>)? {
+  record = @diary.value.entries.get(day.date)?.record else return (day.start(), [])
+  if record.game(length: day.length) is some(resumed) { return (resumed, record.hinted) }
+  if record.is_over { none } else { (day.start(), []) }
+}

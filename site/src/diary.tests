@@ -1,0 +1,91 @@
+import test_tabs { BrowserTab }
+import ./app { figures, send, subtitle }
+import ./rules/daily { day_of }
+import ./saves { act, caught_up }
+import ./session { first_of_march, opened, perfect_march, perform }
+
+with test_tabs
+
+fn stored_days(tab: BrowserTab) -> Text? { tab.stored(:local, "leaf-parade-days") }
+
+test "a day goes on from where it was left, with its hints" {
+  tab = opened("/", "piano hint")
+  tab.visit("/")
+  expect figures(tab) == "10, ×2, 5, 0 of 10, 58" and tab.is_visible("Hint (2)")
+}
+
+test "trying a day again is practice, which has its own hints and is never saved" {
+  tab = opened("/", "piano hint finish")
+  result = stored_days(tab)
+  for _ in 0..2 {
+    tab.click("Try again")
+    expect subtitle(tab) == "Practice · {first_of_march}"
+      and figures(tab) == "0, ×1, 0, 0 of 10, 63"
+    perform(tab, "piano hint dusk finish")
+    expect figures(tab) == "22, ×1, 9, 1, 53"
+    expect stored_days(tab) == result and tab.stored_keys(:local) == ["leaf-parade-days"]
+  }
+
+  tab.reload()
+  expect subtitle(tab) == first_of_march and figures(tab) == "10, ×2, 5, 0, 58"
+}
+
+test "whatever one tab has done to a first try, something else in another tab can't undo it" {
+  set_time_limit(120s)
+  deeds = ["dusk", "drop", "hint", "finish"]
+  first = each(deeds)
+  second = each(deeds.filter(deed => deed != first))
+  (ahead, behind) = (opened("/", "piano"), opened("/"))
+  act(ahead, first)
+  kept = stored_days(ahead)
+  act(behind, second)
+  expect stored_days(behind) == kept and behind.is_visible(caught_up)
+  expect figures(behind) == figures(ahead) and subtitle(behind) == first_of_march
+}
+
+// The second tab's save has all of the result's moves, and is over too.
+test "a result isn't changed by a move that ends the day in another tab" {
+  set_time_limit(120s)
+  (script, last) = each(("drop ".repeat(9), "drop"), (perfect_march.replace(" box", ""), "box"))
+  (ahead, behind) = (opened("/", script), opened("/"))
+  act(ahead, "finish")
+  result = stored_days(ahead)
+  act(behind, last)
+  expect stored_days(behind) == result and behind.is_visible(caught_up)
+  expect figures(behind) == figures(ahead)
+}
+
+fn with_unknown_word(is_over: Bool) -> Text {
+  record = Record { number: 20270301, words: ["piano", "duskx"], hinted: [], is_over }
+  var kept = Diary {}
+  kept.entries[day_of("2027-03-01").date] = Entry { record, score: 30, target: 535 }
+  json.encode(kept)
+}
+
+// A page with a longer word list could have saved it.
+test "a result that the rules refuse is kept, and the day opens as practice" {
+  tab = opened("/")
+  tab.store(:local, "leaf-parade-days", with_unknown_word(true), is_heard: each(true, false))
+  for _ in 0..2 { send(tab, "piano") }
+  expect subtitle(tab) == "Practice · {first_of_march}" and figures(tab) == "10, ×2, 5, 0 of 10, 58"
+  expect stored_days(tab) == with_unknown_word(true)
+}
+
+test "an unfinished try that the rules refuse starts afresh" {
+  tab = opened("/")
+  tab.store(:local, "leaf-parade-days", with_unknown_word(false))
+  tab.reload()
+  send(tab, "piano")
+  tab.reload()
+  expect subtitle(tab) == first_of_march and figures(tab) == "10, ×2, 5, 0 of 10, 58"
+}
+
+test "a first try goes on while storage is full, and is saved at a move that finds room" {
+  tab = opened("/", "piano")
+  tab.set_storage_full(true)
+  perform(tab, "dusk west")
+  tab.set_storage_full(false)
+  send(tab, "smile")
+  tab.reload()
+  expect figures(tab) == "80, ×5, 18, 0 of 10, 45"
+}

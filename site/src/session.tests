@@ -1,0 +1,133 @@
+// The daily parade, as it's opened and played. The page's clock starts on 1 March 2027, at 9:00
+// UTC.
+import test_tabs { BrowserTab, css, open_blank_tab, open_tab, wait }
+import ./app { figures, remark, send, subtitle }
+import ./results { comparison }
+import ./saves { act }
+
+with test_tabs
+
+pub const first_of_march = "1 March 2027 · Target: 535"
+
+pub const perfect_march =
+  "piano dusk west smile shadow lea beget tutors prompt ordinal tea dig bee box"
+
+// A script has words, and "drop", "hint" and "finish".
+pub fn perform(tab: BrowserTab, script: Str) {
+  for deed in script.words() { act(tab, deed) }
+}
+
+pub fn opened(address: Str, script: Str = "") -> BrowserTab {
+  tab = open_tab(address)
+  tab.set_frame_rate(4)
+  perform(tab, script)
+  tab
+}
+
+fn target(tab: BrowserTab) -> Text { tab.texts(css("#target")).join("") }
+
+test "the plain address opens today's parade, which is over when its last ant has gone" {
+  tab = opened("/")
+  expect subtitle(tab) == first_of_march and figures(tab) == "0, ×1, 0, 0 of 10, 63"
+  expect tab.name_of(css("#parade")) == "The line: P, A, N, I, O, D, U, W, S, K"
+  perform(tab, perfect_march)
+  expect tab.is_visible("The parade is over.") and figures(tab) == "535, ×5, 63, 0, 0"
+  expect target(tab) == "You met the target of 535 points."
+  expect comparison(tab) == "The scouts found no better way to send those ants."
+  expect tab.name_of(css("#parade")) == "The line: no ants are left"
+}
+
+pub const nearly_done = "piano dusk west smile shadow eagle butter storm pod pot rain tale dig bee"
+
+test "no word takes an ant from behind the last, and nor does the better parade" {
+  set_time_limit(120s)
+  tab = opened("/", "piano dusk west smile shadow eagle hint")
+  expect tab.value("Your word") == "bet"
+  tab.press("escape")
+  perform(tab, "butter storm pod pot rain tale dig bee")
+  expect figures(tab) == "450, ×5, 60, 0 of 10, 3"
+  expect remark(tab).ends_with("drop its leaf. 1 word fits here.")
+  for (word, letter) in [("bob", "B"), ("boo", "O")] {
+    send(tab, word)
+    expect remark(tab) == "No ant nearby has a spare {letter}."
+    expect figures(tab) == "450, ×5, 60, 0 of 10, 3"
+  }
+
+  perform(tab, "drop drop drop")
+  expect tab.is_visible("The parade is over.") and figures(tab) == "450, ×1, 60, 3, 0"
+  expect target(tab) == "You scored 450, and the target is 535."
+  expect comparison(tab) == "The same ants could deliver 3 more leaves, for 535 points to your 450."
+
+  // The replay has the same last ant.
+  tab.click(css("button", text: "BOX"))
+  expect figures(tab) == "520, ×5, 60, 0 of 10, 3"
+  wait(5s)
+  expect figures(tab) == "535, ×5, 63, 0, 0"
+}
+
+test "a coarse word can beat the target, which stays as it was" {
+  tab = opened("/?day=2027-01-10")
+  expect figures(tab) == "0, ×1, 0, 0 of 10, 60"
+  perform(tab, "tree dusk thunder fie drew soft sickle hint")
+  expect tab.value("Your word") == "vain"
+  tab.press("escape")
+  perform(tab, "anvils poo sop nit ape lapel trope")
+  expect figures(tab) == "463, ×5, 60, 0, 0" and subtitle(tab) == "10 January 2027 · Target: 458"
+  expect target(tab) == "Your 463 points beat the target of 458."
+  expect comparison(tab) == "The scouts found no better way to send those ants."
+}
+
+test "ten drops end a day before its last ant" {
+  tab = opened("/", "drop ".repeat(10))
+  expect tab.is_visible("The parade is over.") and figures(tab) == "0, ×1, 0, 10, 53"
+}
+
+const no_such_day = "There’s no parade for that day."
+
+test "an address opens any day from the first to tomorrow" {
+  (date, named, ants) = each(
+    ("2027-01-01", "1 January 2027 · Target: 609", 67),
+    ("2027-01-09", "9 January 2027 · Target: 855", 82),
+    ("2027-03-02", "2 March 2027 · Target: 605", 67),
+  )
+
+  tab = opened("/?day={date}")
+  expect subtitle(tab) == named and figures(tab) == "0, ×1, 0, 0 of 10, {ants}"
+  expect not tab.is_visible(no_such_day)
+}
+
+test "any other day opens today's and says so, even with a numbered parade unfinished" {
+  tab = opened("/?parade=11", "duck")
+  for value in ["2027-03-03", "2026-12-31", "2027-02-29", "soon", "", "soon&parade=11"] {
+    tab.visit("/?day={value}")
+    expect subtitle(tab) == first_of_march and tab.is_visible(no_such_day)
+  }
+
+  send(tab, "piano")
+  expect tab.address() == "/?day=2027-03-01"
+}
+
+test "the address takes the day, and the day is saved, only once it's been played in" {
+  tab = opened("/")
+  send(tab, "zebra")
+  expect tab.address() == "/" and tab.stored_keys(:local) == []
+  act(tab, each("piano", "drop", "hint", "finish"))
+  expect tab.address() == "/?day=2027-03-01" and tab.stored_keys(:local) == ["leaf-parade-days"]
+}
+
+test "today goes by the device's calendar" {
+  tab = open_blank_tab()
+  tab.set_time_zone("Asia/Tokyo")
+  wait(7h)
+  tab.visit("/")
+  expect subtitle(tab) == "2 March 2027 · Target: 605"
+  tab.visit("/?day=2027-03-03")
+  expect subtitle(tab).starts_with("3 March 2027") and not tab.is_visible(no_such_day)
+}
+
+test "New parade leaves a day for a numbered parade, which has no last ant" {
+  tab = opened("/", "piano finish")
+  tab.click("New parade")
+  expect figures(tab) == "0, ×1, 0, 0 of 10" and tab.address().starts_with("/?parade=")
+  expect "/?parade={subtitle(tab).strip_prefix("Parade ") else ""}" == tab.address()
+}
