@@ -76,9 +76,10 @@ view Tools() {
 }
 
 fn ask_to_finish() {
+  warning = if session.mode is :first_try(_) { " This will be your result for the day." } else { "" }
   if await dialog.confirm(
     "Finish this parade?",
-    detail: wording.ending(session.current),
+    detail: wording.ending(session.current) + warning,
     accept: "Finish it",
     decline: "Keep playing",
   ) {

@@ -2,6 +2,7 @@
 import icons { Icon }
 import widgets/toasts
 import ./replay
+import ./rules/daily { Day }
 import ./session
 import ./timeline { Timeline }
 import ./wording
@@ -10,7 +11,9 @@ pub view Results() {
   // The focus goes to the heading, so that one Enter too many can't press a button.
   <div class="summary">
     <h2 tabindex="-1" autofocus>"The parade is over."</h2>
-    if session.day is some(day) { <p id="target">{wording.against_target(session.current, day)}</p> }
+    if session.day is some(day) {
+      <p id="target">{wording.against_target(session.current, day)}</p>
+    }
     <p id="comparison">{wording.comparison(session.current, replay.better)}</p>
   </div>
   <Timeline/>
@@ -18,7 +21,11 @@ pub view Results() {
     if replay.better is not none { <ReplayButtons/> }
     <button class.primary={replay.better is none} on.click={start_another()}>"New parade"</button>
     <button on.click={try_again()}>"Try again"</button>
-    <button on.click={copy_link()}>"Copy link"</button>
+    if session.mode is :first_try(day) {
+      <button on.click={share(day)}>"Share"</button>
+    } else {
+      <button on.click={copy_link()}>"Copy link"</button>
+    }
   </footer>
 }
 
@@ -51,5 +58,16 @@ action copy_link() {
     toasts.show("Link copied. Whoever opens it gets the same ants.", kind: :success)
   } else {
     toasts.show("The link couldn’t be copied. It’s {link}", kind: :error, duration: 0s)
+  }
+}
+
+action share(day: Day) {
+  skip if running
+
+  text = wording.shared(day, session.current, session.hints_used, session.link())
+  if await Clipboard.write(text) {
+    toasts.show("Result copied. It gives away none of your words.", kind: :success)
+  } else {
+    toasts.show("The result couldn’t be copied. Here it is: {text}", kind: :error, duration: 0s)
   }
 }

@@ -1,5 +1,7 @@
 import test_tabs { BrowserTab, becomes_true, css, open_tab, wait }
 import ./app { figures, open_after, send }
+import ./saves { caught_up }
+import ./session { opened, perfect_march, perform }
 
 with test_tabs
 
@@ -168,4 +170,79 @@ test "a better parade is the best that has no coarse word" {
   expect figures(tab) == "30, ×1, 12, 2"
   expect comparison(tab) == "The same ants could deliver 2 more leaves, for 51 points to your 30."
   expect track(tab, "The better parade") is "ZIT LAD ROTS PERM" | "ZIT LAD SORT PERM"
+}
+
+// Returns the lines that a button copies, with ADDRESS in place of the page's own.
+fn copied_by(tab: BrowserTab, button: Str) -> List<Text> {
+  tab.set_clipboard("")
+  tab.click(button)
+  (tab.copied() else "").split('\n').list().map(line => {
+    (site, query) = line.cut_text("/?")
+    if site.starts_with("http") and query is some(rest) { "ADDRESS/?{rest}" } else { "{line}" }
+  })
+}
+
+const shared_march: List<Text> = [
+  "The Leaf Parade, 1 March 2027",
+  "25 of 535 points, 1 hint",
+  "🍃🍃🍂🍃🍂🍂",
+  "ADDRESS/?day=2027-03-01",
+]
+
+test "Share copies a day's result, even while the better parade is being replayed" {
+  tab = opened("/", "piano hint")
+  expect tab.value("Your word") == "dusk"
+  tab.press("enter")
+  perform(tab, "set finish")
+  expect figures(tab) == "25, ×1, 12, 3, 48" and not tab.is_visible("Copy link")
+  expect copied_by(tab, "Share") == shared_march
+  tab.click("Watch the replay")
+  expect copied_by(tab, "Share") == shared_march
+}
+
+test "Share has four lines for a day with no moves" {
+  tab = opened("/?day=2027-01-09", "finish")
+  expect copied_by(tab, "Share") == [
+    "The Leaf Parade, 9 January 2027",
+    "0 of 855 points, 0 hints",
+    "",
+    "ADDRESS/?day=2027-01-09",
+  ]
+}
+
+test "Share doesn't count a hint that was free, or one that was heard again" {
+  tab = opened("/", "hint")
+  tab.click("Hint (2)")
+  perform(tab, "piano drop drop drop")
+  tab.click("Hint (2)")
+  expect tab.is_visible("The scouts would drop a leaf here. That hint was free.")
+  perform(tab, "finish")
+  expect copied_by(tab, "Share")[1..3] == ["10 of 535 points, 1 hint", "🍃🍂🍂🍂"]
+}
+
+test "neither practice nor a tab that was left behind changes what's shared" {
+  set_time_limit(120s)
+  first = opened("/", "piano")
+  second = opened("/?day=2027-03-01")
+  perform(first, "hint dusk set finish")
+  first.click("Try again")
+  perform(first, perfect_march)
+  expect first.is_visible("Practice") and figures(first) == "535, ×5, 63, 0, 0"
+  expect not first.is_visible("Share") and copied_by(first, "Copy link") == shared_march[3..]
+
+  send(second, "duke")
+  expect second.is_visible(caught_up) and second.is_visible("The parade is over.")
+  expect figures(second) == "25, ×1, 12, 3, 48"
+  first.reload()
+  expect figures(first) == "25, ×1, 12, 3, 48" and not first.is_visible("Practice")
+  expect copied_by(first, "Share") == shared_march and copied_by(second, "Share") == shared_march
+}
+
+test "a player is told that finishing a first try makes it the day's result" {
+  tab = opened("/")
+  for is_first_try in [true, false] {
+    tab.click("Finish")
+    expect tab.has_text(css("dialog p"), "This will be your result for the day.") == is_first_try
+    for label in ["Finish it", "Try again"] { tab.click(label) }
+  }
 }

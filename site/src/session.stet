@@ -32,7 +32,8 @@ pub var was_refused = false
 var hinted = @loaded.hinted
 
 pub live day: Day? = if @mode is :first_try(day) | :practice(day) { day } else { none }
-pub live hints_left = hints_per_parade - @hinted.size
+pub live hints_used = @hinted.size
+pub live hints_left = hints_per_parade - @hints_used
 pub live can_hint = @hints_left > 0 or @hinted.has(@current.parade.line.gone)
 pub live word = Draft(@current, @typed)
 

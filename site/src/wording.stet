@@ -91,6 +91,19 @@ pub fn comparison(yours: Game, better: Game?) -> Text {
   "The same ants could deliver {leaves}, for {rival.score().with_commas()} points to your {yours.score().with_commas()}."
 }
 
+// The four lines that Share copies. A word's own drops come before it.
+pub fn shared(day: Day, game: Game, hints_used: Int, link: Str) -> Text {
+  marks = game.turns.map(turn => "🍂".repeat(turn.dropped()) + if turn.move == :drop { "" } else { "🍃" })
+  """
+    The Leaf Parade, {day_name(day.date)}
+    {points_of(game.score(), day.target)} points, {hints_used.with_noun("hint", "hints")}
+    {marks.join("")}
+    {link}
+    """
+}
+
+pub fn points_of(score: Int, target: Int) -> Text { "{score.with_commas()} of {target.with_commas()}" }
+
 // Describes the front of the line, for someone who can't see the picture.
 pub fn lineup(game: Game, word: Draft) -> Text {
   ants = word.lineup(10).map(standing => {
