@@ -4,6 +4,7 @@ import widgets/toasts
 import widgets/tooltips
 import ./controls { Controls }
 import ./help { Help }
+import ./parades { Parades }
 import ./replay
 import ./results { Results }
 import ./saves
@@ -22,7 +23,7 @@ view Page() {
       <Tools/>
     </header>
     <section style.top="{stage.frame.panel_top}px">
-      if session.current.is_over() { <Results/> } else { <Controls/> }
+      if session.current.is_over() { <Results key={session.games_started}/> } else { <Controls/> }
     </section>
     <dialog.ConfirmDialog/>
     <toasts.ToastList/>
@@ -38,7 +39,9 @@ view Title() {
     } else if session.day is some(day) {
       <p>
         if session.mode is :practice(_) { <strong>"Practice"</strong>" · " }
-        <span>{wording.day_name(day.date)}</span>" · "<span>"Target: {day.target.with_commas()}"</span>
+        <span>{wording.day_name(day.date)}</span>
+        " · "
+        <span>"Target: {day.target.with_commas()}"</span>
       </p>
     } else {
       <p>
@@ -51,9 +54,19 @@ view Title() {
 
 view Tools() {
   var shows_help = false
+  var shows_parades = false
 
   if @shows_help { <Help on.close={@shows_help = false}/> }
+  if @shows_parades { <Parades on.close={@shows_parades = false}/> }
   <div class="tools">
+    <button
+      class="parades"
+      aria-label="Parades"
+      data-tip="Parades"
+      on.click={@shows_parades = true}
+    >
+      <Icon name={icons.calendar_days}/><span>"Parades"</span>
+    </button>
     <button
       class="icon"
       aria-label="How to play"
@@ -76,7 +89,12 @@ view Tools() {
 }
 
 fn ask_to_finish() {
-  warning = if session.mode is :first_try(_) { " This will be your result for the day." } else { "" }
+  warning = if session.mode is :first_try(_) {
+    " This will be your result for the day."
+  } else {
+    ""
+  }
+
   if await dialog.confirm(
     "Finish this parade?",
     detail: wording.ending(session.current) + warning,

@@ -7,6 +7,13 @@ import ./wording
 pub view Controls() {
   live remark = wording.remark(session.current, session.word, session.was_refused)
 
+  // The list of parades gives the focus back to its button, but a parade is opened to be played.
+  task take_focus {
+    restart on session.games_started
+
+    Window.focus("word")
+  }
+
   <form on.submit={session.send_word()}>
     <input
       id="word"

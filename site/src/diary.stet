@@ -56,7 +56,30 @@ fn Diary.keep(edit self, day: Day, entry: Entry) -> Bool {
   true
 }
 
+pub data Summary { date: Date, score: Int, target: Int, is_over: Bool }
+
+fn Entry.summary(self, date: Date) -> Summary {
+  Summary { date, score: @score, target: @target, is_over: @record.is_over }
+}
+
+fn Diary.listed(self, today: Day) -> List<Summary> {
+  // Today comes first, and the others are the days that were played in, latest date first.
+  claim result.size > 0 and result[0].date == today.date
+  claim every row in result[1..] { row.date != today.date and @entries.has(row.date) }
+  claim every i in 2..result.size { result[i - 1].date >= result[i].date }
+
+  // No day is left out, and each has the figures that were saved.
+  claim every date, entry in @entries { result.has(entry.summary(date)) }
+
+  unplayed = Summary { date: today.date, score: 0, target: today.target, is_over: false }
+  first = @entries.get(today.date)?.summary(today.date) else unplayed
+  others = @entries.keys().filter(date => date != today.date).sorted().reversed()
+  [first] + others.map(date => @entries[date].summary(date))
+}
+
 live diary = storage.slot("leaf-parade-days", Diary {})
+
+pub fn listed(today: Day) -> List<Summary> { @diary.value.listed(today) }
 
 // Returns false, and saves nothing, if the day has gone on in another tab.
 pub fn save(day: Day, current: Game, hinted: [Int]) -> Bool {

@@ -89,3 +89,16 @@ test "a first try goes on while storage is full, and is saved at a move that fin
   tab.reload()
   expect figures(tab) == "80, ×5, 18, 0 of 10, 45"
 }
+
+// Returns a saved text that has this many results, from 1 January 2027 on.
+pub fn made_up(count: Int) -> Text {
+  var kept = Diary {}
+  words = perfect_march.words().list().map(word => some("{word}"))
+  for i in 0..count {
+    date = Date { year: 2027, month: 1, day: 1 }.plus_days(i) else panic("that's too far off")
+    record = Record { number: daily.number_of(date), words, hinted: [], is_over: true }
+    kept.entries[date] = Entry { record, score: i, target: 1000 + i }
+  }
+
+  json.encode(kept)
+}

@@ -156,6 +156,9 @@ pub fn has_room_for(number: Int) -> Bool { has(number) or @saved.value.records.s
 
 pub fn unfinished_number() -> Int? { @saved.value.unfinished_number() }
 
+// Returns each parade as it would open, with the one that was played last first.
+pub fn games() -> List<Game> { @saved.value.records.map(record => load(record.number).0) }
+
 // Returns a parade as it was left, with the places of its hints. It starts afresh if it wasn't
 // saved, or if the rules refuse what was.
 pub fn load(number: Int) -> (Game, List<Int>) {

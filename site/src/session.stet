@@ -90,6 +90,16 @@ pub fn link() -> Text {
   "{window.location.origin}{window.location.pathname}{address()}"
 }
 
+pub fn open_day(date: Date) {
+  start(load_day(Day(date)))
+  update_address()
+}
+
+pub fn open_numbered(number: Int) {
+  start(load_numbered(number))
+  update_address()
+}
+
 pub fn start_another() {
   start(Sitting { mode: :numbered, game: Game(unplayed_number()) })
   save()

@@ -18,7 +18,12 @@ var window_size = Window.size()
 // The number of places that the line still has to walk before it reaches the front.
 var lag = 0.0
 
-pub live frame = Layout(@window_size.0, @window_size.1, is_over: session.current.is_over(), is_daily: session.day is not none)
+pub live frame = Layout(
+  @window_size.0,
+  @window_size.1,
+  is_over: session.current.is_over(),
+  is_daily: session.day is not none,
+)
 
 task follow_window {
   loop {

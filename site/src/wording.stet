@@ -93,7 +93,8 @@ pub fn comparison(yours: Game, better: Game?) -> Text {
 
 // The four lines that Share copies. A word's own drops come before it.
 pub fn shared(day: Day, game: Game, hints_used: Int, link: Str) -> Text {
-  marks = game.turns.map(turn => "🍂".repeat(turn.dropped()) + if turn.move == :drop { "" } else { "🍃" })
+  marks =
+    game.turns.map(turn => "🍂".repeat(turn.dropped()) + if turn.move == :drop { "" } else { "🍃" })
   """
     The Leaf Parade, {day_name(day.date)}
     {points_of(game.score(), day.target)} points, {hints_used.with_noun("hint", "hints")}
@@ -102,7 +103,9 @@ pub fn shared(day: Day, game: Game, hints_used: Int, link: Str) -> Text {
     """
 }
 
-pub fn points_of(score: Int, target: Int) -> Text { "{score.with_commas()} of {target.with_commas()}" }
+pub fn points_of(score: Int, target: Int) -> Text {
+  "{score.with_commas()} of {target.with_commas()}"
+}
 
 // Describes the front of the line, for someone who can't see the picture.
 pub fn lineup(game: Game, word: Draft) -> Text {

@@ -18,7 +18,12 @@ pub data Layout {
   garden: Area,
 }
 
-pub fn Layout.new(window_width: Int, window_height: Int, is_over: Bool = false, is_daily: Bool = false) -> Layout {
+pub fn Layout.new(
+  window_width: Int,
+  window_height: Int,
+  is_over: Bool = false,
+  is_daily: Bool = false,
+) -> Layout {
   is_narrow = window_width < narrow_width
   width = max(F64(window_width), 280.0)
   pitch = if is_narrow {
