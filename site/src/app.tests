@@ -154,3 +154,12 @@ test "an everyday word is still refused if the ants can't spell it" {
   expect remark(tab) == "No ant nearby has a spare F."
   expect figures(tab) == "0, ×1, 0, 0 of 10"
 }
+
+test "the help explains the daily parade" {
+  tab = open_after("")
+  tab.click("How to play")
+  expect tab.is_visible("The daily parade")
+  for topic in ["last ant", "target", "first try", "practice", "Parades"] {
+    expect tab.has_text(css("dialog"), topic)
+  }
+}

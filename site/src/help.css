@@ -1,4 +1,5 @@
 h2 { font: italic 700 26px var(--font-heading); outline: none }
+h3 { margin: 16px 0 0; font: italic 700 20px var(--font-heading) }
 p { color: var(--cream) }
 figure { display: flex; justify-content: center; gap: 3px; margin: 16px 0 8px }
 .ant { flex: 0 1 40px; text-align: center }

@@ -32,6 +32,16 @@ pub view Help(on.close) {
       </li>
       <li>"The list has {dictionary.all.size.with_commas()} words, of three to eight letters."</li>
     </ul>
+    <h3>"The daily parade"</h3>
+    <ul>
+      <li>"Each day has a parade that’s the same for everyone, and ends when its last ant has gone."</li>
+      <li>
+        "Its target is the most that can be scored with every leaf delivered and no coarse word. "
+        "You may even beat it, by dropping a leaf or with a coarse word."
+      </li>
+      <li>"Your first try is your result, which you can share. Any later try is only practice."</li>
+      <li>"Parades lists your days, and your numbered parades, which never run out."</li>
+    </ul>
     <p class="keys">
       <kbd>"Enter"</kbd>" send "<kbd>"Esc"</kbd>" clear "<kbd>"-"</kbd>" drop "<kbd>"?"</kbd>" hint"
     </p>
