@@ -19,7 +19,7 @@ section { position: absolute; left: 9%; right: 9% }
 
 @media (width < 1100px) {
   header { column-gap: 8px; padding-inline: 16px }
-  h1 { font-size: clamp(21px, 2.7vw, 28px) }
+  h1 { font-size: clamp(21px, 2.7vw, 28px); white-space: normal }
   .parades { aspect-ratio: 1; padding: 0 }
   .parades span { display: none }
   .parades svg { margin: 0 }
@@ -30,7 +30,7 @@ section { position: absolute; left: 9%; right: 9% }
   header { grid-template-columns: 1fr auto; gap: 0 6px; padding: 6px 12px }
   hgroup { display: contents }
   h1 { font-size: min(21px, 5.4vw) }
-  hgroup p { grid-area: 2 / 1 / 3 / 3; margin: -1px 0 3px; font-size: 11px }
+  hgroup p { grid-area: 2 / 1 / 3 / 3; margin-bottom: 2px; font-size: 11px }
   .tools { gap: 4px }
   .tools > :last-child { padding-inline: 8px }
   section { left: 32px; right: 12px }

@@ -25,3 +25,8 @@ small { margin-left: 4px; color: var(--lime); font-size: 11px; letter-spacing: 0
 .name { grid-column: 1 / 3 }
 .points, .state { color: var(--straw) }
 .going { color: var(--lime) }
+
+@media (width < 380px) {
+  h2 { font-size: 22px }
+  .primary { padding-inline: 8px; font-size: 14px }
+}

@@ -1,6 +1,7 @@
-import test_tabs { BrowserTab, css, wait }
+import test_tabs { BrowserTab, css, open_blank_tab, wait }
 import ./app { open_after, send }
 import ./scene/chambers
+import ./session { nearly_done, opened, perform }
 
 with test_tabs
 
@@ -156,4 +157,36 @@ test "a letter stays with its ant when the line shuffles" {
   tab.type("Your word", "g")
   wait(200ms)
   expect (ink(tab, 1.0), ink(tab, 2.0)) == (a, r)
+}
+
+test "no ant is drawn behind a day's last, and a click there does nothing" {
+  set_time_limit(120s)
+  tab = opened("/", nearly_done)
+  tab.resize(1280, 720)
+  wait(5s)  // The line has sixty places to walk.
+  y = desktop.ground - desktop.pitch * 0.75
+  has_leaf =
+    List.filled_by(6, at => tab.color_at(css("#parade"), desktop.x_of(F64(at) - 0.12), y).a > 0)
+  expect has_leaf == [true, true, true, false, false, false]
+  for position in [0.0, 3.0, 5.0] { click_ant(tab, position) }
+  expect tab.value("Your word") == "b"
+}
+
+test "a day's figures and results fit, with a mouse or a finger" {
+  set_time_limit(120s)
+  tab = open_blank_tab()
+  if each(false, true) { tab.add_touch_screen() }
+  tab.visit("/?day=2027-02-28")
+  tab.set_frame_rate(4)
+  perform(tab, "finish")
+  tab.click("Try again")
+  perform(tab, "door drop drop drop finish")
+  for width in [320, 390, 760, 1100] {
+    tab.resize(width, 700)
+    panel = tab.bounding_box(css("main > section"))
+    expect panel.y + panel.height <= Layout(width, 700, is_over: true, is_daily: true).garden.top
+    expect not tab.overflows_horizontally(css("html, header, header dl"))
+    parts = tab.bounding_boxes(css("h1, hgroup span, header dl > div, header button"))
+    for i, part in parts { expect not parts[..i].any(other => other.overlaps(part)) }
+  }
 }
