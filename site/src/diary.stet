@@ -67,6 +67,7 @@ fn Diary.listed(self, today: Day) -> List<Summary> {
   claim result.size > 0 and result[0].date == today.date
   claim every row in result[1..] { row.date != today.date and @entries.has(row.date) }
   claim every i in 2..result.size { result[i - 1].date >= result[i].date }
+  claim result.size == 1 + @entries.keys().count(date => date != today.date)
 
   // No day is left out, and each has the figures that were saved.
   claim every date, entry in @entries { result.has(entry.summary(date)) }

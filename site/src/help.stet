@@ -34,7 +34,9 @@ pub view Help(on.close) {
     </ul>
     <h3>"The daily parade"</h3>
     <ul>
-      <li>"Each day has a parade that’s the same for everyone, and ends when its last ant has gone."</li>
+      <li>
+        "Each day has a parade that’s the same for everyone, and ends when its last ant has gone."
+      </li>
       <li>
         "Its target is the most that can be scored with every leaf delivered and no coarse word. "
         "You may even beat it, by dropping a leaf or with a coarse word."

@@ -15,6 +15,13 @@ pub type Day { pub readonly date: Date, pub readonly length: Size, pub readonly 
 pub fn Day.new(date: Date) -> Day {
   claim result.date == date and result.length >= 60
 
+  // Some game delivers every one of the day's leaves, for just the target.
+  claim any way: Game {
+    (way.number, way.length) == (number_of(date), some(result.length))
+      and (way.parade.delivered, way.parade.dropped) == (result.length, 0)
+      and way.score() == result.target
+  }
+
   length = length_of(number_of(date))
   perfect = scout.perfect_parade(number_of(date), length)
     else panic("the words that set a day's length deliver all of its leaves")

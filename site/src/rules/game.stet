@@ -67,9 +67,10 @@ pub type Game {
 }
   // An endless line's letters are always settled far ahead. One that has a last ant has all of its
   // letters and no others, and no ant that's behind the last is ever sent.
-  claim match @length {
-    none => @letters().size >= @parade.line.gone + lookahead
-    some(length) => @letters().size == length and @parade.line.is_within(length)
+  claim @leaves.known().size >= (@length else (@parade.line.gone + lookahead))
+  claim if @length is some(length) { @letters().size == length and @parade.line.is_within(length) }
+  claim if @length is some(length) {
+    every step in @parade.steps { step.ant < length }
   }
   // A settled letter never changes.
   claim every method { @letters().starts_with((old self).letters()) }
@@ -202,6 +203,9 @@ pub fn Game.preview(self, move: Move) -> Turn {
 
   claim if succeeds and move is :word(word) { @is_legal(result.steps, word, @letters()) }
   claim if succeeds and move != :drop { settles_stragglers(result.steps, @parade.line) }
+  claim if succeeds and @length is some(length) {
+    every step in result.steps { step.ant < length }
+  }
 
   if @is_over() { fail Refusal.game_over }
   :word(word) = move else return Turn.of_drop(@parade.line.first)
@@ -260,6 +264,7 @@ pub fn Game.play(edit self, move: Move) {
   turn = @preview(move)
   for sent, step in turn.steps {
     invariant @parade.steps == before.steps + turn.steps[..sent]
+    invariant if @length is some(length) { @parade.line.is_within(length) }
     invariant if move == :drop {
       @parade.line == if sent == 0 { before.line } else { before.line.without(before.line.first) }
     }
@@ -268,7 +273,12 @@ pub fn Game.play(edit self, move: Move) {
   }
 
   @turns.push(turn)
-  @leaves.extend_to(@parade.line.gone + lookahead)
+  if @length is none { @leaves.extend_to(@parade.line.gone + lookahead) }
+  prove @letters().starts_with((old self).letters())
+  prove every made in @turns { made.matches_its_move(@letters()) } by {
+    later_letters_change_no_turn(made, (old self).letters(), @letters())
+  }
+
   prove @sent_since(before) == (old self).preview(move).steps
 }
 

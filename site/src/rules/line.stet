@@ -48,13 +48,7 @@ fn Line.furthest_gone(self) -> Int {
 }
 
 // Whether every ant that has gone is one of the first `count`.
-pub spec fn Line.is_within(self, count: Int) -> Bool {
-  claim if count >= 0 {
-    result == every ant: Int { ant < count or @is_waiting(ant) }
-  }
-
-  @furthest_gone() < count
-}
+pub spec fn Line.is_within(self, count: Int) -> Bool { @furthest_gone() < count }
 
 // The front ant is due once it has lost all the places that it may.
 pub fn Line.is_front_due(self) -> Bool { @first == @gone - reach }

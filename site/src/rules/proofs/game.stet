@@ -36,3 +36,8 @@ proof fn enough_is_settled(game: Game, move: Move, further: [u8]) {
     }
   }
 }
+
+proof fn later_letters_change_no_turn(turn: Turn, letters: [u8], further: [u8]) {
+  require further.starts_with(letters) and turn.matches_its_move(letters)
+  claim turn.matches_its_move(further)
+}
