@@ -62,20 +62,28 @@ fn Entry.summary(self, date: Date) -> Summary {
   Summary { date, score: @score, target: @target, is_over: @record.is_over }
 }
 
-fn Diary.listed(self, today: Day) -> List<Summary> {
-  // Today comes first, and the others are the days that were played in, latest date first.
-  claim result.size > 0 and result[0].date == today.date
-  claim every row in result[1..] { row.date != today.date and @entries.has(row.date) }
-  claim every i in 2..result.size { result[i - 1].date >= result[i].date }
-  claim result.size == 1 + @entries.keys().count(date => date != today.date)
-
-  // No day is left out, and each has the figures that were saved.
+fn Diary.summaries(self) -> List<Summary> {
+  claim result.size == @entries.size
   claim every date, entry in @entries { result.has(entry.summary(date)) }
+
+  @entries.map((date, entry) => entry.summary(date))
+}
+
+fn Diary.listed(self, today: Day) -> List<Summary> {
+  // Today comes first, with what was saved of it.
+  claim result.size > 0 and result[0].date == today.date
+  claim if @entries.get(today.date) is some(entry) { result[0] == entry.summary(today.date) }
+
+  // Then comes each other day that was played in, once, with the latest date first.
+  claim is_permutation(result[1..], @summaries().filter(row => row.date != today.date))
+  claim every i in 2..result.size {
+    result[i - 1].date.day_number() >= result[i].date.day_number()
+  }
 
   unplayed = Summary { date: today.date, score: 0, target: today.target, is_over: false }
   first = @entries.get(today.date)?.summary(today.date) else unplayed
-  others = @entries.keys().filter(date => date != today.date).sorted().reversed()
-  [first] + others.map(date => @entries[date].summary(date))
+  others = @summaries().filter(row => row.date != today.date)
+  [first] + others.sorted_by(row => -Int(row.date.day_number()))
 }
 
 live diary = storage.slot("leaf-parade-days", Diary {})
