@@ -131,3 +131,10 @@ test "New parade leaves a day for a numbered parade, which has no last ant" {
   expect figures(tab) == "0, ×1, 0, 0 of 10" and tab.address().starts_with("/?parade=")
   expect "/?parade={subtitle(tab).strip_prefix("Parade ") else ""}" == tab.address()
 }
+
+test "nothing that's pressed at random breaks a day" {
+  set_time_limit(120s)
+  tab = opened("/", each(nearly_done, "piano dusk set finish"))
+  tab.set_frame_rate(2)
+  tab.run_random_steps(40)
+}

@@ -26,6 +26,13 @@ test "a day's line begins the line whose number is its date" {
   expect start.letters() == Game(20270301).letters()[..63]
 }
 
+test "a word that the uncut line could spell is refused at the end of a day" {
+  script =
+    "piano dusk west smile shadow eagle butter storm pod pot rain tale dig bee {each("bob", "boo")}"
+  expect game.played(script, number: 20270301) succeeds
+  expect game.played(script, number: 20270301, length: 63) fails game.Refusal.out_of_reach
+}
+
 // The model below takes none of the game's code. It gives each place any unused ant that's within
 // two of it, and lets a later word change which ants spelled an earlier one.
 type Progress { place: Int, used: List<Int> }
