@@ -21,6 +21,11 @@ It's written in Stet, whose pages are experimental. It has been tried only in Ch
     stet prove
     stet release        # writes the site to site/dist
 
+## An open question
+
+If a word is added to the list, should a past day's target rise with it? As it stands it would, when
+the day is opened, while the Parades list would go on showing the target that was saved with the day.
+
 ## The rules
 
 From [the brief](SPEC.md):
@@ -86,6 +91,8 @@ Where the owner was silent, these were decided too:
 - A way that sends a day's last ant lasts long enough for a hint, even if that's its tenth drop.
 - A move, a hint that's used up, or Finish counts as playing in a day. Just opening it doesn't.
 - Opening a parade from the list names it in the address, so that a reload brings it back.
+- If a day's saved result has a word that this page doesn't know, the result is kept, and the day
+  opens as practice.
 - An address that has both a day and a parade's number goes by the day.
 
 ## The word list
@@ -99,6 +106,9 @@ Its coverage is checked against about 3,000 forms in site/src/words/checks, whic
 apart from the list: everyday words by topic, and English's irregular verbs and plurals. The tests
 require each to be listed, and on generated parades, to be accepted and counted whenever the ants
 can spell it. That's a sample, so it can't show that no everyday word is missing.
+
+A new word can raise a day's target, though it can't change a day's ants. A test has a checksum of
+2027's targets, and fails if one changes.
 
 To add a word, put it in each file of site/src/words that gives it endings that it should have.
 Irregular forms follow their word, as in `ride/rode/ridden`. Two things must always hold:
@@ -119,15 +129,18 @@ These hold of every game, however it's played:
 - The runs that the garden is given hold every word, in order, and just the delivered leaves.
 - Once a game is over, no ant that was passed over is still waiting. Finishing sends just those ants,
   without their leaves, and leaves the score as it was.
-- An ant's letter never changes once it's settled, and letters are always settled further ahead than
-  a word can reach.
+- An ant's letter never changes once it's settled. In an endless line, letters are always settled
+  further ahead than a word can reach.
+- A line that's cut short, as a day's is, has a letter for each of its ants and no others, and no ant
+  behind its last is ever sent.
 
 These hold of every move, in `Game.play`, which the page calls:
 
-- Until the game is finished or ten leaves are dropped, a drop is always accepted, and a word is
-  accepted if and only if it's listed and has a legal assignment from the line as it stands. That's
-  so however the line goes on beyond the settled letters. After the tenth drop, the only move
-  that's accepted is a drop by an ant that was passed over. After finishing, none is.
+- Until the game is finished, ten leaves are dropped or no ant is left, a drop is always accepted,
+  and a word is accepted if and only if it's listed and has a legal assignment from the line as it
+  stands. That's so however an endless line goes on beyond the settled letters. After the tenth drop,
+  the only move that's accepted is a drop by an ant that was passed over. After finishing, or when no
+  ant is left, none is.
 - The ants that are sent for a word are a legal assignment. None would drop fewer leaves, or as few
   with earlier ants.
 - Each ant that was passed over joins the word or drops its leaf, and no other ant drops one for it.
@@ -140,7 +153,7 @@ order, with three to eight letters to a word, which is checked when the page is 
 
 No hint and no better parade has a word that's in coarse.txt.
 
-These hold of the saved parades:
+These hold of the saved numbered parades:
 
 - Saving a move never loses one that was saved before, from any tab, except in the parade that makes
   room for a thirteenth, or in one that the rules refuse. A save that only adds to its parade is
@@ -151,26 +164,47 @@ These hold of the saved parades:
   saving the fresh try then pushes out no other is only tested.
 - The parade that's offered for the plain address is the latest unfinished one.
 
+These hold of the days:
+
+- A day has at least 60 ants. That it has just the right count is only tested.
+- A day in an address is accepted just when it's a date from 1 January 2027 to the day after today.
+- Saving a day, from any tab, never removes one, never changes a saved result, and leaves every other
+  day as it was. It loses no move of a try that's under way, unless the rules refuse that try. A day's
+  first save is always taken, and so is one that only adds to an unfinished try.
+- The list of days has today first, and then each other saved day once, latest date first, with the
+  figures that were saved.
+
 Where the proofs stop:
 
 - They cover calls that return. It isn't proved that the code never panics, or always ends.
 - "Legal" means what `is_legal` says, in site/src/rules/shuffle.stet. It takes the ants of earlier
   words as final.
-- They're about the rules and the list of saved parades. What the page passes to them, and what it
+- They're about the rules and the saved parades and days. What the page passes to them, and what it
   draws, is only tested. So are turning a game into a save and back, and `goes_on_from` in
   site/src/saves.stet, which says whether one save has all that another had. That also decides
   whether Try again erases its own parade's save, or finds that it has gone on in another tab.
-- The browser has no lock on its storage, so two tabs that save within milliseconds can lose a move.
+- The browser has no lock on its storage, so two tabs that save within milliseconds can lose a move,
+  even one that ends a day.
 
 That a "better parade" really is better, and sends the same ants, is checked on every call: the
 scout's moves are played through the rules, on the same parade's number, and thrown away unless they
-pass. That one number always brings the same letters is only tested.
+pass. So is that a day's target can be met: the target is the score of a game that the rules
+accepted, which delivers every leaf. If none were found the page would fail, and one has been found
+for every day of the next hundred years. That one number always brings the same letters is only
+tested.
 
 ## What's only tested
 
 - That no parade without a coarse word beats the scout's. It's compared with brute force on games of
   three moves, and with a plain search on games of up to twenty, on runs that pass the top bonus, and
   on lines where the best way drops nine or ten leaves.
+- That no way with neither a drop nor a coarse word beats a day's target, and that a day has the
+  fewest ants that planted words can deliver. Both are compared with a model that has none of the
+  game's code, on generated days. It was also run once on every day from 2027 to 2036.
+- That a day's hint begins the best way to the last ant, or else the richest. It's compared with
+  trying every move, on lines of 44 ants. Following the hints from a day's start meets its target.
+- That the days of 2027 keep their ants and targets, by checksums.
+- That practice is never saved, and that days touch neither the numbered parades nor the best score.
 - That coarse.txt has just the owner's 39 words, that each is listed, scored and counted, and that
   longer words which contain one are still suggested.
 - That words which can be spelled together without a drop can also be played one at a time without
@@ -183,16 +217,18 @@ pass. That one number always brings the same letters is only tested.
   within two places of its own.
 - Which move a hint gives, the count of words that fit, and the reasons given for a refusal.
 - That a tab which is brought up to date has the other's moves and hints, and can play on.
-- The page: its figures, keys, taps, links, replay and saving, and sample pixels of the leaves, the
-  badges and the garden. The rest of the picture was checked by eye, and nobody has listened to the
-  sound.
+- The page: its figures, keys, taps, links, list, shared text, calendar, replay and saving, and
+  sample pixels of the leaves, the badges and the garden. The rest of the picture was checked by
+  eye, and nobody has listened to the sound.
 
 ## The code
 
 In site/src, rules/ has the game and its claims, rules/proofs/ has their longer lemmas, words/ has
-the list, and scene/ draws the canvas. session, replay and saves hold the state, and most of the
-other files are views. Stet keeps the proofs that took a long search in proofs/found.
+the list, and scene/ draws the canvas. session, replay, saves and diary hold the state, and most of
+the other files are views. Stet keeps the proofs that took a long search in proofs/found.
 
-The page uses Stet's look, icons, dialog, toasts and tooltips. It leaves out widgets/shortcuts, which
-ignores plain keys such as `-` while a text field has the focus, and extra/data_table, since the two
-parades in the results are lined up by place and have no columns in common.
+The page uses Stet's look, icons, dialog, toasts, tooltips and list_keys. It leaves out
+widgets/shortcuts, which ignores plain keys such as `-` while a text field has the focus. It also
+leaves out extra/data_table, since the two parades in the results are lined up by place and have no
+columns in common, and Parades is two lists of buttons in a fixed order, with nothing to sort, filter
+or select.
