@@ -5,14 +5,16 @@ word, or tap the ants, and the leaders shuffle into that order, but none will mo
 places. Every unbroken run of words grows a chamber of the garden below. When the parade is over,
 you can watch a better way to send the same ants, if one was found.
 
-Enter sends a word, Esc clears it, `-` drops the front ant's leaf, and `?` takes one of three hints.
+Enter sends a word, Esc clears it, `-` drops the front ant's leaf, `?` takes one of three hints, and
+`<` takes back a move, up to three times.
+
 Each day has a parade of its own, the same for everyone, with a last ant and a target. Its address
 is like `/?day=2027-03-01`. A numbered parade, as in `/?parade=11`, never runs out, and always brings
 the same ants. The browser keeps every day that you've played in, twelve of your numbered parades
 and your best score in those, and the Parades button lists them. The plain address opens the latest
 numbered parade that's unfinished, or else today's, and the address takes a parade's number or day
 once you've played in it. If a parade has gone on in another tab, your next move brings this tab up
-to date, with the other's moves and hints, and isn't made.
+to date, with the other's moves, hints and take-backs, and isn't made.
 
 It's written in Stet, whose pages are experimental. It has been tried only in Chromium.
 
@@ -20,11 +22,6 @@ It's written in Stet, whose pages are experimental. It has been tried only in Ch
     stet test           # the page's tests need Chromium
     stet prove
     stet release        # writes the site to site/dist
-
-## An open question
-
-If a word is added to the list, should a past day's target rise with it? As it stands it would, when
-the day is opened, while the Parades list would go on showing the target that was saved with the day.
 
 ## The rules
 
@@ -57,18 +54,31 @@ The owner's rules for the daily parade:
   the last. It's over when the last has gone, at ten drops, or on Finish.
 - The target is the most points that can be scored with no drop and no coarse word. A player may
   beat it with either.
+- A day's target follows the word list, so a new word can raise a past day's. The Parades list shows
+  the target that was saved with the day.
 - A hint begins the way that drops the fewest leaves from here to the last ant, and among those
   scores the most. If the parade can't last that long, it plays for points.
 - The first try is the day's result once it's over, and nothing in any tab changes it. Try again
   starts a practice, which is never saved and can't be shared.
 - Share copies the day, the points and the target, the hints that were used up, a 🍃 for each word
-  and a 🍂 for each dropped leaf, and the day's address.
+  and a 🍂 for each dropped leaf, and the day's address. If any moves were taken back, their count
+  follows the hints.
 - Every day that's been played in is kept for good. Days aren't among the twelve saved parades, and
   don't count toward the best score.
 - Today goes by the device's calendar, and midnight leaves an open parade alone. An address can name
   any day from 1 January 2027 to tomorrow. Any other value opens today's, and the page says so.
 - The list has today, then the other days that were played in, latest date first, and then the
   numbered parades, last played first. Opening one changes nothing that's saved.
+
+The owner's rules for taking back a move:
+
+- Take back undoes the last move: a leaf that was dropped by hand, or a word along with any leaves
+  that it dropped. It also clears what's been typed. Pressing it again undoes the move before.
+- After a take-back, every word is accepted and scored just as if that move had never been made.
+- Each try has three take-backs, in a numbered parade, on a day and in practice, and none gets more.
+  With none left, or no move to take back, the button is disabled and `<` does nothing.
+- A hint that's been used isn't given back, and the best score isn't lowered.
+- The results, the better parade and Share's leaves go by the moves that stand.
 
 Where the owner was silent, these were decided too:
 
@@ -94,6 +104,12 @@ Where the owner was silent, these were decided too:
 - If a day's saved result has a word that this page doesn't know, the result is kept, and the day
   opens as practice.
 - An address that has both a day and a parade's number goes by the day.
+- Nothing can be taken back once a parade is over, not even the move that ended it, since a day's
+  result never changes.
+- A hint is free to hear again whenever the moves that stand are the ones that it was given after.
+  If a take-back leads to the same place by other moves, a hint there is a new one.
+- A take-back in a tab that was left behind is treated like a move: it brings the tab up to date, and
+  is neither made nor used up.
 
 ## The word list
 
