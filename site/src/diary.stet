@@ -3,8 +3,8 @@
 import json { Json }
 import storage
 import time { Date }
+import ./rules/attempt { Attempt }
 import ./rules/daily { Day }
-import ./rules/game { Game }
 import ./saves { Record }
 
 // The points and the target are saved too, so that listing the days needs no search and no replay.
@@ -23,7 +23,7 @@ fn Diary.keep(edit self, day: Day, entry: Entry) -> Bool {
 
   // Nor is a move lost from a try that's under way, unless the rules refuse what was saved.
   claim if (old @entries).get(day.date) is some(earlier) {
-    if earlier.record.game(length: day.length) is not none {
+    if earlier.record.attempt(length: day.length) is not none {
       @entries[day.date].record.goes_on_from(earlier.record) or identical(self, old self)
     }
   }
@@ -47,7 +47,7 @@ fn Diary.keep(edit self, day: Day, entry: Entry) -> Bool {
 
   if @entries.get(day.date)?.record is some(earlier) {
     if earlier.is_over { return entry.record == earlier }
-    if not entry.record.goes_on_from(earlier) and earlier.game(length: day.length) is not none {
+    if not entry.record.goes_on_from(earlier) and earlier.attempt(length: day.length) is not none {
       return false
     }
   }
@@ -91,20 +91,20 @@ live diary = storage.slot("leaf-parade-days", Diary {})
 pub fn listed(today: Day) -> List<Summary> { @diary.value.listed(today) }
 
 // Returns false, and saves nothing, if the day has gone on in another tab.
-pub fn save(day: Day, current: Game, hinted: [Int]) -> Bool {
+pub fn save(day: Day, current: Attempt) -> Bool {
   entry = Entry {
-    record: Record.of_game(current, hinted),
-    score: current.score(),
+    record: Record.of_attempt(current),
+    score: current.game.score(),
     target: day.target,
   }
 
   @diary.change(it => it.keep(day, entry))
 }
 
-// Returns a day's first try as it was left, with the places of its hints. It starts afresh if it
-// wasn't saved, or if the rules refuse what was. A result can't start afresh, so that gives none.
-pub fn load(day: Day) -> (Game, List<Int>)? {
-  record = @diary.value.entries.get(day.date)?.record else return (day.start(), [])
-  if record.game(length: day.length) is some(resumed) { return (resumed, record.hinted) }
-  if record.is_over { none } else { (day.start(), []) }
+// Returns a day's first try as it was left. It starts afresh if it wasn't saved, or if the rules
+// refuse what was. A result can't start afresh, so that gives none.
+pub fn load(day: Day) -> Attempt? {
+  record = @diary.value.entries.get(day.date)?.record else return Attempt(day.start())
+  if record.attempt(length: day.length) is some(resumed) { return resumed }
+  if record.is_over { none } else { Attempt(day.start()) }
 }

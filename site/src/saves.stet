@@ -1,6 +1,7 @@
 // What the browser keeps of the numbered parades between visits.
 import json { Json }
 import storage
+import ./rules/attempt { Attempt }
 import ./rules/game { Game, Move }
 
 const parades_kept = 12
@@ -12,17 +13,22 @@ data Saved { records: List<Record> = [], best_score: Int = 0 }  // The latest pl
 pub Record is Json
 Saved is Json
 
-pub fn Record.of_game(current: Game, hinted: [Int]) -> Record {
-  words = current.moves().map(move => if move is :word(word) { some(word) } else { none })
-  Record { number: current.number, words, hinted, is_over: current.is_over() }
+pub fn Record.of_attempt(current: Attempt) -> Record {
+  words = current.game.moves().map(move => if move is :word(word) { some(word) } else { none })
+  Record {
+    number: current.game.number,
+    words,
+    hinted: current.hinted,
+    is_over: current.game.is_over(),
+  }
 }
 
 // Returns none if the rules refuse what was saved.
-pub fn Record.game(self, length: Size? = none) -> Game? {
+pub fn Record.attempt(self, length: Size? = none) -> Attempt? {
   moves = @words.map(word => if word is some(text) { Move.word(text) } else { Move.drop })
   var resumed = Game.replayed(@number, moves, length: length) catch _ { return none }
   if @is_over { resumed.end() }
-  resumed
+  Attempt(resumed, hinted: @hinted)
 }
 
 // Whether this is the same parade as `earlier`, with all of its moves and hints, and its ending.
@@ -41,7 +47,7 @@ fn Saved.keep(edit self, record: Record, score: Int) -> Bool {
 
   // Whichever tab saves, no move is lost, except in the parade that makes room for a thirteenth.
   claim every i, earlier in before {
-    if earlier.game() is not none and not (is_thirteenth and is_first_to_go(before, i)) {
+    if earlier.attempt() is not none and not (is_thirteenth and is_first_to_go(before, i)) {
       @records.any(kept => kept.goes_on_from(earlier))
     }
   }
@@ -78,7 +84,7 @@ fn Saved.keep(edit self, record: Record, score: Int) -> Bool {
   }
 
   if @records.find_where(other => other.number == record.number) is some(at) {
-    if not record.goes_on_from(@records[at]) and @records[at].game() is not none { return false }
+    if not record.goes_on_from(@records[at]) and @records[at].attempt() is not none { return false }
     _ = @records.remove(at)
   } else if @records.size >= parades_kept {
     oldest_finished = @records.find_last_where(other => other.is_over)
@@ -138,15 +144,15 @@ live saved = storage.slot("leaf-parade", Saved {})
 pub live best_score = @saved.value.best_score
 
 // Returns false, and saves nothing, if the parade has gone on in another tab.
-pub fn save(current: Game, hinted: [Int]) -> Bool {
-  record = Record.of_game(current, hinted)
-  score = current.score()
+pub fn save(current: Attempt) -> Bool {
+  record = Record.of_attempt(current)
+  score = current.game.score()
   @saved.change(it => it.keep(record, score))
 }
 
 // Makes way for another try at a parade, unless it has gone on in another tab.
-pub fn forget(current: Game, hinted: [Int]) {
-  record = Record.of_game(current, hinted)
+pub fn forget(current: Attempt) {
+  record = Record.of_attempt(current)
   @saved.change(it => it.forget(record))
 }
 
@@ -157,13 +163,10 @@ pub fn has_room_for(number: Int) -> Bool { has(number) or @saved.value.records.s
 pub fn unfinished_number() -> Int? { @saved.value.unfinished_number() }
 
 // Returns each parade as it would open, with the one that was played last first.
-pub fn games() -> List<Game> { @saved.value.records.map(record => load(record.number).0) }
+pub fn games() -> List<Game> { @saved.value.records.map(record => load(record.number).game) }
 
-// Returns a parade as it was left, with the places of its hints. It starts afresh if it wasn't
-// saved, or if the rules refuse what was.
-pub fn load(number: Int) -> (Game, List<Int>) {
-  record =
-    @saved.value.records.first_where(it => it.number == number) else return (Game(number), [])
-  resumed = record.game() else return (Game(number), [])
-  (resumed, record.hinted)
+// Returns a parade as it was left. It starts afresh if it wasn't saved, or if the rules refuse what
+// was.
+pub fn load(number: Int) -> Attempt {
+  @saved.value.records.first_where(it => it.number == number)?.attempt() else Attempt(Game(number))
 }

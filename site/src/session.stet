@@ -5,6 +5,7 @@ import router
 import time { Date }
 import widgets/toasts
 import ./diary
+import ./rules/attempt { Attempt }
 import ./rules/daily { Day }
 import ./rules/draft { Draft, tidy }
 import ./rules/game { Game, Move }
@@ -13,28 +14,25 @@ import ./saves
 import ./sound
 
 const highest_number = 99_999
-pub const hints_per_parade = 3
 
 pub type Mode = numbered | first_try(Day) | practice(Day)
-data Sitting { mode: Mode, game: Game, hinted: List<Int> = [] }
+data Sitting { mode: Mode, attempt: Attempt }
 
 var loaded = load_addressed()
 
 pub var mode = @loaded.mode
-pub var current = @loaded.game
+var this_try = @loaded.attempt
 pub var games_started = 0
 pub var typed = ""
 
 // This is true from when a word is refused until it's edited.
 pub var was_refused = false
 
-// These are the places where a hint was given. It costs nothing to hear one again.
-var hinted = @loaded.hinted
-
+pub live current = @this_try.game
 pub live day: Day? = if @mode is :first_try(day) | :practice(day) { day } else { none }
-pub live hints_used = @hinted.size
-pub live hints_left = hints_per_parade - @hints_used
-pub live can_hint = @hints_left > 0 or @hinted.has(@current.parade.line.gone)
+pub live hints_used = @this_try.hinted.size
+pub live hints_left = @this_try.hints_left()
+pub live can_hint = @this_try.can_hint()
 pub live word = Draft(@current, @typed)
 
 pub fn today() -> Date {
@@ -57,16 +55,17 @@ task explain_address {
 }
 
 fn load_numbered(number: Int) -> Sitting {
-  (game, its_hints) = saves.load(number)
-  Sitting { mode: :numbered, game, hinted: its_hints }
+  Sitting { mode: :numbered, attempt: saves.load(number) }
 }
 
 fn load_day(day: Day) -> Sitting {
-  (game, its_hints) = diary.load(day) else return practice(day)
-  Sitting { mode: :first_try(day), game, hinted: its_hints }
+  resumed = diary.load(day) else return practice(day)
+  Sitting { mode: :first_try(day), attempt: resumed }
 }
 
-fn practice(day: Day) -> Sitting { Sitting { mode: :practice(day), game: day.start() } }
+fn practice(day: Day) -> Sitting {
+  Sitting { mode: :practice(day), attempt: Attempt(day.start()) }
+}
 
 fn linked_day() -> Date? { daily.linked(try router.query("day"), today()) }
 
@@ -101,7 +100,7 @@ pub fn open_numbered(number: Int) {
 }
 
 pub fn start_another() {
-  start(Sitting { mode: :numbered, game: Game(unplayed_number()) })
+  start(Sitting { mode: :numbered, attempt: Attempt(Game(unplayed_number())) })
   save()
 }
 
@@ -111,8 +110,8 @@ pub fn try_again() {
     return
   }
 
-  saves.forget(@current, @hinted)
-  start(Sitting { mode: :numbered, game: Game(@current.number) })
+  saves.forget(@this_try)
+  start(Sitting { mode: :numbered, attempt: Attempt(Game(@current.number)) })
 
   // If this parade has made room for another tab's, it mustn't push one out until it's played.
   if saves.has_room_for(@current.number) { save() }
@@ -120,14 +119,13 @@ pub fn try_again() {
 
 fn start(sitting: Sitting) {
   @mode = sitting.mode
-  @current = sitting.game
-  @hinted = sitting.hinted
+  @this_try = sitting.attempt
   @games_started += 1
   set_typed("")
 }
 
 pub fn finish() {
-  @current.end()
+  @this_try.end()
   clear_and_save()
 }
 
@@ -146,7 +144,7 @@ pub fn tap(position: Int) {
 // Types the scout's word. Returns false, and uses up no hint, if the scout would drop a leaf.
 pub fn take_hint() -> Bool {
   :word(text) = scout.hint(@current) else return false
-  if not @hinted.has(@current.parade.line.gone) { @hinted.push(@current.parade.line.gone) }
+  @this_try.use_hint()
   set_typed(text)
   save()
   true
@@ -159,13 +157,13 @@ pub fn send_word() {
 pub fn drop_leaf() { play(:drop) }
 
 fn play(move: Move) {
-  @current.play(move) catch _ {
+  @this_try.play(move) catch _ {
     @was_refused = true
     return
   }
 
   if @current.turns.last() is some(turn) { sound.outcome(turn) }
-  if @current.is_out_of_drops() { @current.end() }
+  if @current.is_out_of_drops() { @this_try.end() }
   clear_and_save()
 }
 
@@ -177,8 +175,8 @@ fn clear_and_save() {
 fn save() {
   update_address()
   match @mode {
-    :numbered => if not saves.save(@current, @hinted) { catch_up(load_numbered(@current.number)) }
-    :first_try(day) => if not diary.save(day, @current, @hinted) { catch_up(load_day(day)) }
+    :numbered => if not saves.save(@this_try) { catch_up(load_numbered(@current.number)) }
+    :first_try(day) => if not diary.save(day, @this_try) { catch_up(load_day(day)) }
     :practice(_) => return
   }
 }
