@@ -2,14 +2,28 @@
 import ./game { Game, Move }
 
 const hints_per_try = 3
+pub const take_backs_per_try = 3
+
+// How a try stood just before a take-back. The last of these moves is the one that went.
+pub data TakeBack { moves: List<Move>, hints_used: Int }
 
 pub type Attempt {
   pub readonly game: Game,
   pub readonly hinted: List<Int>,  // The places where a hint was given.
+  pub readonly taken_back: List<TakeBack>,
 }
+  // No try gets more than three take-backs, and neither they nor its hints are ever given back.
+  claim @taken_back.size <= 3
+  claim every method {
+    @taken_back.starts_with(old @taken_back) and @hinted.starts_with(old @hinted)
+  }
+  // No move is undone without using one up.
+  claim every method {
+    @game.turns.starts_with(old @game.turns) or @taken_back.size > old @taken_back.size
+  }
 
 pub fn Attempt.new(take game: Game, take hinted: List<Int> = []) -> Attempt {
-  Attempt { game, hinted }
+  Attempt { game, hinted, taken_back: [] }
 }
 
 pub fn Attempt.play(edit self, move: Move) { @game.play(move) }
@@ -24,4 +38,39 @@ pub fn Attempt.use_hint(edit self) {
   if not @was_hinted_here() { @hinted.push(@game.parade.line.gone) }
 }
 
-fn Attempt.was_hinted_here(self) -> Bool { @hinted.has(@game.parade.line.gone) }
+// After a take-back, other moves can lead to a hint's place, with other ants waiting there.
+fn Attempt.was_hinted_here(self) -> Bool {
+  for i, place in @hinted {
+    if place != @game.parade.line.gone { continue }
+    next_take_back = @taken_back.first_where(it => it.hints_used > i) else return true
+    if next_take_back.moves.starts_with(@game.moves()) { return true }
+  }
+
+  false
+}
+
+pub fn Attempt.take_backs_left(self) -> Int { take_backs_per_try - @taken_back.size }
+
+pub fn Attempt.can_take_back(self) -> Bool {
+  @take_backs_left() > 0 and not @game.turns.is_empty() and not @game.is_over()
+}
+
+// Undoes the last move. Returns false, and changes nothing, if that isn't allowed.
+pub fn Attempt.take_back(edit self) -> Bool {
+  spec before = old @game
+  claim result == (old @taken_back.size < 3 and before.turns.size > 0 and not before.is_over())
+  claim if not result { identical(self, old self) }
+
+  // Just the last move goes, for one take-back, and the hints stay used.
+  claim if result {
+    @game.moves() == before.moves()[..before.turns.size - 1]
+      and (@game.number, @game.length) == (before.number, before.length)
+      and @taken_back.size == old @taken_back.size + 1
+      and @hinted == old @hinted
+  }
+
+  if not @can_take_back() { return false }
+  @taken_back.push(TakeBack { moves: @game.moves(), hints_used: @hinted.size })
+  @game = @game.before_last_move()
+  true
+}

@@ -318,3 +318,12 @@ pub fn Game.replayed(number: Int, moves: [Move], length: Size? = none) -> Game {
   for move in moves { game.play(move) }
   game
 }
+
+// Plays all but the last move again from the start, so nothing of that move is left behind.
+pub fn Game.before_last_move(self) -> Game {
+  require not @turns.is_empty()
+
+  Game.replayed(@number, @moves()[..@turns.size - 1], length: @length) catch _ {
+    panic("a move that was accepted before was refused")
+  }
+}

@@ -14,7 +14,7 @@ pub fn wander(number: Int, choices: [u8], length: Size? = none) -> Game {
   current
 }
 
-fn moves_in(current: Game) -> List<Move> {
+pub fn moves_in(current: Game) -> List<Move> {
   if current.is_out_of_drops() { return [Move.drop] }
   fits(current.parade.line, current.letters()).map(fit => Move.word(fit.word)) + [Move.drop]
 }
