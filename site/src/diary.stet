@@ -21,7 +21,8 @@ fn Diary.keep(edit self, day: Day, entry: Entry) -> Bool {
     @entries.has(date) and if earlier.record.is_over { @entries[date] == earlier }
   }
 
-  // Nor is a move lost from a try that's under way, unless the rules refuse what was saved.
+  // Nor does a try that's under way lose a take-back, or a move that wasn't taken back, unless the
+  // rules refuse what was saved.
   claim if (old @entries).get(day.date) is some(earlier) {
     if earlier.record.attempt(length: day.length) is not none {
       @entries[day.date].record.goes_on_from(earlier.record) or identical(self, old self)

@@ -1,40 +1,66 @@
 // What the browser keeps of the numbered parades between visits.
 import json { Json }
 import storage
-import ./rules/attempt { Attempt }
+import ./rules/attempt { Attempt, TakeBack }
 import ./rules/game { Game, Move }
 
 const parades_kept = 12
 
 // Only the moves are saved, and they're played again through the rules when they're loaded. A move
 // with no word is a drop.
-pub data Record { number: Int, words: List<Text?>, hinted: List<Int>, is_over: Bool }
+pub data Record {
+  number: Int,
+  words: List<Text?>,
+  hinted: List<Int>,
+  is_over: Bool,
+  taken_back: List<SavedTakeBack> = [],
+}
+
+pub data SavedTakeBack { words: List<Text?>, hints_used: Int }
 data Saved { records: List<Record> = [], best_score: Int = 0 }  // The latest played comes first.
 pub Record is Json
+pub SavedTakeBack is Json
 Saved is Json
 
+fn words_of(moves: [Move]) -> List<Text?> {
+  moves.map(move => if move is :word(word) { some(word) } else { none })
+}
+
+fn moves_of(words: [Text?]) -> List<Move> {
+  words.map(word => if word is some(text) { Move.word(text) } else { Move.drop })
+}
+
 pub fn Record.of_attempt(current: Attempt) -> Record {
-  words = current.game.moves().map(move => if move is :word(word) { some(word) } else { none })
   Record {
     number: current.game.number,
-    words,
+    words: words_of(current.game.moves()),
     hinted: current.hinted,
     is_over: current.game.is_over(),
+    taken_back: current.taken_back.map(it => SavedTakeBack {
+      words: words_of(it.moves),
+      hints_used: it.hints_used,
+    }),
   }
 }
 
 // Returns none if the rules refuse what was saved.
 pub fn Record.attempt(self, length: Size? = none) -> Attempt? {
-  moves = @words.map(word => if word is some(text) { Move.word(text) } else { Move.drop })
-  var resumed = Game.replayed(@number, moves, length: length) catch _ { return none }
+  var resumed = Game.replayed(@number, moves_of(@words), length: length) catch _ { return none }
   if @is_over { resumed.end() }
-  Attempt(resumed, hinted: @hinted)
+  taken_back =
+    @taken_back.map(it => TakeBack { moves: moves_of(it.words), hints_used: it.hints_used })
+  Attempt.resumed(resumed, @hinted, taken_back)
 }
 
-// Whether this is the same parade as `earlier`, with all of its moves and hints, and its ending.
+// Whether this is the same parade as `earlier`, with all of its moves, hints and take-backs, and
+// its ending. If there's been a take-back since, the moves have to have been there just before it,
+// so a tab can't take back a move that it never saw.
 pub fn Record.goes_on_from(self, earlier: Record) -> Bool {
+  seen = earlier.taken_back.size
+  words = if seen < @taken_back.size { @taken_back[seen].words[..] } else { @words[..] }
   @number == earlier.number
-    and @words.starts_with(earlier.words)
+    and @taken_back.starts_with(earlier.taken_back)
+    and words.starts_with(earlier.words)
     and @hinted.starts_with(earlier.hinted)
     and (@is_over or not earlier.is_over)
 }
@@ -45,7 +71,8 @@ fn Saved.keep(edit self, record: Record, score: Int) -> Bool {
   spec before = old @records
   spec is_thirteenth = before.size >= 12 and before.all(other => other.number != record.number)
 
-  // Whichever tab saves, no move is lost, except in the parade that makes room for a thirteenth.
+  // Whichever tab saves, no take-back is lost, nor a move that wasn't taken back, except in the
+  // parade that makes room for a thirteenth.
   claim every i, earlier in before {
     if earlier.attempt() is not none and not (is_thirteenth and is_first_to_go(before, i)) {
       @records.any(kept => kept.goes_on_from(earlier))

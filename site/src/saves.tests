@@ -1,6 +1,9 @@
 import test_tabs { BrowserTab, css, open_tab, wait }
 import ./app { figures, open_after, send, subtitle }
 import ./results { finished }
+import ./rules/attempt { Deed }
+import ./rules/game { played }
+import ./rules/scout { moves_in }
 
 with test_tabs
 
@@ -341,4 +344,66 @@ test "trying again at a parade that has made room pushes out no other, until a m
   send(tab, "duck")
   expect figures_of(tab, 11) == "6, ×2, 4, 0 of 10"
   expect figures_of(tab, 20) == "0, ×1, 0, 0 of 10"
+}
+
+// Returns false if the deed isn't allowed.
+fn carry_out(edit current: Attempt, deed: Deed) -> Bool {
+  if current.game.is_over() { return false }
+  match deed {
+    :move(choice) => {
+      moves = moves_in(current.game)
+      current.play(moves[Int(choice) % moves.size])
+    }
+    :take_back => return current.take_back()
+    :hint => if current.can_hint() { current.use_hint() } else { return false }
+  }
+
+  true
+}
+
+test "a try comes back from its save with its moves, hints and take-backs" (deeds: [Deed; 16]) {
+  var current = Attempt(Game(11))
+  for deed in deeds { _ = carry_out(edit current, deed) }
+  record = json.decode<Record>(json.encode(Record.of_attempt(current)))
+  again = record.attempt() else panic("the save was refused")
+  expect again.game.turns == current.game.turns
+  expect (again.hinted, again.taken_back) == (current.hinted, current.taken_back)
+}
+
+test "a save that has four take-backs breaks the rules" {
+  taken_back = List.filled(3, SavedTakeBack { words: ["duck"], hints_used: 0 })
+  record = Record { number: 11, words: [], hinted: [], is_over: false, taken_back }
+  expect record.attempt()?.take_backs_left() == 0
+  expect Record { ..record, taken_back: taken_back + taken_back[..1] }.attempt() is none
+}
+
+// The model has a log of all that's been done to the try, and a tab is behind if its own log
+// doesn't begin with that one. A tab that `misses` its save is one whose storage was full.
+test "tabs that share a try agree with a plain log, and have three take-backs between them" (
+  steps: [(u8, Deed, u8); 30],
+) {
+  start = Attempt(played("duck garden"))
+  var kept = Saved { records: [Record.of_attempt(start)] }, log = List<Move?>()
+  var tabs = List.filled(3, start), logs = List.filled(3, log)
+  for (which, deed, misses) in steps {
+    edit current = tabs[Int(which) % 3]
+    edit its_log = logs[Int(which) % 3]
+    if deed == :hint or not carry_out(edit current, deed) { continue }
+    its_log.push(if deed == :take_back { none } else { current.game.moves().last() })
+    if misses % 4 == 3 { continue }
+
+    is_up_to_date = its_log.starts_with(log)
+    expect kept.keep(Record.of_attempt(current), 0) == is_up_to_date
+    if is_up_to_date { log = its_log }
+    current = kept.records[0].attempt() else panic("the save was refused")
+    its_log = copy log
+
+    var standing = start.game.moves()
+    for entry in log {
+      if entry is some(move) { standing.push(move) } else { _ = standing.pop() }
+    }
+
+    expect current.game.moves() == standing
+    expect 0 <= current.take_backs_left() == 3 - log.count(entry => entry is none)
+  }
 }

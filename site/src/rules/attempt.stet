@@ -22,8 +22,15 @@ pub type Attempt {
     @game.turns.starts_with(old @game.turns) or @taken_back.size > old @taken_back.size
   }
 
-pub fn Attempt.new(take game: Game, take hinted: List<Int> = []) -> Attempt {
-  Attempt { game, hinted, taken_back: [] }
+pub fn Attempt.new(take game: Game) -> Attempt { Attempt { game, hinted: [], taken_back: [] } }
+
+// Puts a saved try together again, unless it has had more take-backs than a try can.
+pub fn Attempt.resumed(
+  take game: Game,
+  take hinted: List<Int>,
+  take taken_back: List<TakeBack>,
+) -> Attempt? {
+  if taken_back.size > take_backs_per_try { none } else { Attempt { game, hinted, taken_back } }
 }
 
 pub fn Attempt.play(edit self, move: Move) { @game.play(move) }
