@@ -1,7 +1,7 @@
-form { display: flex; flex-flow: row wrap; gap: 8px; max-width: 680px; margin: 0 auto }
+form { display: flex; flex-flow: row wrap; gap: 8px; max-width: 840px; margin: 0 auto }
 
 input {
-  flex: 1 1 220px;
+  flex: 1 1 160px;
   width: 0;
   height: 52px;
   border: 1px solid #fbf1d740;
@@ -38,8 +38,18 @@ p { margin: 12px 0 0; color: var(--straw); font-size: 16px; line-height: 1.35; t
   75% { translate: 6px }
 }
 
+@media (width < 1100px) {
+  input { padding: 0 4px; font-size: 22px; letter-spacing: 0.1em }
+  button { padding: 0 8px; font-size: 14px }
+}
+
+/* Send stays beside the field, and the other three buttons have a row of their own. */
 @media (width < 760px) {
-  input, .buttons { flex-basis: 100% }
-  button { flex: 1 1 auto; height: 44px; padding: 0 6px; font-size: 14px }
+  .buttons { flex-basis: 100%; gap: 6px }
+  .buttons button { flex: 1 1 auto; height: 44px; padding: 0 4px }
   p { font-size: 15px }
+}
+
+@media (width < 400px) {
+  .buttons :global(svg) { display: none }
 }

@@ -30,13 +30,18 @@ pub view Controls() {
       on.input={session.set_typed(value)}
     />
     // A click on a button leaves the focus in the field, where Enter sends the word.
+    <button class="primary" on.mousedown={event.prevent_default()}>
+      "Send" <Icon name={icons.corner_down_left}/>
+    </button>
     <div class="buttons" on.mousedown={event.prevent_default()}>
-      <button class="primary">"Send" <Icon name={icons.corner_down_left}/></button>
       <button type="button" on.click={session.drop_leaf()}>
         <Icon name={icons.leaf}/>"Drop a leaf"
       </button>
       <button type="button" disabled={not session.can_hint} on.click={hint()}>
         <Icon name={icons.lightbulb}/>"Hint ({session.hints_left})"
+      </button>
+      <button type="button" disabled={not session.can_take_back} on.click={session.take_back()}>
+        <Icon name={icons.undo_2}/>"Take back ({session.take_backs_left})"
       </button>
     </div>
   </form>
@@ -55,6 +60,7 @@ pub fn press(event: KeyEvent) {
   is_letter = event.key.size == 1 and not draft.tidy(event.key).is_empty()
   match event.key {
     "-" => if not event.repeat { session.drop_leaf() }
+    "<" => if not event.repeat { session.take_back() }
     "?" => hint()
     "Escape" => session.set_typed("")
     _ if is_letter and not event.in_text_field => session.set_typed(session.typed + event.key)

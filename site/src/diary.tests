@@ -43,6 +43,28 @@ test "whatever one tab has done to a first try, something else in another tab ca
   expect figures(behind) == figures(ahead) and subtitle(behind) == first_of_march
 }
 
+test "a take-back in a tab that was left behind changes neither a result nor a try under way" {
+  set_time_limit(120s)
+  (ahead, behind) = (opened("/", "piano duke"), opened("/"))
+  perform(ahead, each("finish", "back back", "back dusk"))
+  kept = stored_days(ahead)
+  act(behind, "back")
+  expect stored_days(behind) == kept and behind.is_visible(caught_up)
+  expect figures(behind) == figures(ahead)
+}
+
+test "a day that was saved before there were take-backs has all three" {
+  tab = opened("/")
+  record = `{"number":20270301,"words":["piano","duke"],"hinted":[5],"is_over":false}`
+  entry = `{"record":` + record + `,"score":22,"target":535}`
+  tab.store(:local, "leaf-parade-days", `{"entries":{"2027-03-01":` + entry + "}}")
+  tab.reload()
+  for label in ["Take back (3)", "Hint (2)"] { tab.click(label) }
+  tab.reload()
+  expect figures(tab) == "10, ×2, 5, 0 of 10, 58"
+  expect tab.is_enabled("Take back (2)") and tab.is_enabled("Hint (2)")
+}
+
 // The second tab's save has all of the result's moves, and is over too.
 test "a result isn't changed by a move that ends the day in another tab" {
   set_time_limit(120s)

@@ -22,7 +22,7 @@ pub live shown = @replayed else session.current
 pub live word = if @replayed is none { session.word } else { Draft(@shown, @typed) }
 
 // This changes whenever what's shown doesn't follow on from what was shown before.
-pub live cuts = session.games_started + @jumps
+pub live cuts = (session.games_started, session.take_backs_used, @jumps)
 
 pub fn watch_from(turn: Int) {
   rival = @better else return

@@ -30,7 +30,7 @@ test "the tenth dropped leaf ends the parade, and a stray Enter doesn't start an
 
 test "no key or button makes a move once the parade is over" {
   tab = finished("duck")
-  for key in ["r", "a", "g", "enter", "-", "?"] { tab.press(key) }
+  for key in ["r", "a", "g", "enter", "-", "?", "<"] { tab.press(key) }
   expect figures(tab) == "6, ×2, 4, 0" and not tab.is_visible("Drop a leaf")
 }
 

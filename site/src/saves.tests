@@ -141,6 +141,7 @@ pub fn act(tab: BrowserTab, deed: Str) {
   match deed {
     "drop" => tab.click("Drop a leaf")
     "hint" => tab.click("Hint (3)")
+    "back" => tab.press("<")
     "finish" => for label in ["Finish", "Finish it"] { tab.click(label) }
     else => send(tab, deed)
   }
@@ -194,6 +195,28 @@ test "a tab that's brought up to date with a shorter second try gets its hints b
   act(behind, "drop")
   behind.reload()
   expect figures(behind) == "0, ×1, 0, 2 of 10"
+}
+
+test "a tab that was left behind can neither undo a take-back nor take back a move it never saw" {
+  set_time_limit(120s)
+  (first, second) = each(
+    ("back", "sunrise"),
+    ("sunrise back", "sunrise"),
+    ("back rage", "back"),
+    ("sunrise", "back"),
+    ("hint", "back"),
+    ("finish", "back"),
+  )
+
+  ahead = open_after("duck garden")
+  behind = open_after("")
+  for deed in first.words() { act(ahead, deed) }
+  kept = ahead.stored(:local, "leaf-parade")
+  act(behind, second)
+  wait(500ms)
+  expect behind.stored(:local, "leaf-parade") == kept and behind.is_visible(caught_up)
+  expect figures(behind) == figures(ahead)
+  expect behind.texts(css("form button")) == ahead.texts(css("form button"))
 }
 
 test "a tab that missed the news of a save doesn't erase it" {

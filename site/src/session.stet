@@ -33,6 +33,9 @@ pub live day: Day? = if @mode is :first_try(day) | :practice(day) { day } else {
 pub live hints_used = @this_try.hinted.size
 pub live hints_left = @this_try.hints_left()
 pub live can_hint = @this_try.can_hint()
+pub live take_backs_used = @this_try.taken_back.size
+pub live take_backs_left = @this_try.take_backs_left()
+pub live can_take_back = @this_try.can_take_back()
 pub live word = Draft(@current, @typed)
 
 pub fn today() -> Date {
@@ -155,6 +158,10 @@ pub fn send_word() {
 }
 
 pub fn drop_leaf() { play(:drop) }
+
+pub fn take_back() {
+  if @this_try.take_back() { clear_and_save() }
+}
 
 fn play(move: Move) {
   @this_try.play(move) catch _ {

@@ -89,6 +89,26 @@ test "the garden grows as leaves arrive, and a broken run starts another chamber
   expect crops(tab, [8, 3]) == [true, true]
 }
 
+test "a take-back returns the ants and the garden, whether or not its ants have got home" {
+  set_time_limit(120s)
+  tab = on_desktop("duck rage")
+  wait(2s)
+  (leaves, garden) = (leaf_colors(tab), hollows(tab))
+  send(tab, "sun")
+  wait(each(500ms, 5s))
+  expect hollows(tab) != garden and badges(tab) != "lost-one none none none none"
+  tab.press("<")
+  wait(3s)
+  expect hollows(tab) == garden and crops(tab, [8]) == [true]
+  expect leaf_colors(tab) == leaves and badges(tab) == "lost-one none none none none"
+}
+
+// Samples a row of pixels across the garden, and says which of them are in a chamber.
+fn hollows(tab: BrowserTab) -> List<Bool> {
+  y = desktop.garden.top + desktop.garden.height / 2.0
+  List.filled_by(10, i => tab.color_at(css("#parade"), 440.0 + F64(i) * 55.0, y).a > 0)
+}
+
 fn click_ant(tab: BrowserTab, position: F64) {
   tab.point_at(css("#parade"), desktop.x_of(position), desktop.ground - desktop.pitch)
   tab.pointer_down()
@@ -137,6 +157,24 @@ test "the controls and the results keep clear of the garden" {
     panel = tab.bounding_box(css("main > section"))
     expect panel.y + panel.height <= Layout(width, 700, is_over: is_over).garden.top
     expect not tab.overflows_horizontally(css("html"))
+  }
+}
+
+test "the buttons and a long word fit, with a mouse or a finger" {
+  set_time_limit(120s)
+  tab = open_blank_tab()
+  if each(false, true) { tab.add_touch_screen() }
+  tab.visit("/?parade=11")
+  tab.set_frame_rate(4)
+  tab.type("Your word", "mammoths")
+  for width in [320, 400, 760, 1100] {
+    tab.resize(width, 700)
+    panel = tab.bounding_box(css("main > section"))
+    expect panel.y + panel.height <= Layout(width, 700).garden.top
+    expect not tab.overflows_horizontally(css("html, form, form input, form button"))
+    parts = tab.bounding_boxes(css("form input, form button"))
+    expect parts.size == 5
+    for i, part in parts { expect not parts[..i].any(other => other.overlaps(part)) }
   }
 }
 
