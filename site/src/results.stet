@@ -64,7 +64,13 @@ action copy_link() {
 action share(day: Day) {
   skip if running
 
-  text = wording.shared(day, session.current, session.hints_used, session.link())
+  text = wording.shared(
+    day,
+    session.current,
+    session.hints_used,
+    session.take_backs_used,
+    session.link(),
+  )
   if await Clipboard.write(text) {
     toasts.show("Result copied. It gives away none of your words.", kind: :success)
   } else {

@@ -220,6 +220,44 @@ test "Share doesn't count a hint that was free, or one that was heard again" {
   expect copied_by(tab, "Share")[1..3] == ["10 of 535 points, 1 hint", "🍃🍂🍂🍂"]
 }
 
+test "a dead end can be taken back on the way to the target, and Share says so" {
+  set_time_limit(120s)
+  tab = opened("/", "piano duke")
+  expect figures(tab) == "22, ×3, 9, 0 of 10, 54" and app.remark(tab).starts_with("No word fits")
+  tab.click("Take back (3)")
+  for is_reloaded in [false, true] {
+    if is_reloaded { tab.reload() }
+    expect figures(tab) == "10, ×2, 5, 0 of 10, 58" and tab.is_enabled("Take back (2)")
+    expect tab.name_of(css("#parade")).starts_with("The line: D, U, W, S, K, E,")
+  }
+
+  perform(tab, perfect_march.replace("piano ", ""))
+  expect copied_by(tab, "Share")[1..3]
+    == ["535 of 535 points, 0 hints, 1 taken back", "🍃".repeat(14)]
+}
+
+test "the results and Share go by the moves that stand, and a hint isn't given back" {
+  set_time_limit(120s)
+  tab = opened("/", "piano hint")
+  expect tab.value("Your word") == "dusk"
+  tab.press("enter")
+  perform(tab, "back")
+  expect tab.is_enabled("Hint (2)") and tab.is_enabled("Take back (2)")
+  perform(tab, "dusk set back west finish")
+  for is_reloaded in [false, true] {
+    if is_reloaded { tab.reload() }
+    expect figures(tab) == "40, ×1, 13, 2, 48"
+    expect track(tab, "Your parade") == "PIANO DUSK WEST s m"
+    expect comparison(tab) == "The scouts found no better way to send those ants."
+    expect copied_by(tab, "Share") == [
+      "The Leaf Parade, 1 March 2027",
+      "40 of 535 points, 1 hint, 2 taken back",
+      "🍃🍃🍃🍂🍂",
+      "ADDRESS/?day=2027-03-01",
+    ]
+  }
+}
+
 test "neither practice nor a tab that was left behind changes what's shared" {
   set_time_limit(120s)
   first = opened("/", "piano")
