@@ -163,3 +163,13 @@ test "the help explains the daily parade" {
     expect tab.has_text(css("dialog"), topic)
   }
 }
+
+test "the help explains taking back a move, and its key does nothing there" {
+  tab = open_after("duck")
+  tab.click("How to play")
+  expect tab.has_text(css("dialog"), "Each try has 3 take-backs")
+  expect tab.texts(css(".keys span"))
+    == ["Enter send", "Esc clear", "- drop", "? hint", "< take back"]
+  for key in ["<", "escape"] { tab.press(key) }
+  expect figures(tab) == "6, ×2, 4, 0 of 10" and tab.is_enabled("Take back (3)")
+}

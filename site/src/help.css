@@ -17,5 +17,4 @@ b {
 .arrow ~ .ant b { background: linear-gradient(#eefb8f, #bce550) }
 ul { padding-left: 20px }
 li { margin: 6px 0 }
-.keys { color: var(--straw) }
-kbd ~ kbd { margin-left: 8px }
+.keys { display: flex; flex-wrap: wrap; gap: 4px 12px; color: var(--straw) }

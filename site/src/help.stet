@@ -1,8 +1,11 @@
 import widgets/dialog
+import ./rules/attempt { take_backs_per_try }
 import ./rules/game { drop_limit }
 import ./rules/scoring
 import ./wording
 import ./words/dictionary
+
+const keys: List<(Str, Str)> = [("Enter", "send"), ("Esc", "clear"), ("-", "drop"), ("?", "hint"), ("<", "take back")]
 
 pub view Help(on.close) {
   <dialog.Dialog aria-label="How to play" on.close={on.close()}>
@@ -30,6 +33,10 @@ pub view Help(on.close) {
         "If you’re stuck, drop the front ant’s leaf. Any dropped leaf breaks the run, "
         "and {drop_limit} of them end the parade."
       </li>
+      <li>
+        "Take back undoes your last word or drop, as if you’d never made it. Each try has "
+        "{take_backs_per_try} take-backs, to use before the parade is over. A hint stays used."
+      </li>
       <li>"The list has {dictionary.all.size.with_commas()} words, of three to eight letters."</li>
     </ul>
     <h3>"The daily parade"</h3>
@@ -45,7 +52,7 @@ pub view Help(on.close) {
       <li>"Parades lists your days, and your numbered parades, which never run out."</li>
     </ul>
     <p class="keys">
-      <kbd>"Enter"</kbd>" send "<kbd>"Esc"</kbd>" clear "<kbd>"-"</kbd>" drop "<kbd>"?"</kbd>" hint"
+      for (name, meaning) in keys key name { <span><kbd>{name}</kbd>" {meaning}"</span> }
     </p>
     <footer><button class="primary" on.click={on.close()}>"Back to the ants"</button></footer>
   </dialog.Dialog>
