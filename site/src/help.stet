@@ -5,7 +5,9 @@ import ./rules/scoring
 import ./wording
 import ./words/dictionary
 
-const keys: List<(Str, Str)> = [("Enter", "send"), ("Esc", "clear"), ("-", "drop"), ("?", "hint"), ("<", "take back")]
+const keys: List<(Str, Str)> = [
+  ("Enter", "send"), ("Esc", "clear"), ("-", "drop"), ("?", "hint"), ("<", "take back"),
+]
 
 pub view Help(on.close) {
   <dialog.Dialog aria-label="How to play" on.close={on.close()}>

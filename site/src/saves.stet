@@ -31,6 +31,8 @@ fn moves_of(words: [Text?]) -> List<Move> {
 }
 
 pub fn Record.of_attempt(current: Attempt) -> Record {
+  claim result.taken_back.size == current.taken_back.size
+
   Record {
     number: current.game.number,
     words: words_of(current.game.moves()),
@@ -45,6 +47,8 @@ pub fn Record.of_attempt(current: Attempt) -> Record {
 
 // Returns none if the rules refuse what was saved.
 pub fn Record.attempt(self, length: Size? = none) -> Attempt? {
+  claim if result is some(loaded) { loaded.taken_back.size == @taken_back.size }
+
   var resumed = Game.replayed(@number, moves_of(@words), length: length) catch _ { return none }
   if @is_over { resumed.end() }
   taken_back =
@@ -56,6 +60,12 @@ pub fn Record.attempt(self, length: Size? = none) -> Attempt? {
 // its ending. If there's been a take-back since, the moves have to have been there just before it,
 // so a tab can't take back a move that it never saw.
 pub fn Record.goes_on_from(self, earlier: Record) -> Bool {
+  // No take-back is regained, and without a new one, no move goes.
+  claim if result { @taken_back.size >= earlier.taken_back.size }
+  claim if result and @taken_back.size == earlier.taken_back.size {
+    @words.starts_with(earlier.words)
+  }
+
   seen = earlier.taken_back.size
   words = if seen < @taken_back.size { @taken_back[seen].words[..] } else { @words[..] }
   @number == earlier.number

@@ -76,8 +76,31 @@ pub fn Attempt.take_back(edit self) -> Bool {
       and @hinted == old @hinted
   }
 
+  // What's left is the very game that the other moves make, played from the start.
+  claim if result {
+    Game.replayed(before.number, @game.moves(), length: before.length) returns unspoiled
+      and identical(@game, unspoiled)
+  }
+
   if not @can_take_back() { return false }
   @taken_back.push(TakeBack { moves: @game.moves(), hints_used: @hinted.size })
   @game = @game.before_last_move()
   true
+}
+
+// Whatever was played first, making a move and taking it back leaves no trace in the game. So every
+// later word is accepted and scored as if the move had never been made.
+pub proof fn taking_back_leaves_no_trace(start: Attempt, move: Move) {
+  spec before = start.game
+
+  require Game.replayed(before.number, before.moves(), length: before.length) returns replayed
+    and identical(before, replayed)
+
+  claim if start.play_and_take_back(move) is some(after) { identical(after.game, before) }
+}
+
+spec fn Attempt.play_and_take_back(self, move: Move) -> Attempt? {
+  var current = self
+  current.play(move) catch _ { return none }
+  if current.take_back() { current } else { none }
 }
