@@ -169,11 +169,21 @@ order, with three to eight letters to a word, which is checked when the page is 
 
 No hint and no better parade has a word that's in coarse.txt.
 
+These hold of every try:
+
+- It has at most three take-backs, and no move is undone without using one up. Neither a take-back
+  nor a hint is ever given back.
+- A take-back is accepted just when one is left, there's a move to take back, and the parade isn't
+  over. One that's refused changes nothing.
+- It removes just the last move, and leaves the very game that the other moves make when they're
+  played from the start. So making a move and taking it back leaves no trace in the ants, the points
+  or what's accepted next. That the rules accept those moves again is checked on every call.
+
 These hold of the saved numbered parades:
 
-- Saving a move never loses one that was saved before, from any tab, except in the parade that makes
-  room for a thirteenth, or in one that the rules refuse. A save that only adds to its parade is
-  always taken.
+- A save from any tab never lowers a parade's count of take-backs, and loses no move unless it has a
+  new take-back, except in the parade that makes room for a thirteenth, or in one that the rules
+  refuse. A save that only adds to its parade is always taken. No save lowers the best score.
 - Just one parade makes room. It's the finished one that was saved longest ago, or if none is
   finished, the oldest. So no unfinished parade goes while one of the twelve is finished.
 - Erasing a try, as Try again does, leaves every other parade and the best score as they were. That
@@ -185,8 +195,9 @@ These hold of the days:
 - A day has at least 60 ants. That it has just the right count is only tested.
 - A day in an address is accepted just when it's a date from 1 January 2027 to the day after today.
 - Saving a day, from any tab, never removes one, never changes a saved result, and leaves every other
-  day as it was. It loses no move of a try that's under way, unless the rules refuse that try. A day's
-  first save is always taken, and so is one that only adds to an unfinished try.
+  day as it was. Unless the rules refuse a try that's under way, it never lowers that try's count of
+  take-backs, and loses no move without a new take-back. A day's first save is always taken, and so
+  is one that only adds to an unfinished try.
 - The list of days has today first, and then each other saved day once, latest date first, with the
   figures that were saved.
 
@@ -196,11 +207,14 @@ Where the proofs stop:
 - "Legal" means what `is_legal` says, in site/src/rules/shuffle.stet. It takes the ants of earlier
   words as final.
 - They're about the rules and the saved parades and days. What the page passes to them, and what it
-  draws, is only tested. So are turning a game into a save and back, and `goes_on_from` in
-  site/src/saves.stet, which says whether one save has all that another had. That also decides
-  whether Try again erases its own parade's save, or finds that it has gone on in another tab.
+  draws, is only tested. So is turning a try into a save and back, apart from its count of
+  take-backs. So is the rest of `goes_on_from` in site/src/saves.stet, which says whether one save
+  only adds to another, and so which moves a new take-back may remove. That also decides whether Try
+  again erases its own parade's save, or finds that it has gone on in another tab.
 - The browser has no lock on its storage, so two tabs that save within milliseconds can lose a move,
   even one that ends a day.
+- A tab that still has the page from before take-backs doesn't know of them. If it saves, the moves
+  that stand are kept, but the counts of take-backs are lost.
 
 That a "better parade" really is better, and sends the same ants, is checked on every call: the
 scout's moves are played through the rules, on the same parade's number, and thrown away unless they
@@ -232,7 +246,10 @@ tested.
 - That every word which fits is offered, and that while a word is typed, each ant is shown once and
   within two places of its own.
 - Which move a hint gives, the count of words that fit, and the reasons given for a refusal.
-- That a tab which is brought up to date has the other's moves and hints, and can play on.
+- That a hint is free again just after the same moves. It's compared with a plain stack of games.
+- That a tab which is brought up to date has the other's moves, hints and take-backs, and can play
+  on, and that it can't take back a move that it never saw. Three tabs that share a try are compared
+  with a plain log.
 - The page: its figures, keys, taps, links, list, shared text, calendar, replay and saving, and
   sample pixels of the leaves, the badges and the garden. The rest of the picture was checked by
   eye, and nobody has listened to the sound.
