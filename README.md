@@ -142,23 +142,22 @@ These hold of every game, however it's played:
 - The game's record of its moves has just those ants, in order. Each word's ants spell it, and there
   are as many delivered leaves as the words have letters.
 - Each move's points and its position in its run follow the rules above, and the score is their sum.
-- The runs that the garden is given hold every word, in order, and just the delivered leaves.
+- The runs that the garden is drawn from have every word, in order, and just the delivered leaves.
 - Once a game is over, no ant that was passed over is still waiting. Finishing sends just those ants,
   without their leaves, and leaves the score as it was.
-- An ant's letter never changes once it's settled. In an endless line, letters are always settled
-  further ahead than a word can reach.
+- An ant's letter never changes. In an endless line, letters are always dealt further ahead than a
+  word can reach.
 - A line that's cut short, as a day's is, has a letter for each of its ants and no others, and no ant
   behind its last is ever sent.
 
-These hold of every move, in `Game.play`, which the page calls:
+These hold of every move:
 
-- Until the game is finished, ten leaves are dropped or no ant is left, a drop is always accepted,
-  and a word is accepted if and only if it's listed and has a legal assignment from the line as it
-  stands. That's so however an endless line goes on beyond the settled letters. After the tenth drop,
-  the only move that's accepted is a drop by an ant that was passed over. After finishing, or when no
-  ant is left, none is.
-- The ants that are sent for a word are a legal assignment. None would drop fewer leaves, or as few
-  with earlier ants.
+- While the game goes on, a drop is always accepted. A word is accepted just when it's listed and the
+  waiting ants can legally spell it.
+- After the tenth drop, the only move that's accepted is a drop by an ant that was passed over. After
+  finishing, or when no ant is left, none is.
+- The ants that are sent for a word spell it legally. No other choice would drop fewer leaves, or as
+  few with earlier ants.
 - Each ant that was passed over joins the word or drops its leaf, and no other ant drops one for it.
 - A drop sends just the front ant, without its leaf.
 - A refused move changes nothing, and no move disturbs the ants or the moves that went before.
@@ -169,7 +168,7 @@ order, with three to eight letters to a word, which is checked when the page is 
 
 No hint and no better parade has a word that's in coarse.txt.
 
-These hold of every try:
+These hold of every try, for as long as it's open in one tab:
 
 - It has at most three take-backs, and no move is undone without using one up. Neither a take-back
   nor a hint is ever given back.
@@ -182,12 +181,13 @@ These hold of every try:
 These hold of the saved numbered parades:
 
 - A save from any tab never lowers a parade's count of take-backs, and loses no move unless it has a
-  new take-back, except in the parade that makes room for a thirteenth, or in one that the rules
-  refuse. A save that only adds to its parade is always taken. No save lowers the best score.
+  new take-back. That leaves out Try again, a parade that makes room for a thirteenth, and one whose
+  saved moves break the rules.
+- A save that only adds to its parade is always taken. No save lowers the best score.
 - Just one parade makes room. It's the finished one that was saved longest ago, or if none is
   finished, the oldest. So no unfinished parade goes while one of the twelve is finished.
-- Erasing a try, as Try again does, leaves every other parade and the best score as they were. That
-  saving the fresh try then pushes out no other is only tested.
+- When Try again erases a try, every other parade and the best score stay as they were. That saving
+  the fresh try then pushes out no other is only tested.
 - The parade that's offered for the plain address is the latest unfinished one.
 
 These hold of the days:
@@ -195,9 +195,10 @@ These hold of the days:
 - A day has at least 60 ants. That it has just the right count is only tested.
 - A day in an address is accepted just when it's a date from 1 January 2027 to the day after today.
 - Saving a day, from any tab, never removes one, never changes a saved result, and leaves every other
-  day as it was. Unless the rules refuse a try that's under way, it never lowers that try's count of
-  take-backs, and loses no move without a new take-back. A day's first save is always taken, and so
-  is one that only adds to an unfinished try.
+  day as it was.
+- Nor does it lower an unfinished try's count of take-backs, or lose a move without a new take-back,
+  unless the saved moves break the rules.
+- A day's first save is always taken, and so is one that only adds to an unfinished try.
 - The list of days has today first, and then each other saved day once, latest date first, with the
   figures that were saved.
 
@@ -208,13 +209,17 @@ Where the proofs stop:
   words as final.
 - They're about the rules and the saved parades and days. What the page passes to them, and what it
   draws, is only tested. So is turning a try into a save and back, apart from its count of
-  take-backs. So is the rest of `goes_on_from` in site/src/saves.stet, which says whether one save
-  only adds to another, and so which moves a new take-back may remove. That also decides whether Try
-  again erases its own parade's save, or finds that it has gone on in another tab.
-- The browser has no lock on its storage, so two tabs that save within milliseconds can lose a move,
-  even one that ends a day.
+  take-backs.
+- Whether one save "only adds" to another is decided by `goes_on_from`, in site/src/saves.stet. That
+  it keeps a try's hints, and which moves it lets a new take-back remove, are only tested.
+- Nothing proves that a numbered parade's tries are kept apart, and they aren't always. A tab that was
+  left on the first try can erase a second that began with the same moves, or carry on the first with
+  its take-backs restored ([REVIEWS.md](REVIEWS.md)).
+- They take it that the browser keeps each save. If its storage is full, the page says so, and a
+  reload goes back to the last save, with the hints and take-backs that were left then. Two tabs that
+  save within milliseconds can lose a move. Either can undo the end of a day.
 - A tab that still has the page from before take-backs doesn't know of them. If it saves, the moves
-  that stand are kept, but the counts of take-backs are lost.
+  that stand are kept, but the counts of take-backs are lost, even in other days' results.
 
 That a "better parade" really is better, and sends the same ants, is checked on every call: the
 scout's moves are played through the rules, on the same parade's number, and thrown away unless they
@@ -228,9 +233,11 @@ tested.
 - That no parade without a coarse word beats the scout's. It's compared with brute force on games of
   three moves, and with a plain search on games of up to twenty, on runs that pass the top bonus, and
   on lines where the best way drops nine or ten leaves.
-- That no way with neither a drop nor a coarse word beats a day's target, and that a day has the
-  fewest ants that planted words can deliver. Both are compared with a model that has none of the
-  game's code, on generated days. It was also run once on every day from 2027 to 2036.
+- That no way which delivers every leaf, with no coarse word, beats a day's target, and that a day has
+  the fewest ants that planted words can deliver. Both are compared with a model that has none of the
+  game's code, on generated days. It was also run once on every day from 2027 to 2036. It leaves out
+  pressing Finish before the last ant, which on some days beats the target with no drop
+  ([REVIEWS.md](REVIEWS.md)).
 - That a day's hint begins the best way to the last ant, or else the richest. It's compared with
   trying every move, on lines of 44 ants. Following the hints from a day's start meets its target.
 - That the days of 2027 keep their ants and targets, by checksums.
