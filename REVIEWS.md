@@ -25,8 +25,8 @@ sees a flawless parade that beats anyone who delivered every leaf.
 
 The search found such a way on 20 of 2027's 365 days, each stopping one to four ants short. The next
 are 29 January (653 against 638) and 6 February (772 against 757). The widest gap is 40 points, as on
-25 March. The same ticket also defines the target as "delivering every leaf", and fixes five days'
-targets, so the owner may have to say which gives way.
+25 March. The same ticket also defines the target as the most for "delivering every leaf", so the
+owner may have to say which of its two rules gives way.
 
 ### 2. A tab that was left on a numbered parade's first try can erase the second
 
