@@ -60,3 +60,50 @@ Each of these was seen. README.md or the last closing note allows it, but it cou
   points, and press New parade twelve times without playing. Parade 11 starts afresh.
 - **Two tabs that save at the same instant can lose a move,** even on different days. It took a script
   to do that.
+
+## 9 January 2027, a second look, at 76c21cb
+
+The code is the same as above, so I tried other things in the built page in Chromium: the Back button,
+five languages and time zones, blocked storage, composed text, taps on a scrolled page, a phone on its
+side, double clicks through a dialog, high contrast, ten years of saved days, a restart of the graphics
+process and a killed browser. I searched the word list for slurs and obscene words. I also compared the
+rules with a model that has none of their code, on 599 whole games and 2,060 hints. The scores, drops
+and better parades all agreed. There are two more bugs, and neither loses a save.
+
+### 3. The picture stays broken after the browser restarts its graphics
+
+**Input.** Open parade 11 on a screen of 390 by 800, with two device pixels to the pixel, and send
+DUCK. Then restart the browser's graphics process, as a driver's reset or a phone that's short of
+memory can. I sent DevTools' `Browser.crashGpuProcess` to a Chromium that was started with
+`--use-angle=swiftshader --enable-unsafe-swiftshader --ignore-gpu-blocklist --enable-gpu-rasterization`.
+
+**The right answer.** The picture comes back as it was. The browser gives both canvases back by itself,
+and they're the only place where a player can see the letters.
+
+**What it did.** The forest and the soil were gone. The ants were drawn at half size, behind the
+scoreboard's figures, which hid some of their letters, and tapping them did nothing. The garden was
+behind the word's field. It was still so 20 seconds after the next word, and resizing the window mended
+it. With one device pixel to the pixel, just the forest and the soil are lost.
+
+### 4. A numbered parade's hint can miss the most points, when points are all that's left
+
+**Input.** On parade 343, send MUTED, ERAS, SAIL, FAN, PRO, MEH and YES, drop a leaf, and send BRO,
+TOES, RARER, HOB, INCH, EAT, AGOG and NET. That's 116 points and nine drops, and no way lasts more than
+15 places. Take a hint.
+
+**The right answer.** LOWER, since CAKE can follow it, for 162 points. README.md says that if the parade
+can't last, a hint "plays for points", and b684690 says that it begins the way "that scores the most".
+
+**What it did.** It used up a hint on LOWED. No word fits after that, so the parade ends at 156.
+
+This is rare and small. It happened in 3 of those 2,060 hints, each of which was taken where the parade
+couldn't last. The worst cost 9 points.
+
+### For the owner to decide
+
+- **A browser that's killed can undo a day's result, without a word.** README.md takes it that the
+  browser keeps each save, but doesn't name this case. On 9 January I sent ARK, BATH and DIRT, took one
+  back, sent DIRT, SKY and BRA, and finished with 60 points, at three seconds a step. I killed Chromium
+  20 seconds later. It reopened with the day unfinished, at 15 points, and with "Take back (3)".
+- **In a light high-contrast theme, Parades and How to play can hardly be seen.** With forced colors, in
+  a window 900 pixels wide, they're black icons on the dark green of the forest.
