@@ -4,6 +4,7 @@ import ./results { finished }
 import ./rules/attempt { Deed }
 import ./rules/game { played }
 import ./rules/scout { moves_in }
+import ./session { perform }
 
 with test_tabs
 
@@ -137,11 +138,41 @@ test "trying again in an old tab doesn't erase a try that's under way in another
   expect figures(ahead) == "36, ×3, 10, 0 of 10"
 }
 
+test "trying again in an old tab doesn't erase a second try that began as the first did" {
+  behind = finished("duck garden sunrise")
+  ahead = open_after("")
+  ahead.click("Try again")
+  for word in ["duck", "garden"] { send(ahead, word) }
+  behind.click("Try again")
+  expect figures(behind) == "36, ×3, 10, 0 of 10" and behind.is_visible(caught_up)
+  behind.reload()
+  expect figures(behind) == "36, ×3, 10, 0 of 10"
+  send(behind, "sunrise")
+  expect figures(behind) == "99, ×4, 17, 0 of 10"
+}
+
+test "a move in an old tab doesn't revive a finished try" {
+  set_time_limit(120s)
+  (second_try, shown, word, then) = each(
+    ("duck", "6, ×2, 4, 0 of 10", "rag", "12, ×3, 7, 0 of 10"),
+    ("", "0, ×1, 0, 0 of 10", "duck", "6, ×2, 4, 0 of 10"),
+  )
+
+  ahead = open_after("duck garden")
+  behind = open_after("")
+  perform(ahead, "sunrise back ".repeat(3) + "finish again {second_try}")
+  send(behind, "sunrise")
+  expect figures(behind) == shown and behind.is_visible(caught_up)
+  send(ahead, word)
+  expect figures(ahead) == then and not ahead.is_visible(caught_up)
+}
+
 pub fn act(tab: BrowserTab, deed: Str) {
   match deed {
     "drop" => tab.click("Drop a leaf")
     "hint" => tab.click("Hint (3)")
     "back" => tab.press("<")
+    "again" => tab.click("Try again")
     "finish" => for label in ["Finish", "Finish it"] { tab.click(label) }
     else => send(tab, deed)
   }

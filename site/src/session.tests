@@ -12,7 +12,7 @@ pub const first_of_march = "1 March 2027 · Target: 535"
 pub const perfect_march =
   "piano dusk west smile shadow lea beget tutors prompt ordinal tea dig bee box"
 
-// A script has words, and "drop", "hint", "back" and "finish".
+// A script has words, and "drop", "hint", "back", "finish" and "again".
 pub fn perform(tab: BrowserTab, script: Str) {
   for deed in script.words() { act(tab, deed) }
 }
