@@ -4,7 +4,7 @@ import ./results { finished }
 import ./rules/attempt { Deed }
 import ./rules/game { played }
 import ./rules/scout { moves_in }
-import ./session { perform }
+import ./session { opened, perform }
 
 with test_tabs
 
@@ -165,6 +165,53 @@ test "a move in an old tab doesn't revive a finished try" {
   expect figures(behind) == shown and behind.is_visible(caught_up)
   send(ahead, word)
   expect figures(ahead) == then and not ahead.is_visible(caught_up)
+}
+
+// The scouts would drop a leaf after the last of these first tries, so a hint there is free.
+test "whatever a tab on an earlier try does, it takes up the later one, however alike they are" {
+  set_time_limit(120s)
+  (first_try, deed) = each(
+    ("duck", "garden"),
+    ("duck", "drop"),
+    ("duck", "hint"),
+    ("duck", "back"),
+    ("duck", "finish"),
+    ("duck finish", "again"),
+    ("drop", "hint"),
+  )
+
+  second_try = each("", first_try, if deed == "again" { "duck" } else { "{first_try} {deed}" })
+  behind = opened("/?parade=11", first_try)
+  ahead = opened("/?parade=11", if deed == "again" { "again" } else { "finish again" })
+  perform(ahead, second_try)
+  kept = ahead.stored(:local, "leaf-parade")
+  act(behind, deed)
+  expect behind.stored(:local, "leaf-parade") == kept and behind.is_visible(caught_up)
+  expect figures(behind) == figures(ahead)
+  expect behind.texts(css("form button")) == ahead.texts(css("form button"))
+}
+
+test "a tab on an earlier try changes nothing, even if its parade has made room meanwhile" {
+  set_time_limit(120s)
+  (behind, ahead) = (opened("/?parade=11", "duck"), opened("/?parade=11", "finish"))
+  others = opened("/")
+  for number in 20..=31 {
+    others.visit("/?parade={number}")
+    act(others, "drop")
+  }
+
+  // One second try has no room to be saved, and the other is begun from the address.
+  if each(true, false) {
+    act(ahead, "again")
+  } else {
+    ahead.reload()
+    send(ahead, "duck")
+  }
+
+  kept = ahead.stored(:local, "leaf-parade")
+  send(behind, "garden")
+  expect behind.stored(:local, "leaf-parade") == kept and behind.is_visible(caught_up)
+  expect figures(behind) == figures(ahead)
 }
 
 pub fn act(tab: BrowserTab, deed: Str) {
