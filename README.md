@@ -80,6 +80,12 @@ The owner's rules for taking back a move:
 - A hint that's been used isn't given back, and the best score isn't lowered.
 - The results, the better parade and Share's leaves go by the moves that stand.
 
+The owner's rules for tries:
+
+- Once a new try at a numbered parade has begun, a tab that was left on an earlier one changes
+  nothing. Its next move, hint, take-back, Finish or Try again brings it up to date, with the usual
+  notice, however alike the two tries are.
+
 Where the owner was silent, these were decided too:
 
 - An ant that drops its leaf still takes a place, within two of its own, and walks in empty-handed.
@@ -110,6 +116,10 @@ Where the owner was silent, these were decided too:
   If a take-back leads to the same place by other moves, a hint there is a new one.
 - A take-back in a tab that was left behind is treated like a move: it brings the tab up to date, and
   is neither made nor used up.
+- A try begins with Try again, or with playing in a parade that isn't saved. The browser keeps a count
+  of each parade's tries for good, even once the parade has made room.
+- Even a hint that would be free brings a tab on an earlier try up to date. A word that the tab
+  refuses isn't a move, and doesn't.
 
 ## The word list
 
@@ -183,11 +193,14 @@ These hold of the saved numbered parades:
 - A save from any tab never lowers a parade's count of take-backs, and loses no move unless it has a
   new take-back. That leaves out Try again, a parade that makes room for a thirteenth, and one whose
   saved moves break the rules.
-- A save that only adds to its parade is always taken. No save lowers the best score.
+- A save or a Try again from an earlier try changes nothing, whatever its moves are. Try again, and
+  saving a parade that isn't among the twelve, each begin a later try, and no parade goes back to an
+  earlier one. That a tab gives the right number for its try is only tested.
+- A save that only adds to its parade's latest try is always taken. No save lowers the best score.
 - Just one parade makes room. It's the finished one that was saved longest ago, or if none is
   finished, the oldest. So no unfinished parade goes while one of the twelve is finished.
-- When Try again erases a try, every other parade and the best score stay as they were. That saving
-  the fresh try then pushes out no other is only tested.
+- Try again leaves every other parade and the best score as they were. It's refused if the try has
+  been saved with something that the tab lacks, unless the saved moves break the rules.
 - The parade that's offered for the plain address is the latest unfinished one.
 
 These hold of the days:
@@ -212,9 +225,6 @@ Where the proofs stop:
   take-backs.
 - Whether one save "only adds" to another is decided by `goes_on_from`, in site/src/saves.stet. That
   it keeps a try's hints, and which moves it lets a new take-back remove, are only tested.
-- Nothing proves that a numbered parade's tries are kept apart, and they aren't always. A tab that was
-  left on the first try can erase a second that began with the same moves, or carry on the first with
-  its take-backs restored ([REVIEWS.md](REVIEWS.md)).
 - They take it that the browser keeps each save. If its storage is full, the page says so, and a
   reload goes back to the last save, with the hints and take-backs that were left then. Two tabs that
   save within milliseconds can lose a move. Either can undo the end of a day.
@@ -256,7 +266,7 @@ tested.
 - That a hint is free again just after the same moves. It's compared with a plain stack of games.
 - That a tab which is brought up to date has the other's moves, hints and take-backs, and can play
   on, and that it can't take back a move that it never saw. Three tabs that share a try are compared
-  with a plain log.
+  with a plain log, and three that try a parade again with a note of when each try began.
 - The page: its figures, keys, taps, links, list, shared text, calendar, replay and saving, and
   sample pixels of the leaves, the badges and the garden. The rest of the picture was checked by
   eye, and nobody has listened to the sound.

@@ -17,10 +17,25 @@ pub data Record {
 }
 
 pub data SavedTakeBack { words: List<Text?>, hints_used: Int }
-data Saved { records: List<Record> = [], best_score: Int = 0 }  // The latest played comes first.
+
+type Saved {
+  records: List<Record> = [],  // The latest played comes first.
+  best_score: Int = 0,
+
+  // Two tries can have the very same moves, so each parade's are counted. Its count outlasts its
+  // record, since a tab may still be open on it.
+  tries: Map<Int, Int> = Map(),
+}
+  // No parade ever goes back to an earlier try.
+  claim every method {
+    every parade: Int { @latest_try(parade) >= (old self).latest_try(parade) }
+  }
+
 pub Record is Json
 pub SavedTakeBack is Json
 Saved is Json
+
+fn Record.fresh(number: Int) -> Record { Record { number, words: [], hinted: [], is_over: false } }
 
 fn words_of(moves: [Move]) -> List<Text?> {
   moves.map(move => if move is :word(word) { some(word) } else { none })
@@ -75,11 +90,29 @@ pub fn Record.goes_on_from(self, earlier: Record) -> Bool {
     and (@is_over or not earlier.is_over)
 }
 
-// Returns false, and changes nothing, if the parade has been saved with something that `record`
-// lacks.
-fn Saved.keep(edit self, record: Record, score: Int) -> Bool {
+fn Saved.latest_try(self, parade: Int) -> Int { @tries.get(parade) else 0 }
+
+// Whether a later try has begun, or the parade has been saved with something that `record` lacks.
+fn Saved.is_ahead_of(self, record: Record, try_number: Int) -> Bool {
+  if try_number < @latest_try(record.number) { return true }
+  kept = @records.first_where(other => other.number == record.number) else return false
+  not record.goes_on_from(kept) and kept.attempt() is not none
+}
+
+// Returns false, and changes nothing, if the parade has gone on in another tab.
+fn Saved.keep(edit self, record: Record, try_number: Int, score: Int) -> Bool {
   spec before = old @records
-  spec is_thirteenth = before.size >= 12 and before.all(other => other.number != record.number)
+  spec is_earlier_try = try_number < (old self).latest_try(record.number)
+  spec is_unsaved = before.all(other => other.number != record.number)
+  spec is_thirteenth = not is_earlier_try and is_unsaved and before.size >= 12
+
+  // A tab on an earlier try changes nothing, whatever its moves are.
+  claim if is_earlier_try { not result }
+
+  // Saving a parade that isn't among the saved ones begins a try, as Try again does.
+  claim if result {
+    @latest_try(record.number) == try_number + if is_unsaved { 1 } else { 0 }
+  }
 
   // Whichever tab saves, no take-back is lost, nor a move that wasn't taken back, except in the
   // parade that makes room for a thirteenth.
@@ -108,9 +141,8 @@ fn Saved.keep(edit self, record: Record, score: Int) -> Bool {
     }
   }
 
-  claim if (old @records).all(
-    other => other.number != record.number or record.goes_on_from(other)
-  ) {
+  claim if not is_earlier_try
+      and before.all(other => other.number != record.number or record.goes_on_from(other)) {
     result
   }
 
@@ -120,8 +152,9 @@ fn Saved.keep(edit self, record: Record, score: Int) -> Bool {
     identical(self, old self)
   }
 
-  if @records.find_where(other => other.number == record.number) is some(at) {
-    if not record.goes_on_from(@records[at]) and @records[at].attempt() is not none { return false }
+  if @is_ahead_of(record, try_number) { return false }
+  found = @records.find_where(other => other.number == record.number)
+  if found is some(at) {
     _ = @records.remove(at)
   } else if @records.size >= parades_kept {
     oldest_finished = @records.find_last_where(other => other.is_over)
@@ -129,6 +162,7 @@ fn Saved.keep(edit self, record: Record, score: Int) -> Bool {
   }
 
   @records.insert(0, record)
+  @tries[record.number] = if found is none { try_number + 1 } else { try_number }
   @best_score = max(@best_score, score)
   true
 }
@@ -142,28 +176,44 @@ spec fn is_first_to_go(records: [Record], at: Int) -> Bool {
   }
 }
 
-// Erases the save of the try that `record` ends, unless it has something that `record` lacks.
-fn Saved.forget(edit self, record: Record) {
+// Begins the try after the one that `record` ends. Returns false, and changes nothing, if the
+// parade has gone on in another tab.
+fn Saved.start_again(edit self, record: Record, try_number: Int) -> Bool {
+  spec before = old @records
+  spec is_earlier_try = try_number < (old self).latest_try(record.number)
+
   // Every other parade stays as it was, in its place, and so does the best score.
   claim @records.filter(it => it.number != record.number)
-    == (old @records).filter(it => it.number != record.number)
+    == before.filter(it => it.number != record.number)
   claim @best_score == old @best_score
 
-  // The try itself goes, but not one that has gone another way, or further, in another tab.
-  claim every earlier in old @records { @records.has(earlier) == not record.goes_on_from(earlier) }
-
-  proof forgetting_spares_other_parades(@records, record)
-  @records.retain(other => not record.goes_on_from(other))
-}
-
-proof fn forgetting_spares_other_parades(records: [Record], record: Record) {
-  spec left = records.filter(other => not record.goes_on_from(other))
-  claim left.filter(it => it.number != record.number)
-    == records.filter(it => it.number != record.number)
-
-  if records.size > 0 {
-    forgetting_spares_other_parades(records[..records.size - 1], record)
+  // The try itself goes, but not a later one, nor one that has gone another way or further.
+  claim if is_earlier_try { not result }
+  claim if before.first_where(it => it.number == record.number) is some(kept) {
+    if not record.goes_on_from(kept) and kept.attempt() is not none { not result }
   }
+
+  claim if not is_earlier_try
+      and before.all(other => other.number != record.number or record.goes_on_from(other)) {
+    result
+  }
+
+  // From then on, every tab that has that try is on an earlier one, and the parade opens empty.
+  claim if result {
+    @latest_try(record.number) == try_number + 1
+      and @records.all(it => it.number != record.number or it == Record.fresh(record.number))
+  } else {
+    identical(self, old self)
+  }
+
+  if @is_ahead_of(record, try_number) { return false }
+  @records.retain(other => other.number != record.number)
+
+  // If this parade has made room for another tab's, it mustn't push one out until it's played.
+  if @records.size < parades_kept { @records.insert(0, Record.fresh(record.number)) }
+
+  @tries[record.number] = try_number + 1
+  true
 }
 
 fn Saved.unfinished_number(self) -> Int? {
@@ -181,21 +231,26 @@ live saved = storage.slot("leaf-parade", Saved {})
 pub live best_score = @saved.value.best_score
 
 // Returns false, and saves nothing, if the parade has gone on in another tab.
-pub fn save(current: Attempt) -> Bool {
+pub fn save(current: Attempt, try_number: Int) -> Bool {
   record = Record.of_attempt(current)
   score = current.game.score()
-  @saved.change(it => it.keep(record, score))
+  @saved.change(it => it.keep(record, try_number, score))
 }
 
-// Makes way for another try at a parade, unless it has gone on in another tab.
-pub fn forget(current: Attempt) {
+// Puts a fresh try in this one's place. Returns false if the parade has gone on in another tab.
+pub fn start_again(current: Attempt, try_number: Int) -> Bool {
   record = Record.of_attempt(current)
-  @saved.change(it => it.forget(record))
+  @saved.change(it => it.start_again(record, try_number))
+}
+
+pub fn latest_try(parade: Int) -> Int { @saved.value.latest_try(parade) }
+
+pub fn has_later_try(parade: Int, try_number: Int) -> Bool {
+  @saved.read_again()
+  try_number < latest_try(parade)
 }
 
 pub fn has(number: Int) -> Bool { @saved.value.records.any(it => it.number == number) }
-
-pub fn has_room_for(number: Int) -> Bool { has(number) or @saved.value.records.size < parades_kept }
 
 pub fn unfinished_number() -> Int? { @saved.value.unfinished_number() }
 

@@ -305,11 +305,31 @@ test "a tab that missed the news of a save doesn't erase it" {
   expect figures(tab) == "36, ×3, 10, 0 of 10"
 }
 
+test "a free hint finds out about a later try, even if the tab missed the news" {
+  tab = open_after("-")
+  tab.store(:local, "leaf-parade", json.encode(Saved { tries: on_try(2) }), is_heard: false)
+  act(tab, "hint")
+  expect figures(tab) == "0, ×1, 0, 0 of 10" and tab.is_visible(caught_up)
+}
+
+test "a tab plays on after its parade has made room, or an older page has dropped its try's number" {
+  tab = opened("/?parade=11", "finish again duck")
+  kept = stored_by(tab)
+  tab.store(
+    :local,
+    "leaf-parade",
+    json.encode(each(Saved { ..kept, records: [] }, Saved { ..kept, tries: Map() })),
+  )
+  send(tab, "garden")
+  tab.reload()
+  expect figures(tab) == "36, ×3, 10, 0 of 10"
+}
+
 test "a second try goes on while storage is full, and is saved once there's room" {
   tab = finished("duck rag den")
   tab.set_storage_full(true)
   tab.click("Try again")
-  for word in ["duck", "garden"] { send(tab, word) }
+  perform(tab, each("duck garden", "duck hint garden"))
   expect figures(tab) == "36, ×3, 10, 0 of 10"
   tab.set_storage_full(false)
   send(tab, "sunrise")
@@ -400,7 +420,7 @@ test "the parades that are kept agree with a plain list of when each was played"
     }
 
     model[number] = Played { time, is_over }
-    expect kept.keep(Record { number, words: [], hinted: [], is_over }, 0)
+    expect kept.keep(Record { number, words: [], hinted: [], is_over }, kept.latest_try(number), 0)
     expect kept.records.map(it => it.number) == model.keys().sorted_by(other => -model[other].time)
   }
 }
@@ -413,6 +433,12 @@ test "trying a parade again leaves another as it was" {
   expect figures_of(tab, 11) == "36, ×3, 10, 0 of 10"
   expect figures_of(tab, 1) == "0, ×1, 0, 0 of 10"
 }
+
+fn stored_by(tab: BrowserTab) -> Saved {
+  json.decode<Saved>(tab.stored(:local, "leaf-parade") else panic("nothing is saved"))
+}
+
+fn on_try(number: Int) -> Map<Int, Int> { Map.of([11], parade => (parade, number)) }
 
 // Some of the other eleven have the same moves as the try, or fewer, and some are finished.
 test "trying again changes nothing that's saved but its own parade, even with twelve saved" {
@@ -430,18 +456,17 @@ test "trying again changes nothing that's saved but its own parade, even with tw
   tab.store(:local, "leaf-parade", json.encode(Saved { records, best_score: 70 }))
   tab.reload()
   tab.click("Try again")
-  expect tab.stored(:local, "leaf-parade")
-    == json.encode(Saved { records: [fresh] + others, best_score: 70 })
+  expect stored_by(tab) == Saved { records: [fresh] + others, best_score: 70, tries: on_try(1) }
 }
 
 test "trying again at a parade that has made room pushes out no other, until a move is made" {
   tab = finished("duck")
   records =
     List.filled_by(12, i => Record { number: 31 - i, words: [none], hinted: [], is_over: false })
-  twelve_others = json.encode(Saved { records })
-  tab.store(:local, "leaf-parade", twelve_others, is_heard: each(true, false))
+  tab.store(:local, "leaf-parade", json.encode(Saved { records }), is_heard: each(true, false))
   tab.click("Try again")
-  expect figures(tab) == "0, ×1, 0, 0 of 10" and tab.stored(:local, "leaf-parade") == twelve_others
+  expect figures(tab) == "0, ×1, 0, 0 of 10"
+  expect stored_by(tab) == Saved { records, tries: on_try(2) }
   send(tab, "duck")
   expect figures_of(tab, 11) == "6, ×2, 4, 0 of 10"
   expect figures_of(tab, 20) == "0, ×1, 0, 0 of 10"
@@ -494,7 +519,7 @@ test "tabs that share a try agree with a plain log, and have three take-backs be
     if misses % 4 == 3 { continue }
 
     is_up_to_date = its_log.starts_with(log)
-    expect kept.keep(Record.of_attempt(current), 0) == is_up_to_date
+    expect kept.keep(Record.of_attempt(current), 0, 0) == is_up_to_date
     if is_up_to_date { log = its_log }
     current = kept.records[0].attempt() else panic("the save was refused")
     its_log = copy log
@@ -506,5 +531,56 @@ test "tabs that share a try agree with a plain log, and have three take-backs be
 
     expect current.game.moves() == standing
     expect 0 <= current.take_backs_left() == 3 - log.count(entry => entry is none)
+  }
+}
+
+type TabDeed = drop | finish | reload | make_room
+
+// `begun` is the step at which the tab's try began, and `loaded` is when it last read the save.
+data OpenTab { shown: Record, try_number: Int, begun: Int?, loaded: Int }
+
+// Every try is just some drops, so they're all alike. A tab that's finished presses Try again.
+test "a tab on an earlier try is always refused, and one that's up to date never is" (
+  steps: [(u8, TabDeed); 40],
+) {
+  fresh = Record.fresh(11)
+  var kept = Saved {}, latest_begun = -1, last_saved = -1, can_be_joined = false
+  var tabs = List.filled(3, OpenTab {
+    shown: fresh,
+    try_number: kept.latest_try(11),
+    begun: none,
+    loaded: -1,
+  })
+
+  for now, (which, deed) in steps {
+    edit tab = tabs[Int(which) % 3]
+    if deed == :make_room {
+      can_be_joined = false
+      kept.records.clear()
+      continue
+    }
+
+    if deed != :reload {
+      words = tab.shown.words + if deed == :drop and tab.shown.words.size < 9 { [none] } else { [] }
+      is_taken = if tab.shown.is_over {
+        kept.start_again(tab.shown, tab.try_number)
+      } else {
+        kept.keep(Record { ..tab.shown, words, is_over: deed == :finish }, tab.try_number, 0)
+      }
+
+      if tab.begun is some(begun) and begun < latest_begun { expect not is_taken }
+      if tab.loaded >= last_saved { expect is_taken }
+      if is_taken {
+        if tab.shown.is_over or (tab.begun is none and not can_be_joined) { latest_begun = now }
+        (last_saved, can_be_joined) = (now, true)
+      }
+    }
+
+    tab = OpenTab {
+      shown: kept.records.first() else fresh,
+      try_number: kept.latest_try(11),
+      begun: if can_be_joined { latest_begun } else { none },
+      loaded: now,
+    }
   }
 }

@@ -15,7 +15,7 @@ import ./sound
 
 const highest_number = 99_999
 
-pub type Mode = numbered | first_try(Day) | practice(Day)
+pub type Mode = numbered(try_number: Int) | first_try(Day) | practice(Day)
 data Sitting { mode: Mode, attempt: Attempt }
 
 var loaded = load_addressed()
@@ -58,7 +58,7 @@ task explain_address {
 }
 
 fn load_numbered(number: Int) -> Sitting {
-  Sitting { mode: :numbered, attempt: saves.load(number) }
+  Sitting { mode: :numbered(saves.latest_try(number)), attempt: saves.load(number) }
 }
 
 fn load_day(day: Day) -> Sitting {
@@ -103,21 +103,19 @@ pub fn open_numbered(number: Int) {
 }
 
 pub fn start_another() {
-  start(Sitting { mode: :numbered, attempt: Attempt(Game(unplayed_number())) })
+  start(load_numbered(unplayed_number()))
   save()
 }
 
 pub fn try_again() {
-  if @day is some(day) {
-    start(practice(day))
-    return
+  match @mode {
+    :numbered(try_number) => if saves.start_again(@this_try, try_number) {
+      open_numbered(@current.number)
+    } else {
+      catch_up()
+    }
+    :first_try(day) | :practice(day) => start(practice(day))
   }
-
-  saves.forget(@this_try)
-  start(Sitting { mode: :numbered, attempt: Attempt(Game(@current.number)) })
-
-  // If this parade has made room for another tab's, it mustn't push one out until it's played.
-  if saves.has_room_for(@current.number) { save() }
 }
 
 fn start(sitting: Sitting) {
@@ -146,6 +144,12 @@ pub fn tap(position: Int) {
 
 // Types the scout's word. Returns false, and uses up no hint, if the scout would drop a leaf.
 pub fn take_hint() -> Bool {
+  // A hint that's free saves nothing, so it wouldn't find out about a later try.
+  if @mode is :numbered(try_number) and saves.has_later_try(@current.number, try_number) {
+    catch_up()
+    return true
+  }
+
   :word(text) = scout.hint(@current) else return false
   @this_try.use_hint()
   set_typed(text)
@@ -182,8 +186,12 @@ fn clear_and_save() {
 fn save() {
   update_address()
   match @mode {
-    :numbered => if not saves.save(@this_try) { catch_up(load_numbered(@current.number)) }
-    :first_try(day) => if not diary.save(day, @this_try) { catch_up(load_day(day)) }
+    :numbered(try_number) => if saves.save(@this_try, try_number) {
+      @mode = :numbered(saves.latest_try(@current.number))
+    } else {
+      catch_up()
+    }
+    :first_try(day) => if not diary.save(day, @this_try) { catch_up() }
     :practice(_) => return
   }
 }
@@ -201,7 +209,8 @@ fn update_address() {
 }
 
 // Another tab has taken the parade further, so what was just done here gives way to that.
-fn catch_up(latest: Sitting) {
-  start(latest)
+fn catch_up() {
+  start(if @day is some(day) { load_day(day) } else { load_numbered(@current.number) })
+  update_address()
   toasts.show("This parade went on in another tab, so it’s been brought up to date.")
 }
