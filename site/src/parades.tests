@@ -133,6 +133,42 @@ test "the list starts a new parade, and the one that was open is kept" {
     == ["1 March 2027 Today 10 of 535 points Not over", "{subtitle(tab)} 0 points Not over"]
 }
 
+fn start_another(tab: BrowserTab) {
+  tab.click("Parades")
+  tab.click(css("dialog button", text: "New parade"))
+}
+
+test "a new parade that wasn't played outlasts a reload, but isn't listed or opened the next day" {
+  tab = opened("/", "piano finish")
+  tab.click("New parade")
+  title = subtitle(tab)
+  tab.reload()
+  expect title.starts_with("Parade ") and subtitle(tab) == title
+  expect listed(tab) == ["1 March 2027 Today 10 of 535 points Over"]
+  tab.hide()
+  wait(24h)
+  tab.show()
+  tab.visit("/")
+  expect subtitle(tab) == "2 March 2027 · Target: 605"
+}
+
+test "new parades push out no other, and one is saved by a move, even if that's taken back" {
+  set_time_limit(120s)
+  tab = opened("/?parade=11", "duck garden sunrise")
+  for _ in 0..12 { start_another(tab) }
+  expect listed(tab)[1..] == ["Parade 11 99 points Not over"]
+  tab.visit("/")
+  expect subtitle(tab) == "Parade 11 · Best: 99" and figures(tab) == "99, ×4, 17, 0 of 10"
+
+  start_another(tab)
+  perform(tab, "drop back")
+  title = subtitle(tab)
+  expect listed(tab)[1..]
+    == ["{title.cut_text(" · ").0} 0 points Not over", "Parade 11 99 points Not over"]
+  tab.visit("/")
+  expect subtitle(tab) == title and tab.is_visible("Take back (2)")
+}
+
 test "the list works by keyboard, and its keys don't reach the game" {
   tab = opened("/?parade=1", "salad finish")
   tab.visit("/?parade=11")

@@ -83,6 +83,28 @@ test "a finished parade isn't the one that the plain address opens" {
   expect figures(tab) == "0, ×1, 0, 0 of 10, 63" and subtitle(tab) == "1 March 2027 · Target: 535"
 }
 
+test "the plain address skips a fresh Try again until it's been played in" {
+  set_time_limit(120s)
+  tab = opened("/?parade=1", "salad")
+  tab.visit("/?parade=11")
+  script = each("", "duck", "drop", "hint", "drop back")
+  perform(tab, "finish again {script}")
+  tab.visit("/")
+  expect subtitle(tab) == "Parade {if script == "" { 1 } else { 11 }} · Best: 10"
+}
+
+test "empty parades that are already saved aren't opened, and are the first to make room" {
+  tab = open_after("")
+  records = List.filled_by(11, i => Record.fresh(20 + i))
+    + [Record { number: 11, words: ["duck"], hinted: [], is_over: true }]
+  tab.store(:local, "leaf-parade", json.encode(Saved { records }))
+  tab.visit("/")
+  expect subtitle(tab) == "1 March 2027 · Target: 535"
+  tab.visit("/?parade=1")
+  send(tab, "salad")
+  expect figures_of(tab, 11) == "6, ×2, 4, 0"
+}
+
 test "a link to a parade that doesn't exist opens the unfinished one" {
   tab = open_after("duck")
   for number in ["0", "100000", "-11", "leaf"] {
