@@ -30,6 +30,16 @@ type Saved {
   claim every method {
     every parade: Int { @latest_try(parade) >= (old self).latest_try(parade) }
   }
+  // Short of being tried again, a parade that's been played in only gives way to twelve that have.
+  claim every method {
+    every earlier in old @records {
+      if earlier.is_played() and not @records.has(earlier) {
+        @records.any(it => it.number == earlier.number)
+          or @latest_try(earlier.number) > (old self).latest_try(earlier.number)
+          or @records.count(it => it.is_played()) >= 12
+      }
+    }
+  }
 
 pub Record is Json
 pub SavedTakeBack is Json
@@ -70,6 +80,9 @@ pub fn Record.attempt(self, length: Size? = none) -> Attempt? {
     @taken_back.map(it => TakeBack { moves: moves_of(it.words), hints_used: it.hints_used })
   Attempt.resumed(resumed, @hinted, taken_back)
 }
+
+// A move counts even if it was taken back, and so do a hint that's used up and Finish.
+fn Record.is_played(self) -> Bool { self != Record.fresh(@number) }
 
 // Whether this is the same parade as `earlier`, with all of its moves, hints and take-backs, and
 // its ending. If there's been a take-back since, the moves have to have been there just before it,
@@ -217,10 +230,14 @@ fn Saved.start_again(edit self, record: Record, try_number: Int) -> Bool {
 }
 
 fn Saved.unfinished_number(self) -> Int? {
-  // There's a parade to go back to until every one is over, and it's the one that was played last.
-  claim (result is none) == @records.all(record => record.is_over)
+  // The parade to go back to is the latest that's been played in and isn't over, if there is one.
+  claim (result is none) == @records.all(record => record.is_over or not record.is_played())
   claim every i, record in @records {
-    if not record.is_over and @records[..i].all(newer => newer.is_over) { result == record.number }
+    if record.is_played()
+        and not record.is_over
+        and @records[..i].all(newer => newer.is_over or not newer.is_played()) {
+      result == record.number
+    }
   }
 
   @records.first_where(record => not record.is_over)?.number
