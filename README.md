@@ -12,9 +12,9 @@ Each day has a parade of its own, the same for everyone, with a last ant and a t
 is like `/?day=2027-03-01`. A numbered parade, as in `/?parade=11`, never runs out, and always brings
 the same ants. The browser keeps every day that you've played in, twelve of your numbered parades
 and your best score in those, and the Parades button lists them. The plain address opens the latest
-numbered parade that's unfinished, or else today's, and the address takes a parade's number or day
-once you've played in it. If a parade has gone on in another tab, your next move brings this tab up
-to date, with the other's moves, hints and take-backs, and isn't made.
+numbered parade that you've played in and not finished, or else today's, and the address takes a
+parade's number or day once you've played in it. If a parade has gone on in another tab, your next
+move brings this tab up to date, with the other's moves, hints and take-backs, and isn't made.
 
 It's written in Stet, whose pages are experimental. It has been tried only in Chromium.
 
@@ -40,7 +40,8 @@ The owner has decided:
   the X has been dropped by hand.
 - Try again replaces the finished try without asking, and never touches another parade.
 - When a thirteenth parade is saved, the one that goes is the finished parade, among the twelve, that
-  was played longest ago. Only if all twelve are unfinished does the one played longest ago go.
+  was played longest ago. Only if all twelve are unfinished does the one played longest ago go. But a
+  parade that hasn't been played in never costs one that has, so the oldest of those goes first.
 - No hint and no better parade has one of the 39 coarse words in site/src/words/coarse.txt, even if
   the player sent it. The scouts give the best way that they can find with the other words, which
   include longer ones such as PASS and HELLO. A coarse word that's typed is accepted and scored like
@@ -85,6 +86,10 @@ The owner's rules for tries:
 - Once a new try at a numbered parade has begun, a tab that was left on an earlier one changes
   nothing. Its next move, hint, take-back, Finish or Try again brings it up to date, with the usual
   notice, however alike the two tries are.
+- A parade from New parade is saved and listed only once it's been played in: by a move, even one
+  that's taken back, a hint that's used up, or Finish. Until then it pushes out no other, and the
+  address names it, so that a reload brings it back.
+- The plain address skips any try that hasn't been played in, such as a fresh Try again.
 
 Where the owner was silent, these were decided too:
 
@@ -118,6 +123,8 @@ Where the owner was silent, these were decided too:
   is neither made nor used up.
 - A try begins with Try again, or with playing in a parade that isn't saved. The browser keeps a count
   of each parade's tries for good, even once the parade has made room.
+- A fresh Try again stays in the list, at 0 points, until it makes room. So does an empty parade that
+  an older page saved, which looks just the same.
 - Even a hint that would be free brings a tab on an earlier try up to date. A word that the tab
   refuses isn't a move, and doesn't.
 
@@ -197,11 +204,16 @@ These hold of the saved numbered parades:
   saving a parade that isn't among the twelve, each begin a later try, and no parade goes back to an
   earlier one. That a tab gives the right number for its try is only tested.
 - A save that only adds to its parade's latest try is always taken. No save lowers the best score.
-- Just one parade makes room. It's the finished one that was saved longest ago, or if none is
-  finished, the oldest. So no unfinished parade goes while one of the twelve is finished.
+- Just one parade makes room. It's the oldest that hasn't been played in, or else the finished one
+  that was saved longest ago, or else the oldest. So no parade that's under way goes while one of the
+  twelve is finished.
+- Short of being tried again, a parade that's been played in goes only when twelve others that have
+  been played in stay. That a move's, a hint's or Finish's save has been played in is checked on every
+  call, and that New parade saves nothing is only tested.
 - Try again leaves every other parade and the best score as they were. It's refused if the try has
   been saved with something that the tab lacks, unless the saved moves break the rules.
-- The parade that's offered for the plain address is the latest unfinished one.
+- The parade that's offered for the plain address is the latest that's been played in and isn't
+  over.
 
 These hold of the days:
 

@@ -129,8 +129,9 @@ test "the list starts a new parade, and the one that was open is kept" {
   tab = opened("/", "piano")
   for label in ["Parades", "New parade"] { tab.click(label) }
   expect figures(tab) == "0, ×1, 0, 0 of 10" and tab.is_focused("Your word")
-  expect listed(tab)
-    == ["1 March 2027 Today 10 of 535 points Not over", "{subtitle(tab)} 0 points Not over"]
+  expect listed(tab) == ["1 March 2027 Today 10 of 535 points Not over"]
+  perform(tab, each("drop", "hint", "finish"))
+  expect listed(tab).size == 2 and listed(tab)[1].starts_with("{subtitle(tab)} 0 points")
 }
 
 fn start_another(tab: BrowserTab) {

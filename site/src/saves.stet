@@ -114,6 +114,8 @@ fn Saved.is_ahead_of(self, record: Record, try_number: Int) -> Bool {
 
 // Returns false, and changes nothing, if the parade has gone on in another tab.
 fn Saved.keep(edit self, record: Record, try_number: Int, score: Int) -> Bool {
+  require record.is_played()
+
   spec before = old @records
   spec is_earlier_try = try_number < (old self).latest_try(record.number)
   spec is_unsaved = before.all(other => other.number != record.number)
@@ -147,9 +149,12 @@ fn Saved.keep(edit self, record: Record, try_number: Int, score: Int) -> Bool {
       == before.filter(it => it.number != record.number)
   }
 
-  // Making room never costs an unfinished parade while there's a finished one.
+  // Making room never costs a parade that's under way while there's a finished one.
   claim every earlier in before {
-    if earlier.number != record.number and not earlier.is_over and before.any(it => it.is_over) {
+    if earlier.number != record.number
+        and earlier.is_played()
+        and not earlier.is_over
+        and before.any(it => it.is_over) {
       @records.has(earlier)
     }
   }
@@ -170,8 +175,9 @@ fn Saved.keep(edit self, record: Record, try_number: Int, score: Int) -> Bool {
   if found is some(at) {
     _ = @records.remove(at)
   } else if @records.size >= parades_kept {
+    oldest_unplayed = @records.find_last_where(other => not other.is_played())
     oldest_finished = @records.find_last_where(other => other.is_over)
-    _ = @records.remove(oldest_finished else (@records.size - 1))
+    _ = @records.remove(oldest_unplayed else oldest_finished else (@records.size - 1))
   }
 
   @records.insert(0, record)
@@ -180,9 +186,12 @@ fn Saved.keep(edit self, record: Record, try_number: Int, score: Int) -> Bool {
   true
 }
 
-// The finished parade that was played longest ago goes first, or if none is finished, the oldest.
+// The oldest parade that hasn't been played in goes first, then the oldest that's finished, and
+// then the oldest of all.
 spec fn is_first_to_go(records: [Record], at: Int) -> Bool {
-  if records.any(record => record.is_over) {
+  if records.any(record => not record.is_played()) {
+    not records[at].is_played() and records[at + 1..].all(older => older.is_played())
+  } else if records.any(record => record.is_over) {
     records[at].is_over and records[at + 1..].all(older => not older.is_over)
   } else {
     at == records.size - 1
@@ -240,7 +249,7 @@ fn Saved.unfinished_number(self) -> Int? {
     }
   }
 
-  @records.first_where(record => not record.is_over)?.number
+  @records.first_where(record => record.is_played() and not record.is_over)?.number
 }
 
 live saved = storage.slot("leaf-parade", Saved {})

@@ -442,8 +442,37 @@ test "the parades that are kept agree with a plain list of when each was played"
     }
 
     model[number] = Played { time, is_over }
-    expect kept.keep(Record { number, words: [], hinted: [], is_over }, kept.latest_try(number), 0)
+    expect kept.keep(
+      Record { number, words: [none], hinted: [], is_over },
+      kept.latest_try(number),
+      0,
+    )
     expect kept.records.map(it => it.number) == model.keys().sorted_by(other => -model[other].time)
+  }
+}
+
+test "the same played parades are kept and offered, wherever empty ones were saved among them" (
+  saved_before: [Bool?; 12],
+  later: [(u8, Bool); 12],
+) {
+  var cluttered = Saved {}
+  for number, ending in saved_before {
+    cluttered.records.push(
+      if ending is some(is_over) {
+        Record { number, words: [none], hinted: [], is_over }
+      } else {
+        Record.fresh(number)
+      }
+    )
+  }
+
+  var plain = Saved { records: cluttered.records.filter(it => not it.words.is_empty()) }
+  for (choice, is_over) in later {
+    record = Record { number: Int(choice) % 20, words: [none], hinted: [], is_over }
+    expect cluttered.keep(record, cluttered.latest_try(record.number), 0)
+      == plain.keep(record, plain.latest_try(record.number), 0)
+    expect cluttered.records.filter(it => not it.words.is_empty()) == plain.records
+    expect cluttered.unfinished_number() == plain.unfinished_number()
   }
 }
 

@@ -102,10 +102,8 @@ pub fn open_numbered(number: Int) {
   update_address()
 }
 
-pub fn start_another() {
-  start(load_numbered(unplayed_number()))
-  save()
-}
+// It isn't saved until it's been played in, but the address brings it back.
+pub fn start_another() { open_numbered(unplayed_number()) }
 
 pub fn try_again() {
   match @mode {
