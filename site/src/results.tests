@@ -210,6 +210,32 @@ test "Share has four lines for a day with no moves" {
   ]
 }
 
+test "Share shows how a day's target was beaten, by stopping early or by a drop" {
+  set_time_limit(120s)
+  (ending, points, marks) = each(
+    ("duck soften finish", "678 of 653 points, 0 hints, 1 ant left", "🍃".repeat(14)),
+    ("duck soften drop", "678 of 653 points, 0 hints", "🍃".repeat(14) + "🍂"),
+    ("ducks oft net", "653 of 653 points, 0 hints", "🍃".repeat(15)),
+  )
+
+  opening = "rob amok kept rocket spice shelters mogul ode monkey cricket drip tot"
+  tab = opened("/?day=2027-01-19", "{opening} {ending}")
+  expect copied_by(tab, "Share")[1..3] == [points, marks]
+}
+
+test "Share ends with the ants that were left by Finish or by drops, in a saved result too" {
+  set_time_limit(120s)
+  (script, points) = each(
+    ("piano dusk back finish", "10 of 535 points, 0 hints, 1 taken back, 58 ants left"),
+    ("piano " + "drop ".repeat(10), "10 of 535 points, 0 hints, 48 ants left"),
+  )
+
+  tab = opened("/", script)
+  expect copied_by(tab, "Share")[1] == points
+  tab.reload()
+  expect copied_by(tab, "Share")[1] == points
+}
+
 test "Share doesn't count a hint that was free, or one that was heard again" {
   tab = opened("/", "hint")
   tab.click("Hint (2)")
