@@ -19,6 +19,14 @@ pub fn moves_in(current: Game) -> List<Move> {
   fits(current.parade.line, current.letters()).map(fit => Move.word(fit.word)) + [Move.drop]
 }
 
+// Returns the richest way to each line that drops no leaf, if it scores more than `above`.
+pub fn flawless_ways(start: Game, above: Int = 0) -> List<Game> {
+  routes = explore(start, start.letters(), start.letters().size)
+  routes
+    .filter(route => route.dropped == 0 and route.score > above)
+    .map(route => Game.replayed(start.number, route.moves(routes), length: start.length))
+}
+
 // This is the owner's list. It's written out again so that a slip in coarse.txt isn't in both.
 const never_suggested: Str = """
   anal anus anuses ass asses cock cocks damn damned damns fart farted farting farts hell hells
