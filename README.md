@@ -53,8 +53,9 @@ The owner's rules for the daily parade:
 - A day's line is that of the parade whose number is its date, as in 20270301, cut at the smallest
   count of ants, from 60 up, that can all be delivered with the words of planted.txt. No ant follows
   the last. It's over when the last has gone, at ten drops, or on Finish.
-- The target is the most points that can be scored with no drop and no coarse word. A player may
-  beat it with either.
+- The target is the most points for delivering every leaf with no coarse word. A player may beat it
+  by dropping a leaf, by stopping early or with a coarse word. So with no coarse word, a shared result
+  above the target always shows a dropped leaf or ants left.
 - A day's target follows the word list, so a new word can raise a past day's. The Parades list shows
   the target that was saved with the day.
 - A hint begins the way that drops the fewest leaves from here to the last ant, and among those
@@ -63,7 +64,8 @@ The owner's rules for the daily parade:
   starts a practice, which is never saved and can't be shared.
 - Share copies the day, the points and the target, the hints that were used up, a 🍃 for each word
   and a 🍂 for each dropped leaf, and the day's address. If any moves were taken back, their count
-  follows the hints.
+  follows the hints. If the day ended with ants left, by Finish or by drops, that line ends with their
+  count, as in ", 1 ant left".
 - Every day that's been played in is kept for good. Days aren't among the twelve saved parades, and
   don't count toward the best score.
 - Today goes by the device's calendar, and midnight leaves an open parade alone. An address can name
@@ -257,9 +259,9 @@ tested.
   on lines where the best way drops nine or ten leaves.
 - That no way which delivers every leaf, with no coarse word, beats a day's target, and that a day has
   the fewest ants that planted words can deliver. Both are compared with a model that has none of the
-  game's code, on generated days. It was also run once on every day from 2027 to 2036. It leaves out
-  pressing Finish before the last ant, which on some days beats the target with no drop
-  ([REVIEWS.md](REVIEWS.md)).
+  game's code, on generated days. It was also run once on every day from 2027 to 2036.
+- That a shared result accounts for every leaf that wasn't delivered, on generated days, and that
+  each way that the scout finds past a target of 2027 by stopping early shows what it cost.
 - That a day's hint begins the best way to the last ant, or else the richest. It's compared with
   trying every move, on lines of 44 ants. Following the hints from a day's start meets its target.
 - That the days of 2027 keep their ants and targets, by checksums.

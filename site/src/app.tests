@@ -159,7 +159,7 @@ test "the help explains the daily parade" {
   tab = open_after("")
   tab.click("How to play")
   expect tab.is_visible("The daily parade")
-  for topic in ["last ant", "target", "first try", "practice", "Parades"] {
+  for topic in ["last ant", "target", "stopping early", "first try", "practice", "Parades"] {
     expect tab.has_text(css("dialog"), topic)
   }
 }

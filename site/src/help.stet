@@ -48,7 +48,8 @@ pub view Help(on.close) {
       </li>
       <li>
         "Its target is the most that can be scored with every leaf delivered and no coarse word. "
-        "You may even beat it, by dropping a leaf or with a coarse word."
+        "You may even beat it, by dropping a leaf, by stopping early or with a coarse word. "
+        "A shared result shows any dropped leaves, and any ants that were left."
       </li>
       <li>"Your first try is your result, which you can share. Any later try is only practice."</li>
       <li>"Parades lists your days, and your numbered parades, which never run out."</li>

@@ -184,7 +184,7 @@ fn copied_by(tab: BrowserTab, button: Str) -> List<Text> {
 
 const shared_march: List<Text> = [
   "The Leaf Parade, 1 March 2027",
-  "25 of 535 points, 1 hint",
+  "25 of 535 points, 1 hint, 48 ants left",
   "🍃🍃🍂🍃🍂🍂",
   "ADDRESS/?day=2027-03-01",
 ]
@@ -204,7 +204,7 @@ test "Share has four lines for a day with no moves" {
   tab = opened("/?day=2027-01-09", "finish")
   expect copied_by(tab, "Share") == [
     "The Leaf Parade, 9 January 2027",
-    "0 of 855 points, 0 hints",
+    "0 of 855 points, 0 hints, 82 ants left",
     "",
     "ADDRESS/?day=2027-01-09",
   ]
@@ -243,7 +243,7 @@ test "Share doesn't count a hint that was free, or one that was heard again" {
   tab.click("Hint (2)")
   expect tab.is_visible("The scouts would drop a leaf here. That hint was free.")
   perform(tab, "finish")
-  expect copied_by(tab, "Share")[1..3] == ["10 of 535 points, 1 hint", "🍃🍂🍂🍂"]
+  expect copied_by(tab, "Share")[1..3] == ["10 of 535 points, 1 hint, 55 ants left", "🍃🍂🍂🍂"]
 }
 
 test "a dead end can be taken back on the way to the target, and Share says so" {
@@ -277,7 +277,7 @@ test "the results and Share go by the moves that stand, and a hint isn't given b
     expect comparison(tab) == "The scouts found no better way to send those ants."
     expect copied_by(tab, "Share") == [
       "The Leaf Parade, 1 March 2027",
-      "40 of 535 points, 1 hint, 2 taken back",
+      "40 of 535 points, 1 hint, 2 taken back, 48 ants left",
       "🍃🍃🍃🍂🍂",
       "ADDRESS/?day=2027-03-01",
     ]

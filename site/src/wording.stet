@@ -94,11 +94,17 @@ pub fn comparison(yours: Game, better: Game?) -> Text {
 // The four lines that Share copies. A word's own drops come before it.
 pub fn shared(day: Day, game: Game, hints_used: Int, take_backs_used: Int, link: Str) -> Text {
   taken_back: Text = if take_backs_used == 0 { "" } else { ", {take_backs_used} taken back" }
+  left: Text = if game.ants_left() is some(ants) and ants > 0 {
+    ", {ants.with_noun("ant", "ants")} left"
+  } else {
+    ""
+  }
+
   marks =
     game.turns.map(turn => "🍂".repeat(turn.dropped()) + if turn.move == :drop { "" } else { "🍃" })
   """
     The Leaf Parade, {day_name(day.date)}
-    {points_of(game.score(), day.target)} points, {hints_used.with_noun("hint", "hints")}{taken_back}
+    {points_of(game.score(), day.target)} points, {hints_used.with_noun("hint", "hints")}{taken_back}{left}
     {marks.join("")}
     {link}
     """

@@ -90,7 +90,7 @@ test "a day has the fewest ants, from 60 up, that planted words can all deliver"
 
 const polite_words = dictionary.all.filter(word => not dictionary.coarse.has(word))
 
-test "the target is the most that can be scored with no drop and no coarse word" (days: u16) {
+test "the target is the most for delivering every leaf with no coarse word" (days: u16) {
   day = day_after(days)
   expect most_points(day.start().letters(), polite_words) == day.target
 }
