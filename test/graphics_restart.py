@@ -6,6 +6,7 @@ A page test can't wipe a canvas as that does, so this drives Chromium through De
 import contextlib
 import functools
 import http.server
+import itertools
 import json
 import os
 import select
@@ -96,7 +97,9 @@ class Tab:
     def restart_graphics(self):
         """Returns once the browser has wiped every canvas and handed it back."""
         self.run("""window.awaited = new Set(document.querySelectorAll("canvas"));
-                    for (const it of awaited) it.addEventListener("contextrestored", () => awaited.delete(it));""")
+                    for (const canvas of awaited) {
+                      canvas.addEventListener("contextrestored", () => awaited.delete(canvas));
+                    }""")
         self.call("Browser.crashGpuProcess")
         self.wait_until("awaited.size == 0")
 
@@ -147,6 +150,18 @@ def during_play(tab, where):
     tab.wait_until("document.getElementById('word').value == 'a'")
 
 
+def after_the_end(tab, where):
+    for word in ["duck", "rag", "den"]:
+        tab.send(word)
+    for label in ["Finish", "Finish it"]:
+        tab.press(label)
+    tab.wait_until("!!document.getElementById('comparison')")
+    check_restart(tab, f"{where}, on the results")
+    for label in ["Watch the replay", "Pause the replay"]:
+        tab.press(label)
+    check_restart(tab, f"{where}, in a replay")
+
+
 class Files(http.server.SimpleHTTPRequestHandler):
     def log_message(self, *_):
         pass
@@ -161,7 +176,7 @@ def main():
     files = functools.partial(Files, directory=os.environ["SITE"])
     server = http.server.ThreadingHTTPServer(("127.0.0.1", int(os.environ["PORT"])), files)
     threading.Thread(target=server.serve_forever, daemon=True).start()
-    for check, pixel_ratio in [(during_play, 2)]:
+    for check, pixel_ratio in itertools.product([during_play, after_the_end], [1, 2]):
         with parade_11(f"http://127.0.0.1:{server.server_port}", pixel_ratio) as tab:
             check(tab, f"{check.__name__} at {pixel_ratio}x")
 
