@@ -19,7 +19,7 @@ move brings this tab up to date, with the other's moves, hints and take-backs, a
 It's written in Stet, whose pages are experimental. It has been tried only in Chromium.
 
     stet run --watch    # serves the page, and needs Node 22.15 or later
-    stet test           # the page's tests need Chromium
+    stet test           # the page's tests need Chromium, and --scripts needs Python 3.10 too
     stet prove
     stet release        # writes the site to site/dist
 
@@ -284,6 +284,8 @@ tested.
 - The page: its figures, keys, taps, links, list, shared text, calendar, replay and saving, and
   sample pixels of the leaves, the badges and the garden. The rest of the picture was checked by
   eye, and nobody has listened to the sound.
+- That the picture comes back by itself, as it was, when the browser restarts its graphics: during
+  play, on the results and in a replay. test/graphics_restart.py forces that in Chromium.
 
 ## The code
 

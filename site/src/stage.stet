@@ -25,11 +25,22 @@ pub live frame = Layout(
   is_daily: session.day is not none,
 )
 
+// When the browser restarts its graphics, it hands each canvas back blank, with its pen reset.
+var restorations = 0
+
+// The canvases have to be fitted again whenever this changes.
+live surface = (@frame, @restorations)
+
 task follow_window {
   loop {
     await Window.wait_for(["resize"])
     @window_size = Window.size()
   }
+}
+
+fn pen_for(canvas: HTMLCanvasElement) -> CanvasRenderingContext2D? {
+  canvas.on_contextrestored(_ => @restorations += 1)
+  canvas.get_context("2d")
 }
 
 // Sizes a canvas for the screen's own pixels, which also wipes it.
@@ -41,29 +52,29 @@ fn fit(pen: CanvasRenderingContext2D) {
 }
 
 fn paint_backdrop(canvas: HTMLCanvasElement) {
-  pen = canvas.get_context("2d") else return
+  pen = pen_for(canvas) else return
   loop {
-    painted = @frame
+    painted = @surface
     fit(pen)
-    forest.paint(pen, painted)
-    await until @frame != painted
+    forest.paint(pen, @frame)
+    await until @surface != painted
   }
 }
 
 fn animate(canvas: HTMLCanvasElement) {
-  pen = canvas.get_context("2d") else return
+  pen = pen_for(canvas) else return
   var motion = March.at_rest(replay.shown)
   var nest = Garden {}
   var cuts_seen = replay.cuts
-  var fitted: Layout? = none
+  var fitted: (Layout, Int)? = none
   var last_frame = await Window.next_frame()
   loop {
     now = await Window.next_frame()
     is_still = Window.matches_media("(prefers-reduced-motion: reduce)")
     seconds = if is_still { settling_time } else { (now - last_frame) / 1000.0 }
     last_frame = now
-    if fitted != @frame { fit(pen) }
-    fitted = @frame
+    if fitted != @surface { fit(pen) }
+    fitted = @surface
 
     if cuts_seen != replay.cuts { motion = March.at_rest(replay.shown) }
     cuts_seen = replay.cuts
