@@ -345,3 +345,17 @@ test "a hint goes for the last ant, even if that's the tenth drop" {
   end = follow_hints(start)
   expect end.ants_left() == 0 and end.is_out_of_drops()
 }
+
+// LOWED would end the parade at 156.
+test "a last hint in a numbered parade leads to the most points" {
+  var current =
+    played("muted eras sail fan pro meh yes - bro toes rarer hob inch eat agog net", number: 343)
+
+  expect (current.score(), current.parade.dropped) == (116, 9)
+  for word in ["lower", "cake"] {
+    expect hint(current) == :word(word)
+    current.play(:word(word))
+  }
+
+  expect current.score() == 162 and current.is_out_of_drops()
+}
