@@ -359,3 +359,44 @@ test "a last hint in a numbered parade leads to the most points" {
 
   expect current.score() == 162 and current.is_out_of_drops()
 }
+
+// Whether some polite way gets more than twenty places further, with a drop to spare.
+fn can_last(current: Game) -> Bool {
+  gone = current.parade.line.gone
+  best_ranks(current, gone + 30, 9).any((line, _) => line.gone > gone + 20)
+}
+
+// Returns a game with `dropped` leaves gone, that has these letters next and then no more words.
+fn running_dry(dropped: Int, letters: [u8]) -> Game {
+  var current = with_letters(concat(["q".repeat(dropped), letters, "q".repeat(64)]))
+  for _ in 0..dropped { current.play(:drop) }
+  current
+}
+
+test "each hint begins the richest way, once a numbered parade can't last" (
+  number: u16,
+  choices: [u8; 24],
+) {
+  var current = Game(number)
+  for choice in choices {
+    if current.is_over() { break }
+    if current.parade.dropped >= 7 and not can_last(current) { break }
+    moves = moves_in(current)
+    current.play(if choice % 2 == 0 { Move.drop } else { moves[Int(choice) / 2 % moves.size] })
+  }
+
+  if not current.is_over() and not can_last(current) { _ = follow_hints(current) }
+}
+
+// Few real parades come to such a choice, so these lines are made to run out of words.
+test "each hint begins the richest way, however many drops are left to spend" {
+  start = running_dry(each(6..=9), Game(each(1..=100)).letters()[20..38])
+  if not can_last(start) { _ = follow_hints(start) }
+}
+
+// A way that passes over the Q can end with MUSHROOM, 29 places on.
+test "a hint that plays for points sees as far as the last word can reach" {
+  letters = Game(each(1..=50)).letters()
+  start = running_dry(9, concat([letters[..19], "q", letters[19..20], "mushroom"]))
+  if not can_last(start) { _ = follow_hints(start) }
+}
