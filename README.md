@@ -46,6 +46,8 @@ The owner has decided:
   the player sent it. The scouts give the best way that they can find with the other words, which
   include longer ones such as PASS and HELLO. A coarse word that's typed is accepted and scored like
   any other, and it counts among the words that fit.
+- When a numbered parade can't last, a hint begins the way that scores the most before it ends, as on
+  a day.
 - A sentence that begins with an ant's letter begins with "The", as in "The I was passed over".
 
 The owner's rules for the daily parade:
@@ -105,7 +107,7 @@ Where the owner was silent, these were decided too:
 - A parade ends once ten or more leaves are dropped, or when you finish it. Any ant that was passed
   over then drops its leaf, since it has no word left to join.
 - In a numbered parade, a hint begins the way that drops the fewest leaves over the next twenty or so
-  places. If the parade can't last that long, it plays for points.
+  places. A parade "can't last" if no way gets more than twenty places on before its tenth drop.
 - A better parade sends exactly the same ants, and delivers more leaves, or as many for more points.
 - If a parade has made room while its results were still open in a tab, a second try isn't saved until
   its first move or hint, so that Try again itself pushes out no other.
@@ -264,6 +266,8 @@ tested.
   each way that the scout finds past a target of 2027 by stopping early shows what it cost.
 - That a day's hint begins the best way to the last ant, or else the richest. It's compared with
   trying every move, on lines of 44 ants. Following the hints from a day's start meets its target.
+- That a hint begins the richest way when a numbered parade can't last. It's compared with trying
+  every move, on generated games and on lines that run out of words.
 - That the days of 2027 keep their ants and targets, by checksums.
 - That practice is never saved, and that days touch neither the numbered parades nor the best score.
 - That coarse.txt has just the owner's 39 words, that each is listed, scored and counted, and that
@@ -276,7 +280,7 @@ tested.
   that a game's number and moves bring back the same game.
 - That every word which fits is offered, and that while a word is typed, each ant is shown once and
   within two places of its own.
-- Which move a hint gives, the count of words that fit, and the reasons given for a refusal.
+- Which move any other hint gives, the count of words that fit, and the reasons given for a refusal.
 - That a hint is free again just after the same moves. It's compared with a plain stack of games.
 - That a tab which is brought up to date has the other's moves, hints and take-backs, and can play
   on, and that it can't take back a move that it never saw. Three tabs that share a try are compared

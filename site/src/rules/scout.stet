@@ -1,7 +1,7 @@
 // Searches the line for words, and for the best way through it. The scout only proposes moves, and
 // a parade that it finds is played through the game's own rules before anyone sees it.
 import ./game { Game, Move, Turn, drop_limit }
-import ./line { Line }
+import ./line { Line, reach }
 import ./parade { Step }
 import ./scoring
 import ./shuffle
@@ -159,11 +159,19 @@ pub fn hint(game: Game) -> Move {
   far_enough = game.parade.line.gone + hint_range - dictionary.longest
   routes = explore(game, game.letters(), hint_range)
   lasting = best_of(routes, route => route.line.gone > far_enough and not route.is_out_of_drops())
-  (lasting else richest(routes)).moves(routes)[0]
+  if lasting is some(route) { return route.moves(routes)[0] }
+
+  // The last word can end beyond the range, if it drops the leaves of stragglers too.
+  richest_way(game, hint_range + reach)[0]
 }
 
-fn richest(routes: [Route]) -> Route {
-  routes[1..].max_by(route => route.score) else panic("a leaf can always be dropped")
+// When only points matter, a route that has dropped more leaves may be the better one.
+fn richest_way(game: Game, distance: Int) -> List<Move> {
+  claim every move in result { is_polite(move) }
+
+  routes = explore(game, game.letters(), distance, by_drops: true)
+  richest = routes[1..].max_by(route => route.score) else panic("a leaf can always be dropped")
+  richest.moves(routes)
 }
 
 fn way_to_last_ant(game: Game, left: Int) -> List<Move> {
@@ -174,9 +182,7 @@ fn way_to_last_ant(game: Game, left: Int) -> List<Move> {
     return lasting.moves(routes)
   }
 
-  // Now that only points matter, a route that has dropped more leaves may be the better one.
-  doomed = explore(game, game.letters(), left, by_drops: true)
-  richest(doomed).moves(doomed)
+  richest_way(game, left)
 }
 
 fn best_way_to(goal: Line, start: Game, letters: [u8]) -> List<Move> {
