@@ -132,6 +132,23 @@ Where the owner was silent, these were decided too:
 - Even a hint that would be free brings a tab on an earlier try up to date. A word that the tab
   refuses isn't a move, and doesn't.
 
+## Limits
+
+- **Full storage.** The page says that it couldn't save, and play goes on. A reload goes back to the
+  last save, with the hints and take-backs that were left then, so it can undo the end of a day. Other
+  tabs don't learn of a try that couldn't be saved.
+- **A browser that's killed** can lose about its last minute of saves, without a word. That too can
+  undo the end of a day, and give back hints and take-backs.
+- **Two saves at one instant.** If two tabs save within milliseconds, one's move, Finish or Try again
+  can be lost, even if they have different days or different numbered parades.
+- **A tab with an older page** keeps to its old rules until it's reloaded, and its saves drop what it
+  doesn't know of. One from before tries were counted can erase a later try, and save an empty parade
+  in a played one's place. It also drops every parade's count of tries, so tabs that are open then may
+  mistake an earlier try for the latest. One from before take-backs keeps the moves that stand, but
+  loses the counts of take-backs, even in other days' results.
+- **High-contrast themes.** In a light one, the icons for Parades and How to play are black on the
+  dark green of the forest, and can hardly be seen.
+
 ## The word list
 
 The list was written for this game, and has 27,701 words, counting their endings. It's meant to hold
@@ -241,11 +258,8 @@ Where the proofs stop:
   take-backs.
 - Whether one save "only adds" to another is decided by `goes_on_from`, in site/src/saves.stet. That
   it keeps a try's hints, and which moves it lets a new take-back remove, are only tested.
-- They take it that the browser keeps each save. If its storage is full, the page says so, and a
-  reload goes back to the last save, with the hints and take-backs that were left then. Two tabs that
-  save within milliseconds can lose a move. Either can undo the end of a day.
-- A tab that still has the page from before take-backs doesn't know of them. If it saves, the moves
-  that stand are kept, but the counts of take-backs are lost, even in other days' results.
+- They take it that the browser keeps each save, and that every tab has this page. See
+  [Limits](#limits).
 
 That a "better parade" really is better, and sends the same ants, is checked on every call: the
 scout's moves are played through the rules, on the same parade's number, and thrown away unless they

@@ -1,5 +1,8 @@
 # Reviews
 
+Bugs 1 to 4 have since been dealt with, and so have the parades with no move in them. README.md gives
+the other points under Limits.
+
 ## 9 January 2027, at bd36bea
 
 I played the built page in Chromium, from 320 to 1,920 pixels wide. I tried take-backs, hints and Try
