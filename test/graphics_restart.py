@@ -174,7 +174,7 @@ def main():
         return
 
     files = functools.partial(Files, directory=os.environ["SITE"])
-    server = http.server.ThreadingHTTPServer(("127.0.0.1", int(os.environ["PORT"])), files)
+    server = http.server.ThreadingHTTPServer(("127.0.0.1", 0), files)
     threading.Thread(target=server.serve_forever, daemon=True).start()
     for check, pixel_ratio in itertools.product([during_play, after_the_end], [1, 2]):
         with parade_11(f"http://127.0.0.1:{server.server_port}", pixel_ratio) as tab:
