@@ -258,6 +258,8 @@ Where the proofs stop:
   take-backs.
 - Whether one save "only adds" to another is decided by `goes_on_from`, in site/src/saves.stet. That
   it keeps a try's hints, and which moves it lets a new take-back remove, are only tested.
+- A try has been "played in" if its save differs from a fresh one. That a move, a take-back, a hint
+  that's used up and Finish each make it differ is only tested.
 - They take it that the browser keeps each save, and that every tab has this page. See
   [Limits](#limits).
 
