@@ -1,33 +1,10 @@
-import test_tabs { BrowserTab, css, open_tab }
+import test_tabs { css }
+import ./helpers { figures, opened, parade_11, perform, remark, send }
 
 with test_tabs
 
-// Parade 11 begins DUCKARGDENSUNRIEISEF. In a script, a minus drops a leaf.
-pub fn open_after(script: Str) -> BrowserTab {
-  tab = open_tab("/?parade=11")
-  tab.set_frame_rate(10)
-  for word in script.words() {
-    if word == "-" { tab.click("Drop a leaf") } else { send(tab, word) }
-  }
-
-  tab
-}
-
-pub fn send(tab: BrowserTab, word: Str) {
-  tab.type("Your word", word)
-  tab.press("enter")
-}
-
-// Returns the points, the run bonus, the leaves that were delivered and dropped, and on a day, the
-// ants that are left.
-pub fn figures(tab: BrowserTab) -> Text { tab.texts(css("header dd")).join(", ") }
-
-pub fn subtitle(tab: BrowserTab) -> Text { tab.texts(css("hgroup p")).join("") }
-
-pub fn remark(tab: BrowserTab) -> Text { tab.texts(css("#remark")).join("") }
-
 test "words deliver their leaves and build a run, which a drop breaks" {
-  tab = open_after("")
+  tab = opened(parade_11)
   expect figures(tab) == "0, ×1, 0, 0 of 10"
   send(tab, "duck")
   send(tab, "GARDEN")
@@ -40,14 +17,14 @@ test "words deliver their leaves and build a run, which a drop breaks" {
 }
 
 test "the run bonus stops at five" {
-  tab = open_after("duck rag den sunrise")
+  tab = opened(parade_11, "duck rag den sunrise")
   expect figures(tab) == "105, ×5, 17, 0 of 10"
-  for word in ["fire", "daisy"] { send(tab, word) }
+  perform(tab, "fire daisy")
   expect figures(tab) == "185, ×5, 26, 0 of 10"  // They score 6 × 5 and 10 × 5.
 }
 
 test "a refused word is explained, costs nothing and stays to be mended" {
-  tab = open_after("duck")
+  tab = opened(parade_11, "duck")
   for (word, reason) in [
     ("drag", "The D would gain 3 places, and the limit is two."),
     ("green", "The A has lost two places, so it has to come next."),
@@ -64,7 +41,7 @@ test "a refused word is explained, costs nothing and stays to be mended" {
 }
 
 test "a player is warned before a word drops a straggler's leaf" {
-  tab = open_after("duck rage")
+  tab = opened(parade_11, "duck rage")
   expect remark(tab).starts_with("The D was passed over, and must join this word or drop its leaf.")
   tab.type("Your word", "sun")
   expect remark(tab) == "SUN is worth 3 points, but drops D."
@@ -73,7 +50,7 @@ test "a player is warned before a word drops a straggler's leaf" {
 }
 
 test "only letters can be typed, and a second Enter sends nothing" {
-  tab = open_after("")
+  tab = opened(parade_11)
   tab.type("Your word", "duck")
   tab.type("Your word", "duck 7")
   expect tab.value("Your word") == "duck"
@@ -83,7 +60,7 @@ test "only letters can be typed, and a second Enter sends nothing" {
 }
 
 test "keys that are pressed over the help don't reach the game" {
-  tab = open_after("")
+  tab = opened(parade_11)
   tab.type("Your word", "du")
   tab.click("How to play")
   expect tab.texts(css("figure b")).join("") == "ELFALEAF"
@@ -95,13 +72,13 @@ test "keys that are pressed over the help don't reach the game" {
 
 // README.md gives this figure too.
 test "the help gives the size of the list" {
-  tab = open_after("")
+  tab = opened(parade_11)
   tab.click("How to play")
   expect tab.is_visible("The list has 27,701 words, of three to eight letters.")
 }
 
 test "the sound stays off once it's turned off" {
-  tab = open_after("")
+  tab = opened(parade_11)
   expect tab.attribute("Sound", "aria-pressed") == "true"
   tab.click("Sound")
   tab.reload()
@@ -109,14 +86,14 @@ test "the sound stays off once it's turned off" {
 }
 
 test "the page says how many words fit, and when it's time to drop a leaf" {
-  tab = open_after("duck garden sunrise -")
+  tab = opened(parade_11, "duck garden sunrise drop")
   expect remark(tab) == "1 word fits here."  // The line is EFDRSI, and the word is FED.
   tab.click("Drop a leaf")
   expect remark(tab) == "No word fits here. Drop a leaf to move on."
 }
 
 test "a word drops the leaf of each straggler that it leaves out" {
-  tab = open_after("duck age")
+  tab = opened(parade_11, "duck age")
   expect remark(tab).starts_with("The R and D were passed over")
   tab.type("Your word", "run")
   expect remark(tab) == "RUN is worth 3 points, but drops D."
@@ -133,7 +110,7 @@ test "an everyday word is accepted, and the page names the ants that it passed o
     (22376, "same", "6, ×2, 4, 0 of 10", "The T was"),        // SETAMW
   )
 
-  tab = open_tab("/?parade={number}")
+  tab = opened("/?parade={number}")
   send(tab, word)
   expect figures(tab) == expected
   (names, rest) = remark(tab).cut_text(" passed over")
@@ -141,7 +118,7 @@ test "an everyday word is accepted, and the page names the ants that it passed o
 }
 
 test "an everyday word drops a straggler's leaf like any other" {
-  tab = open_tab("/?parade=64063")  // YRBAIDGRHT
+  tab = opened("/?parade=64063")  // YRBAIDGRHT
   send(tab, "yard")
   tab.type("Your word", "right")
   expect remark(tab) == "RIGHT is worth 10 points, but drops B."
@@ -150,13 +127,13 @@ test "an everyday word drops a straggler's leaf like any other" {
 }
 
 test "an everyday word is still refused if the ants can't spell it" {
-  tab = open_after("far")
+  tab = opened(parade_11, "far")
   expect remark(tab) == "No ant nearby has a spare F."
   expect figures(tab) == "0, ×1, 0, 0 of 10"
 }
 
 test "the help explains the daily parade" {
-  tab = open_after("")
+  tab = opened(parade_11)
   tab.click("How to play")
   expect tab.is_visible("The daily parade")
   for topic in ["last ant", "target", "stopping early", "first try", "practice", "Parades"] {
@@ -165,7 +142,7 @@ test "the help explains the daily parade" {
 }
 
 test "the help explains taking back a move, and its key does nothing there" {
-  tab = open_after("duck")
+  tab = opened(parade_11, "duck")
   tab.click("How to play")
   expect tab.has_text(css("dialog"), "Each try has 3 take-backs")
   expect tab.texts(css(".keys span"))

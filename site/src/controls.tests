@@ -1,11 +1,10 @@
-import test_tabs { css, open_tab }
-import ./app { figures, open_after, remark, send, subtitle }
-import ./session { opened, perform }
+import test_tabs { css }
+import ./helpers { figures, opened, parade_11, perform, remark, send, subtitle }
 
 with test_tabs
 
 test "there are three hints, and hearing one again is free" {
-  tab = open_after("")
+  tab = opened(parade_11)
   tab.click("Hint (3)")
   expect tab.value("Your word") == "duck"
   tab.press("escape")
@@ -20,7 +19,7 @@ test "there are three hints, and hearing one again is free" {
 }
 
 test "holding the minus key drops just one leaf" {
-  tab = open_after("")
+  tab = opened(parade_11)
   tab.key_down("-")
   tab.key_repeat("-")
   tab.key_up("-")
@@ -28,26 +27,26 @@ test "holding the minus key drops just one leaf" {
 }
 
 test "typing works when the focus is elsewhere" {
-  tab = open_after("")
+  tab = opened(parade_11)
   tab.focus("Finish")
   for key in ["d", "u", "c", "k", "enter"] { tab.press(key) }
   expect figures(tab) == "6, ×2, 4, 0 of 10"
 }
 
 test "a new parade brings three new hints" {
-  tab = open_after("")
-  for label in ["Hint (3)", "Finish", "Finish it", "New parade"] { tab.click(label) }
+  tab = opened(parade_11, "hint finish")
+  tab.click("New parade")
   expect tab.is_enabled("Hint (3)")
 }
 
 test "a hint may be a word that no line is made from" {
-  tab = open_tab("/?parade=459")  // RAFRBMEAGA
+  tab = opened("/?parade=459")  // RAFRBMEAGA
   tab.click("Hint (3)")
   expect tab.value("Your word") == "far"
 }
 
 test "a hint to drop a leaf is free" {
-  tab = open_after("duck garden sunrise - -")
+  tab = opened(parade_11, "duck garden sunrise drop drop")
   tab.click("Hint (3)")
   expect tab.is_visible("The scouts would drop a leaf here. That hint was free.")
   expect tab.is_enabled("Hint (3)") and tab.value("Your word") == ""
@@ -55,7 +54,7 @@ test "a hint to drop a leaf is free" {
 }
 
 test "a hint isn't a coarse word, though that's accepted when it's typed" {
-  tab = open_tab("/?parade=34")  // ASSESONTEAM
+  tab = opened("/?parade=34")  // ASSESONTEAM
   tab.click("Hint (3)")
   expect tab.value("Your word") == "sea"
   tab.press("escape")
@@ -64,7 +63,7 @@ test "a hint isn't a coarse word, though that's accepted when it's typed" {
 }
 
 test "where only a coarse word fits, it's counted, but the scouts would drop a leaf" {
-  tab = open_tab("/?parade=14")
+  tab = opened("/?parade=14")
   send(tab, "sears")  // That leaves only POO.
   expect remark(tab)
     == "The N was passed over, and must join this word or drop its leaf. 1 word fits here."
@@ -74,7 +73,7 @@ test "where only a coarse word fits, it's counted, but the scouts would drop a l
 }
 
 test "a word is taken back with the leaf that it dropped, and then the word before it" {
-  tab = open_after("duck rage sun")
+  tab = opened(parade_11, "duck rage sun")
   expect figures(tab) == "21, ×2, 11, 1 of 10"
   tab.press("<")
   expect figures(tab) == "18, ×3, 8, 0 of 10" and remark(tab).starts_with("The D was passed over")
@@ -86,7 +85,7 @@ test "a word is taken back with the leaf that it dropped, and then the word befo
 }
 
 test "taking back a drop mends the run, and clears what was typed" {
-  tab = open_after("duck garden -")
+  tab = opened(parade_11, "duck garden drop")
   expect figures(tab) == "36, ×1, 10, 1 of 10"
   tab.type("Your word", "un")
   tab.click("Take back (3)")
@@ -97,7 +96,7 @@ test "taking back a drop mends the run, and clears what was typed" {
 }
 
 test "each try has three take-backs, which leave the best score alone" {
-  tab = open_after("")
+  tab = opened(parade_11)
   tab.type("Your word", "du")
   tab.press("<")
   expect tab.is_disabled("Take back (3)") and tab.value("Your word") == "du"
@@ -133,7 +132,7 @@ test "a day's practice has three take-backs of its own" {
 }
 
 test "holding the < key takes back just one move" {
-  tab = open_after("duck garden")
+  tab = opened(parade_11, "duck garden")
   tab.key_down("<")
   tab.key_repeat("<")
   tab.key_up("<")
@@ -143,8 +142,7 @@ test "holding the < key takes back just one move" {
 // RAG and AGE take as many places, but leave different ants waiting.
 test "after a take-back and a reload, a hint is free again only after the same moves" {
   (word, label) = each(("rag", "Hint (2)"), ("age", "Hint (1)"))
-  tab = open_after("duck rag")
-  perform(tab, "hint back")
+  tab = opened(parade_11, "duck rag hint back")
   tab.reload()
   send(tab, word)
   tab.click("Hint (2)")

@@ -1,8 +1,8 @@
 import test_tabs { BrowserTab }
-import ./app { figures, send, subtitle }
+import ./helpers {
+  caught_up, figures, first_of_march, opened, perfect_march, perform, send, subtitle,
+}
 import ./rules/daily { day_of }
-import ./saves { act, caught_up }
-import ./session { first_of_march, opened, perfect_march, perform }
 
 with test_tabs
 
@@ -36,9 +36,9 @@ test "whatever one tab has done to a first try, something else in another tab ca
   first = each(deeds)
   second = each(deeds.filter(deed => deed != first))
   (ahead, behind) = (opened("/", "piano"), opened("/"))
-  act(ahead, first)
+  perform(ahead, first)
   kept = stored_days(ahead)
-  act(behind, second)
+  perform(behind, second)
   expect stored_days(behind) == kept and behind.is_visible(caught_up)
   expect figures(behind) == figures(ahead) and subtitle(behind) == first_of_march
 }
@@ -48,7 +48,7 @@ test "a take-back in a tab that was left behind changes neither a result nor a t
   (ahead, behind) = (opened("/", "piano duke"), opened("/"))
   perform(ahead, each("finish", "back back", "back dusk"))
   kept = stored_days(ahead)
-  act(behind, "back")
+  perform(behind, "back")
   expect stored_days(behind) == kept and behind.is_visible(caught_up)
   expect figures(behind) == figures(ahead)
 }
@@ -70,9 +70,9 @@ test "a result isn't changed by a move that ends the day in another tab" {
   set_time_limit(120s)
   (script, last) = each(("drop ".repeat(9), "drop"), (perfect_march.replace(" box", ""), "box"))
   (ahead, behind) = (opened("/", script), opened("/"))
-  act(ahead, "finish")
+  perform(ahead, "finish")
   result = stored_days(ahead)
-  act(behind, last)
+  perform(behind, last)
   expect stored_days(behind) == result and behind.is_visible(caught_up)
   expect figures(behind) == figures(ahead)
 }

@@ -1,7 +1,7 @@
-import test_tabs { BrowserTab, css, open_blank_tab, wait }
-import ./app { figures, send, subtitle }
-import ./results { comparison }
-import ./session { first_of_march, opened, perform }
+import test_tabs { BrowserTab, css, wait }
+import ./helpers {
+  blank_tab, comparison, figures, first_of_march, opened, parade_11, perform, send, subtitle,
+}
 
 with test_tabs
 
@@ -29,7 +29,7 @@ fn unscored(from: Int, down_to: Int) -> List<Text> {
 }
 
 test "with nothing saved, the list has just today" {
-  tab = opened("/?parade=11")
+  tab = opened(parade_11)
   expect listed(tab) == ["1 March 2027 Today 0 of 535 points Not over"] and all_saved(tab) == []
 }
 
@@ -86,7 +86,7 @@ test "today comes before tomorrow, and the other days go by date, whenever they 
 
 test "a row opens its parade as it was left, names it in the address and saves nothing" {
   set_time_limit(120s)
-  tab = opened("/?parade=11", "duck garden hint")
+  tab = opened(parade_11, "duck garden hint")
   for (address, script) in [("/?parade=1", "salad finish"), ("/?day=2027-02-28", "door hint")] {
     tab.visit(address)
     perform(tab, script)
@@ -108,11 +108,10 @@ test "a row opens its parade as it was left, names it in the address and saves n
 }
 
 test "a row leaves a practice or a replay for the result that was saved" {
-  tab = opened("/?parade=11", "duck drop drop drop den finish")
+  tab = opened(parade_11, "duck drop drop drop den finish")
   tab.visit("/?day=2027-03-01")
   perform(tab, "piano dusk set finish")
-  tab.click("Try again")
-  perform(tab, "piano")
+  perform(tab, "again piano")
   expect listed(tab)[0] == "1 March 2027 Today 25 of 535 points Over"
   open_row(tab, "1 March 2027")
   expect subtitle(tab) == first_of_march and tab.is_visible("Share")
@@ -155,7 +154,7 @@ test "a new parade that wasn't played outlasts a reload, but isn't listed or ope
 
 test "new parades push out no other, and one is saved by a move, even if that's taken back" {
   set_time_limit(120s)
-  tab = opened("/?parade=11", "duck garden sunrise")
+  tab = opened(parade_11, "duck garden sunrise")
   for _ in 0..12 { start_another(tab) }
   expect listed(tab)[1..] == ["Parade 11 99 points Not over"]
   tab.visit("/")
@@ -172,7 +171,7 @@ test "new parades push out no other, and one is saved by a move, even if that's 
 
 test "the list works by keyboard, and its keys don't reach the game" {
   tab = opened("/?parade=1", "salad finish")
-  tab.visit("/?parade=11")
+  tab.visit(parade_11)
   perform(tab, "duck")
   tab.press_in("Parades", "enter")
   for key in ["-", "g", "escape"] { tab.press(key) }
@@ -191,12 +190,11 @@ test "the list works by keyboard, and its keys don't reach the game" {
 
 // The figures are made up, so the rows can only have them if no day is searched or replayed.
 test "a year of days is listed from what was saved, and fits a phone" {
-  tab = open_blank_tab()
+  tab = blank_tab()
   tab.add_touch_screen()
   tab.store(:local, "leaf-parade-days", diary.made_up(365))
   wait(24h * 305)
   tab.visit("/")
-  tab.set_frame_rate(4)
   tab.resize(320, 640)
   tab.click("Parades")
   rows = tab.texts(css(every_row))

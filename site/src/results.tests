@@ -1,26 +1,17 @@
-import test_tabs { BrowserTab, becomes_true, css, open_tab, wait }
-import ./app { figures, open_after, send }
-import ./saves { caught_up }
-import ./session { opened, perfect_march, perform }
+import test_tabs { BrowserTab, becomes_true, css, wait }
+import ./helpers {
+  caught_up, comparison, figures, opened, parade_11, perfect_march, perform, remark, send,
+}
 
 with test_tabs
-
-pub fn finished(script: Str) -> BrowserTab {
-  tab = open_after(script)
-  tab.click("Finish")
-  tab.click("Finish it")
-  tab
-}
 
 // A small letter is a leaf that was dropped.
 fn track(tab: BrowserTab, name: Str) -> Text {
   tab.texts(css("[aria-label='{name}'] li")).map(text => text.replace(" ", "")).join(" ")
 }
 
-pub fn comparison(tab: BrowserTab) -> Text { tab.texts(css("#comparison")).join("") }
-
 test "the tenth dropped leaf ends the parade, and a stray Enter doesn't start another" {
-  tab = open_after("- ".repeat(9))
+  tab = opened(parade_11, "drop ".repeat(9))
   expect not tab.is_visible("The parade is over.")
   tab.click("Drop a leaf")
   tab.press("enter")
@@ -29,13 +20,13 @@ test "the tenth dropped leaf ends the parade, and a stray Enter doesn't start an
 }
 
 test "no key or button makes a move once the parade is over" {
-  tab = finished("duck")
+  tab = opened(parade_11, "duck finish")
   for key in ["r", "a", "g", "enter", "-", "?", "<"] { tab.press(key) }
   expect figures(tab) == "6, ×2, 4, 0" and not tab.is_visible("Drop a leaf")
 }
 
 test "a player who decides not to finish keeps their word" {
-  tab = open_after("duck")
+  tab = opened(parade_11, "duck")
   tab.type("Your word", "gar")
   tab.click("Finish")
   tab.click("Keep playing")
@@ -43,42 +34,38 @@ test "a player who decides not to finish keeps their word" {
 }
 
 test "the results set the two parades side by side" {
-  tab = finished("duck - - - den")
+  tab = opened(parade_11, "duck drop drop drop den finish")
   expect track(tab, "Your parade") == "DUCK a r g DEN"
   expect track(tab, "The better parade") == "DUCK GARDEN"
   expect comparison(tab) == "The same ants could deliver 3 more leaves, for 36 points to your 9."
 }
 
 test "a better parade may deliver as many leaves, for more points" {
-  tab = finished("duck rag den")
+  tab = opened(parade_11, "duck rag den finish")
   expect track(tab, "The better parade") == "DUCK GARDEN"
   expect comparison(tab) == "The same ants could deliver as many leaves, for 36 points to your 21."
 }
 
 test "a better parade may deliver the leaf of an ant that was passed over at the end" {
-  tab = finished("duck garden sun rise")
+  tab = opened(parade_11, "duck garden sun rise finish")
   expect track(tab, "The better parade") == "DUCK GRAND ENSUE IRIS"
   expect comparison(tab) == "The same ants could deliver 1 more leaf, for 80 points to your 69."
 }
 
 test "a better parade may have a word that no line is made from" {
-  tab = open_tab("/?parade=28489")  // FRARMJ
-  for label in ["Drop a leaf", "Drop a leaf", "Drop a leaf", "Finish", "Finish it"] {
-    tab.click(label)
-  }
-
+  tab = opened("/?parade=28489", "drop drop drop finish")  // FRARMJ
   expect track(tab, "Your parade") == "f r a"
   expect track(tab, "The better parade") == "FAR"
 }
 
 test "there's no replay if nothing was better" {
-  tab = finished("duck garden")
+  tab = opened(parade_11, "duck garden finish")
   expect comparison(tab) == "The scouts found no better way to send those ants."
   expect not tab.is_visible("Watch the replay")
 }
 
 test "the replay starts where the parades differ, can be paused, and leaves the game as it was" {
-  tab = finished("duck - - - den")
+  tab = opened(parade_11, "duck drop drop drop den finish")
   tab.click("Watch the replay")
   expect figures(tab) == "6, ×2, 4, 0 of 10"
   wait(1s)
@@ -93,7 +80,7 @@ test "the replay starts where the parades differ, can be paused, and leaves the 
 }
 
 test "a word of the better parade is a place to replay from" {
-  tab = finished("duck - - - den")
+  tab = opened(parade_11, "duck drop drop drop den finish")
   tab.click("Watch the replay")
   wait(3s)
   tab.click(css("button", text: "DUCK"))
@@ -103,7 +90,7 @@ test "a word of the better parade is a place to replay from" {
 }
 
 test "trying again in the middle of a replay brings the same ants" {
-  tab = finished("duck - - - den")
+  tab = opened(parade_11, "duck drop drop drop den finish")
   tab.click("Watch the replay")
   wait(3s)
   tab.click("Try again")
@@ -114,7 +101,7 @@ test "trying again in the middle of a replay brings the same ants" {
 }
 
 test "a link names the parade, and a new parade has other ants" {
-  tab = finished("")
+  tab = opened(parade_11, "finish")
   ants = tab.name_of(css("#parade"))
   tab.click("Copy link")
   expect tab.copied() is some(link) and link.starts_with("http") and link.ends_with("/?parade=11")
@@ -124,13 +111,12 @@ test "a link names the parade, and a new parade has other ants" {
 
 test "nothing that's pressed at random breaks the page" {
   set_time_limit(120s)
-  tab = if each(true, false) { finished("duck - - - den") } else { open_after("duck rage") }
-  tab.set_frame_rate(2)
+  tab = opened(parade_11, each("duck drop drop drop den finish", "duck rage"))
   tab.run_random_steps(40)
 }
 
 test "an ant that was passed over drops its leaf when the parade is finished" {
-  tab = finished("duck rage")
+  tab = opened(parade_11, "duck rage finish")
   expect track(tab, "Your parade") == "DUCK RAGE d" and figures(tab) == "18, ×1, 8, 1"
   expect comparison(tab).starts_with("The same ants could deliver 1 more leaf")
 }
@@ -142,31 +128,29 @@ test "a player is told which leaves will drop before they finish" {
     ("duck age", "The R and D were passed over, and will drop their leaves. The scouts will"),
   )
 
-  tab = open_after(script)
+  tab = opened(parade_11, script)
   tab.click("Finish")
   expect tab.texts(css("dialog p")).join("").starts_with(warning)
 }
 
 // NURSE passes over two ants, and the first of their leaves is the tenth.
 test "the tenth drop leaves no ant that was passed over holding its leaf" {
-  tab = open_after("- ".repeat(9) + "nurse -")
+  tab = opened(parade_11, "drop ".repeat(9) + "nurse drop")
   expect tab.is_visible("The parade is over.") and figures(tab) == "10, ×1, 5, 11"
   tab.reload()
   expect tab.is_visible("The parade is over.") and figures(tab) == "10, ×1, 5, 11"
 }
 
 test "an ant's letter doesn't read as a word, in a refusal or in the question before finishing" {
-  tab = open_after("duck drag")
-  expect app.remark(tab) == "The D would gain 3 places, and the limit is two."
+  tab = opened(parade_11, "duck drag")
+  expect remark(tab) == "The D would gain 3 places, and the limit is two."
   send(tab, "rage")
   tab.click("Finish")
   expect tab.has_text(css("dialog p"), "The D was passed over, and will drop its leaf.")
 }
 
 test "a better parade is the best that has no coarse word" {
-  tab = open_tab("/?parade=187")
-  for word in ["lizard", "poster"] { send(tab, word) }
-  for label in ["Finish", "Finish it"] { tab.click(label) }
+  tab = opened("/?parade=187", "lizard poster finish")
   expect figures(tab) == "30, ×1, 12, 2"
   expect comparison(tab) == "The same ants could deliver 2 more leaves, for 51 points to your 30."
   expect track(tab, "The better parade") is "ZIT LAD ROTS PERM" | "ZIT LAD SORT PERM"
@@ -249,7 +233,7 @@ test "Share doesn't count a hint that was free, or one that was heard again" {
 test "a dead end can be taken back on the way to the target, and Share says so" {
   set_time_limit(120s)
   tab = opened("/", "piano duke")
-  expect figures(tab) == "22, ×3, 9, 0 of 10, 54" and app.remark(tab).starts_with("No word fits")
+  expect figures(tab) == "22, ×3, 9, 0 of 10, 54" and remark(tab).starts_with("No word fits")
   tab.click("Take back (3)")
   for is_reloaded in [false, true] {
     if is_reloaded { tab.reload() }

@@ -1,25 +1,23 @@
-import test_tabs { BrowserTab, css, open_tab, wait }
-import ./app { figures, open_after, send, subtitle }
-import ./results { finished }
+import test_tabs { BrowserTab, css, wait }
+import ./helpers { caught_up, figures, opened, parade_11, perform, remark, send, subtitle }
 import ./rules/attempt { Deed }
 import ./rules/game { played }
 import ./rules/scout { moves_in }
-import ./session { opened, perform }
 
 with test_tabs
 
 test "a parade goes on from where it was left, with its stragglers and hints" {
-  tab = open_after("duck - - - den")
+  tab = opened(parade_11, "duck drop drop drop den")
   tab.click("Hint (3)")
   tab.press("enter")
   tab.visit("/")
   expect figures(tab) == "51, ×3, 14, 3 of 10"
-  expect app.remark(tab).starts_with("The I was passed over")
+  expect remark(tab).starts_with("The I was passed over")
   expect tab.is_visible("Hint (2)")
 }
 
 test "a finished parade stays finished, and trying again keeps only the best score" {
-  tab = finished("duck garden")
+  tab = opened(parade_11, "duck garden finish")
   tab.reload()
   expect figures(tab) == "36, ×3, 10, 0"
   tab.click("Try again")
@@ -30,8 +28,8 @@ test "a finished parade stays finished, and trying again keeps only the best sco
 }
 
 test "two tabs each keep their own parade" {
-  one = open_after("duck")
-  other = open_tab("/?parade=1")
+  one = opened(parade_11, "duck")
+  other = opened("/?parade=1")
   send(other, "salad")
   send(one, "garden")
   other.reload()
@@ -41,16 +39,16 @@ test "two tabs each keep their own parade" {
 }
 
 test "a parade that was saved with the first word list opens as it was left" {
-  tab = open_after("")
+  tab = opened(parade_11)
   record = `{"number":11,"words":["duck","garden","sunrise"],"hinted":[],"is_over":false}`
   tab.store(:local, "leaf-parade", `{"records":[` + record + `],"best_score":99}`)
   tab.reload()
   expect figures(tab) == "99, ×4, 17, 0 of 10"
-  expect app.remark(tab).starts_with("The I was passed over")
+  expect remark(tab).starts_with("The I was passed over")
 }
 
 test "a parade that was saved as over, with a straggler still waiting, can be opened and tried again" {
-  tab = open_after("")
+  tab = opened(parade_11)
   record = Record { number: 11, words: ["duck", "rage"], hinted: [], is_over: true }
   tab.store(:local, "leaf-parade", json.encode(Saved { records: [record] }))
   tab.reload()
@@ -60,25 +58,25 @@ test "a parade that was saved as over, with a straggler still waiting, can be op
 }
 
 test "a saved parade that breaks the rules starts afresh" {
-  tab = open_after("")
+  tab = opened(parade_11)
   record = Record { number: 11, words: ["duck", "zebra"], hinted: [], is_over: false }
   tab.store(:local, "leaf-parade", json.encode(Saved { records: [record], best_score: 7 }))
   tab.reload()
   expect figures(tab) == "0, ×1, 0, 0 of 10" and tab.is_visible("Parade 11 · Best: 7")
-  for word in ["duck", "garden"] { send(tab, word) }
+  perform(tab, "duck garden")
   tab.reload()
   expect figures(tab) == "36, ×3, 10, 0 of 10"
 }
 
 test "the game goes on when storage is full" {
-  tab = open_after("duck")
+  tab = opened(parade_11, "duck")
   tab.set_storage_full(true)
   send(tab, "garden")
   expect figures(tab) == "36, ×3, 10, 0 of 10"
 }
 
 test "a finished parade isn't the one that the plain address opens" {
-  tab = finished("duck garden")
+  tab = opened(parade_11, "duck garden finish")
   tab.visit("/")
   expect figures(tab) == "0, ×1, 0, 0 of 10, 63" and subtitle(tab) == "1 March 2027 · Target: 535"
 }
@@ -86,7 +84,7 @@ test "a finished parade isn't the one that the plain address opens" {
 test "the plain address skips a fresh Try again until it's been played in" {
   set_time_limit(120s)
   tab = opened("/?parade=1", "salad")
-  tab.visit("/?parade=11")
+  tab.visit(parade_11)
   script = each("", "duck", "drop", "hint", "drop back")
   perform(tab, "finish again {script}")
   tab.visit("/")
@@ -94,7 +92,7 @@ test "the plain address skips a fresh Try again until it's been played in" {
 }
 
 test "empty parades that are already saved aren't opened, and are the first to make room" {
-  tab = open_after("")
+  tab = opened(parade_11)
   records = List.filled_by(11, i => Record.fresh(20 + i))
     + [Record { number: 11, words: ["duck"], hinted: [], is_over: true }]
   tab.store(:local, "leaf-parade", json.encode(Saved { records }))
@@ -106,7 +104,7 @@ test "empty parades that are already saved aren't opened, and are the first to m
 }
 
 test "a link to a parade that doesn't exist opens the unfinished one" {
-  tab = open_after("duck")
+  tab = opened(parade_11, "duck")
   for number in ["0", "100000", "-11", "leaf"] {
     tab.visit("/?parade={number}")
     expect tab.is_visible("Parade 11 · Best: 6")
@@ -117,7 +115,7 @@ test "a link to a parade that doesn't exist opens the unfinished one" {
 }
 
 test "the last twelve parades are kept, and the best score outlasts its parade" {
-  tab = open_after("")
+  tab = opened(parade_11)
   records =
     List.filled_by(12, i => Record { number: 22 - i, words: [none], hinted: [], is_over: false })
   tab.store(:local, "leaf-parade", json.encode(Saved { records, best_score: 70 }))
@@ -132,18 +130,16 @@ test "the last twelve parades are kept, and the best score outlasts its parade" 
 }
 
 test "a reload doesn't give back a hint that was just taken" {
-  tab = open_after("")
+  tab = opened(parade_11)
   tab.click("Hint (3)")
   tab.reload()
   expect tab.is_visible("Hint (2)")
 }
 
-pub const caught_up = "This parade went on in another tab, so it’s been brought up to date."
-
 test "a tab that was left behind doesn't erase the moves of another" {
-  ahead = open_after("duck")
-  behind = open_tab("/")
-  for word in ["garden", "sunrise"] { send(ahead, word) }
+  ahead = opened(parade_11, "duck")
+  behind = opened("/")
+  perform(ahead, "garden sunrise")
   send(behind, "rage")
   ahead.reload()
   expect figures(ahead) == "99, ×4, 17, 0 of 10"
@@ -151,20 +147,16 @@ test "a tab that was left behind doesn't erase the moves of another" {
 }
 
 test "trying again in an old tab doesn't erase a try that's under way in another" {
-  behind = finished("duck")
-  ahead = open_tab("/?parade=11")
-  ahead.click("Try again")
-  for word in ["duck", "garden"] { send(ahead, word) }
+  behind = opened(parade_11, "duck finish")
+  ahead = opened(parade_11, "again duck garden")
   behind.click("Try again")
   ahead.reload()
   expect figures(ahead) == "36, ×3, 10, 0 of 10"
 }
 
 test "trying again in an old tab doesn't erase a second try that began as the first did" {
-  behind = finished("duck garden sunrise")
-  ahead = open_after("")
-  ahead.click("Try again")
-  for word in ["duck", "garden"] { send(ahead, word) }
+  behind = opened(parade_11, "duck garden sunrise finish")
+  ahead = opened(parade_11, "again duck garden")
   behind.click("Try again")
   expect figures(behind) == "36, ×3, 10, 0 of 10" and behind.is_visible(caught_up)
   behind.reload()
@@ -180,8 +172,8 @@ test "a move in an old tab doesn't revive a finished try" {
     ("", "0, ×1, 0, 0 of 10", "duck", "6, ×2, 4, 0 of 10"),
   )
 
-  ahead = open_after("duck garden")
-  behind = open_after("")
+  ahead = opened(parade_11, "duck garden")
+  behind = opened(parade_11)
   perform(ahead, "sunrise back ".repeat(3) + "finish again {second_try}")
   send(behind, "sunrise")
   expect figures(behind) == shown and behind.is_visible(caught_up)
@@ -203,11 +195,11 @@ test "whatever a tab on an earlier try does, it takes up the later one, however 
   )
 
   second_try = each("", first_try, if deed == "again" { "duck" } else { "{first_try} {deed}" })
-  behind = opened("/?parade=11", first_try)
-  ahead = opened("/?parade=11", if deed == "again" { "again" } else { "finish again" })
+  behind = opened(parade_11, first_try)
+  ahead = opened(parade_11, if deed == "again" { "again" } else { "finish again" })
   perform(ahead, second_try)
   kept = ahead.stored(:local, "leaf-parade")
-  act(behind, deed)
+  perform(behind, deed)
   expect behind.stored(:local, "leaf-parade") == kept and behind.is_visible(caught_up)
   expect figures(behind) == figures(ahead)
   expect behind.texts(css("form button")) == ahead.texts(css("form button"))
@@ -215,16 +207,16 @@ test "whatever a tab on an earlier try does, it takes up the later one, however 
 
 test "a tab on an earlier try changes nothing, even if its parade has made room meanwhile" {
   set_time_limit(120s)
-  (behind, ahead) = (opened("/?parade=11", "duck"), opened("/?parade=11", "finish"))
+  (behind, ahead) = (opened(parade_11, "duck"), opened(parade_11, "finish"))
   others = opened("/")
   for number in 20..=31 {
     others.visit("/?parade={number}")
-    act(others, "drop")
+    perform(others, "drop")
   }
 
   // One second try has no room to be saved, and the other is begun from the address.
   if each(true, false) {
-    act(ahead, "again")
+    perform(ahead, "again")
   } else {
     ahead.reload()
     send(ahead, "duck")
@@ -236,27 +228,16 @@ test "a tab on an earlier try changes nothing, even if its parade has made room 
   expect figures(behind) == figures(ahead)
 }
 
-pub fn act(tab: BrowserTab, deed: Str) {
-  match deed {
-    "drop" => tab.click("Drop a leaf")
-    "hint" => tab.click("Hint (3)")
-    "back" => tab.press("<")
-    "again" => tab.click("Try again")
-    "finish" => for label in ["Finish", "Finish it"] { tab.click(label) }
-    else => send(tab, deed)
-  }
-}
-
 test "whatever one tab has done to a parade, something else in another tab can't undo it" {
   set_time_limit(120s)
   deeds = ["garden", "drop", "hint", "finish"]
   first = each(deeds)
   second = each(deeds.filter(deed => deed != first))
-  ahead = open_after("duck")
-  behind = open_after("")
-  act(ahead, first)
+  ahead = opened(parade_11, "duck")
+  behind = opened(parade_11)
+  perform(ahead, first)
   kept = ahead.stored(:local, "leaf-parade")
-  act(behind, second)
+  perform(behind, second)
   expect behind.stored(:local, "leaf-parade") == kept
   expect figures(behind) == figures(ahead) and behind.is_visible(caught_up)
 
@@ -264,14 +245,14 @@ test "whatever one tab has done to a parade, something else in another tab can't
   if first == "finish" { behind.click("Try again") }
   expect behind.is_visible(if first == "hint" { "Hint (2)" } else { "Hint (3)" })
   expect behind.value("Your word") == ""
-  act(behind, "drop")
+  perform(behind, "drop")
   expect behind.stored(:local, "leaf-parade") != kept
 }
 
 test "a tab that's been brought up to date has the other tab's hints, and can play on" {
-  ahead = open_after("duck")
-  behind = open_after("")
-  act(ahead, "hint")
+  ahead = opened(parade_11, "duck")
+  behind = opened(parade_11)
+  perform(ahead, "hint")
   send(behind, "garden")
   expect figures(behind) == "6, ×2, 4, 0 of 10" and behind.is_visible(caught_up)
   expect behind.is_visible("Hint (2)")
@@ -283,16 +264,13 @@ test "a tab that's been brought up to date has the other tab's hints, and can pl
 
 test "a tab that's brought up to date with a shorter second try gets its hints back, and plays on" {
   set_time_limit(120s)
-  behind = open_after("duck garden")
-  act(behind, "hint")
-  ahead = finished("")
-  ahead.click("Try again")
-  act(ahead, "drop")
+  behind = opened(parade_11, "duck garden hint")
+  ahead = opened(parade_11, "finish again drop")
   wait(1s)
   send(behind, "sunrise")
   wait(1s)  // The picture has to go back too, and would panic in its next frame if it didn't.
   expect figures(behind) == "0, ×1, 0, 1 of 10" and behind.is_visible("Hint (3)")
-  act(behind, "drop")
+  perform(behind, "drop")
   behind.reload()
   expect figures(behind) == "0, ×1, 0, 2 of 10"
 }
@@ -308,11 +286,11 @@ test "a tab that was left behind can neither undo a take-back nor take back a mo
     ("finish", "back"),
   )
 
-  ahead = open_after("duck garden")
-  behind = open_after("")
-  for deed in first.words() { act(ahead, deed) }
+  ahead = opened(parade_11, "duck garden")
+  behind = opened(parade_11)
+  perform(ahead, first)
   kept = ahead.stored(:local, "leaf-parade")
-  act(behind, second)
+  perform(behind, second)
   wait(500ms)
   expect behind.stored(:local, "leaf-parade") == kept and behind.is_visible(caught_up)
   expect figures(behind) == figures(ahead)
@@ -320,7 +298,7 @@ test "a tab that was left behind can neither undo a take-back nor take back a mo
 }
 
 test "a tab that missed the news of a save doesn't erase it" {
-  tab = open_after("duck")
+  tab = opened(parade_11, "duck")
   record = Record { number: 11, words: ["duck", "garden"], hinted: [], is_over: false }
   tab.store(:local, "leaf-parade", json.encode(Saved { records: [record] }), is_heard: false)
   send(tab, "rage")
@@ -328,14 +306,14 @@ test "a tab that missed the news of a save doesn't erase it" {
 }
 
 test "a free hint finds out about a later try, even if the tab missed the news" {
-  tab = open_after("-")
+  tab = opened(parade_11, "drop")
   tab.store(:local, "leaf-parade", json.encode(Saved { tries: on_try(2) }), is_heard: false)
-  act(tab, "hint")
+  perform(tab, "hint")
   expect figures(tab) == "0, ×1, 0, 0 of 10" and tab.is_visible(caught_up)
 }
 
 test "a tab plays on after its parade has made room, or an older page has dropped its try's number" {
-  tab = opened("/?parade=11", "finish again duck")
+  tab = opened(parade_11, "finish again duck")
   kept = stored_by(tab)
   tab.store(
     :local,
@@ -348,7 +326,7 @@ test "a tab plays on after its parade has made room, or an older page has droppe
 }
 
 test "a second try goes on while storage is full, and is saved once there's room" {
-  tab = finished("duck rag den")
+  tab = opened(parade_11, "duck rag den finish")
   tab.set_storage_full(true)
   tab.click("Try again")
   perform(tab, each("duck garden", "duck hint garden"))
@@ -360,34 +338,33 @@ test "a second try goes on while storage is full, and is saved once there's room
 }
 
 test "a parade that was played at the plain address still shows its results after a reload" {
-  tab = open_after("duck")
+  tab = opened(parade_11, "duck")
   tab.visit("/")
-  for deed in ["garden", "finish"] { act(tab, deed) }
+  perform(tab, "garden finish")
   tab.reload()
   expect figures(tab) == "36, ×3, 10, 0"
 }
 
 test "an unfinished parade isn't lost by finishing one from a link" {
-  tab = open_after("duck")
+  tab = opened(parade_11, "duck")
   tab.visit("/?parade=1")
-  for deed in ["salad", "finish"] { act(tab, deed) }
+  perform(tab, "salad finish")
   tab.visit("/")
   expect figures(tab) == "6, ×2, 4, 0 of 10"
 }
 
 test "a reload brings back the tab's own parade, however it was opened and whatever was done" {
   (address, deed) = each(("/", "drop"), ("/", "hint"), ("/?parade=leaf", "finish"))
-  tab = open_tab(address)
-  act(tab, deed)
+  tab = opened(address, deed)
   (shown, title) = (figures(tab), tab.texts(css("hgroup p")))
-  other = open_after("-")
+  other = opened(parade_11, "drop")
   other.close()
   tab.reload()
   expect (figures(tab), tab.texts(css("hgroup p"))) == (shown, title)
 }
 
 test "the field keeps the focus when the first word gives the page its address" {
-  tab = open_after("duck")
+  tab = opened(parade_11, "duck")
   tab.visit("/")
   send(tab, "garden")
   expect tab.address() == "/?parade=11" and tab.is_focused("Your word")
@@ -400,10 +377,10 @@ fn figures_of(tab: BrowserTab, number: Int) -> Text {
 
 test "an unfinished parade outlasts twelve that were finished after it" {
   set_time_limit(120s)
-  tab = open_after("duck garden sunrise")
+  tab = opened(parade_11, "duck garden sunrise")
   for number in 20..=31 {
     tab.visit("/?parade={number}")
-    for deed in ["drop", "finish"] { act(tab, deed) }
+    perform(tab, "drop finish")
   }
 
   tab.visit("/")
@@ -414,10 +391,10 @@ test "an unfinished parade outlasts twelve that were finished after it" {
 
 test "if all twelve parades are unfinished, the one that was played longest ago makes room" {
   set_time_limit(120s)
-  tab = open_after("")
+  tab = opened(parade_11)
   for number in 20..=32 {
     tab.visit("/?parade={number}")
-    act(tab, "drop")
+    perform(tab, "drop")
   }
 
   expect figures_of(tab, 20) == "0, ×1, 0, 0 of 10"
@@ -477,9 +454,9 @@ test "the same played parades are kept and offered, wherever empty ones were sav
 }
 
 test "trying a parade again leaves another as it was" {
-  tab = open_after("duck garden")
+  tab = opened(parade_11, "duck garden")
   tab.visit("/?parade=1")
-  for deed in ["salad", "finish"] { act(tab, deed) }
+  perform(tab, "salad finish")
   tab.click("Try again")
   expect figures_of(tab, 11) == "36, ×3, 10, 0 of 10"
   expect figures_of(tab, 1) == "0, ×1, 0, 0 of 10"
@@ -493,7 +470,7 @@ fn on_try(number: Int) -> Map<Int, Int> { Map.of([11], parade => (parade, number
 
 // Some of the other eleven have the same moves as the try, or fewer, and some are finished.
 test "trying again changes nothing that's saved but its own parade, even with twelve saved" {
-  tab = open_after("")
+  tab = opened(parade_11)
   others = List.filled_by(11, i => Record {
     number: 20 + i,
     words: List.filled(i % 3, none),
@@ -511,7 +488,7 @@ test "trying again changes nothing that's saved but its own parade, even with tw
 }
 
 test "trying again at a parade that has made room pushes out no other, until a move is made" {
-  tab = finished("duck")
+  tab = opened(parade_11, "duck finish")
   records =
     List.filled_by(12, i => Record { number: 31 - i, words: [none], hinted: [], is_over: false })
   tab.store(:local, "leaf-parade", json.encode(Saved { records }), is_heard: each(true, false))

@@ -1,28 +1,11 @@
-// The daily parade, as it's opened and played. The page's clock starts on 1 March 2027, at 9:00
-// UTC.
-import test_tabs { BrowserTab, css, open_blank_tab, open_tab, wait }
-import ./app { figures, remark, send, subtitle }
-import ./results { comparison }
-import ./saves { act }
+// The daily parade, as it's opened and played.
+import test_tabs { BrowserTab, css, wait }
+import ./helpers {
+  blank_tab, comparison, figures, first_of_march, nearly_done, opened, parade_11, perfect_march,
+  perform, remark, send, subtitle,
+}
 
 with test_tabs
-
-pub const first_of_march = "1 March 2027 · Target: 535"
-
-pub const perfect_march =
-  "piano dusk west smile shadow lea beget tutors prompt ordinal tea dig bee box"
-
-// A script has words, and "drop", "hint", "back", "finish" and "again".
-pub fn perform(tab: BrowserTab, script: Str) {
-  for deed in script.words() { act(tab, deed) }
-}
-
-pub fn opened(address: Str, script: Str = "") -> BrowserTab {
-  tab = open_tab(address)
-  tab.set_frame_rate(4)
-  perform(tab, script)
-  tab
-}
 
 fn target(tab: BrowserTab) -> Text { tab.texts(css("#target")).join("") }
 
@@ -36,8 +19,6 @@ test "the plain address opens today's parade, which is over when its last ant ha
   expect comparison(tab) == "The scouts found no better way to send those ants."
   expect tab.name_of(css("#parade")) == "The line: no ants are left"
 }
-
-pub const nearly_done = "piano dusk west smile shadow eagle butter storm pod pot rain tale dig bee"
 
 test "no word takes an ant from behind the last, and nor does the better parade" {
   set_time_limit(120s)
@@ -97,7 +78,7 @@ test "an address opens any day from the first to tomorrow" {
 }
 
 test "any other day opens today's and says so, even with a numbered parade unfinished" {
-  tab = opened("/?parade=11", "duck")
+  tab = opened(parade_11, "duck")
   for value in ["2027-03-03", "2026-12-31", "2027-02-29", "soon", "", "soon&parade=11"] {
     tab.visit("/?day={value}")
     expect subtitle(tab) == first_of_march and tab.is_visible(no_such_day)
@@ -111,12 +92,12 @@ test "the address takes the day, and the day is saved, only once it's been playe
   tab = opened("/")
   send(tab, "zebra")
   expect tab.address() == "/" and tab.stored_keys(:local) == []
-  act(tab, each("piano", "drop", "hint", "finish"))
+  perform(tab, each("piano", "drop", "hint", "finish"))
   expect tab.address() == "/?day=2027-03-01" and tab.stored_keys(:local) == ["leaf-parade-days"]
 }
 
 test "today goes by the device's calendar" {
-  tab = open_blank_tab()
+  tab = blank_tab()
   tab.set_time_zone("Asia/Tokyo")
   wait(7h)
   tab.visit("/")
@@ -135,6 +116,5 @@ test "New parade leaves a day for a numbered parade, which has no last ant" {
 test "nothing that's pressed at random breaks a day" {
   set_time_limit(120s)
   tab = opened("/", each(nearly_done, "piano dusk set finish"))
-  tab.set_frame_rate(2)
   tab.run_random_steps(40)
 }

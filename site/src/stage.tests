@@ -1,14 +1,16 @@
-import test_tabs { BrowserTab, css, open_blank_tab, wait }
-import ./app { open_after, send }
+import test_tabs { BrowserTab, css, wait }
+import ./helpers { blank_tab, figures, nearly_done, opened, parade_11, perform, send }
 import ./scene/chambers
-import ./session { nearly_done, opened, perform }
 
 with test_tabs
 
 const desktop = Layout(1280, 720)
 
 fn on_desktop(script: Str) -> BrowserTab {
-  tab = open_after(script)
+  tab = opened(parade_11, script)
+
+  // Some of these tests look at the picture a tenth of a second after a move.
+  tab.set_frame_rate(10)
   tab.resize(1280, 720)
   wait(3s)
   tab
@@ -124,7 +126,7 @@ test "a click on an ant adds its letter, or takes it back out" {
   expect tab.value("Your word") == ""
   for position in [1.0, 1.0, 2.0] { click_ant(tab, position) }
   tab.press("enter")
-  expect app.figures(tab) == "12, ×3, 7, 0 of 10"
+  expect figures(tab) == "12, ×3, 7, 0 of 10"
 }
 
 test "a click finds the ant that's under it while the line is still walking up" {
@@ -146,14 +148,10 @@ test "with reduced motion, a word is in the garden at once" {
 
 test "the controls and the results keep clear of the garden" {
   width = each(320, 760, 1280)
-  tab = open_after("duck - - - den sunrise")
+  tab = opened(parade_11, "duck drop drop drop den sunrise")
   tab.resize(width, 700)
   for is_over in [false, true] {
-    if is_over {
-      tab.click("Finish")
-      tab.click("Finish it")
-    }
-
+    if is_over { perform(tab, "finish") }
     panel = tab.bounding_box(css("main > section"))
     expect panel.y + panel.height <= Layout(width, 700, is_over: is_over).garden.top
     expect not tab.overflows_horizontally(css("html"))
@@ -162,10 +160,9 @@ test "the controls and the results keep clear of the garden" {
 
 test "the buttons and a long word fit, with a mouse or a finger" {
   set_time_limit(120s)
-  tab = open_blank_tab()
+  tab = blank_tab()
   if each(false, true) { tab.add_touch_screen() }
-  tab.visit("/?parade=11")
-  tab.set_frame_rate(4)
+  tab.visit(parade_11)
   tab.type("Your word", "mammoths")
   for width in [320, 400, 760, 1100] {
     tab.resize(width, 700)
@@ -212,13 +209,10 @@ test "no ant is drawn behind a day's last, and a click there does nothing" {
 
 test "a day's figures and results fit, with a mouse or a finger" {
   set_time_limit(120s)
-  tab = open_blank_tab()
+  tab = blank_tab()
   if each(false, true) { tab.add_touch_screen() }
   tab.visit("/?day=2027-02-28")
-  tab.set_frame_rate(4)
-  perform(tab, "finish")
-  tab.click("Try again")
-  perform(tab, "door drop drop drop finish")
+  perform(tab, "finish again door drop drop drop finish")
   for width in [320, 390, 760, 1100] {
     tab.resize(width, 700)
     panel = tab.bounding_box(css("main > section"))

@@ -18,7 +18,7 @@ test "a fourth take-back is refused, even after more moves" {
 test "nothing is taken back before the first move, or once the parade is over" {
   var ended = played("duck")
   ended.end()
-  for game in [played(""), ended, played("- ".repeat(10)), played("duck garden", length: 10)] {
+  for game in [played(""), ended, played("drop ".repeat(10)), played("duck garden", length: 10)] {
     var current = Attempt(game)
     expect not current.take_back() and current.take_backs_left() == 3
   }

@@ -1,8 +1,9 @@
 import ./scout
 
-// Parade 11 begins DUCKARGDENSUNRIEISEF. In a script, a minus drops a leaf.
+// Parade 11 begins DUCKARGDENSUNRIEISEF. A script is the words to send, with "drop" among them.
 pub fn played(script: Str, number: Int = 11, length: Size? = none) -> Game {
-  moves = script.words().list().map(word => if word == "-" { Move.drop } else { Move.word(word) })
+  moves =
+    script.words().list().map(word => if word == "drop" { Move.drop } else { Move.word(word) })
   Game.replayed(number, moves, length: length)
 }
 
@@ -25,7 +26,7 @@ test "each word of an unbroken run is worth more" {
 }
 
 test "dropping a leaf breaks the run" {
-  game = played("duck - - - den sun")
+  game = played("duck drop drop drop den sun")
   expect (game.score(), game.parade.delivered, game.parade.dropped) == (15, 10, 3)
   expect game.runs().map(run => run.join(" ")) == ["duck", "den sun"]
 }
@@ -43,17 +44,17 @@ test "a word has to be listed and within reach" {
 }
 
 test "the tenth dropped leaf ends the game" {
-  expect not played("- ".repeat(9)).is_over()
-  expect played("- ".repeat(10)).is_over()
-  expect played("- ".repeat(10) + "sun") fails Refusal.game_over
+  expect not played("drop ".repeat(9)).is_over()
+  expect played("drop ".repeat(10)).is_over()
+  expect played("drop ".repeat(10) + "sun") fails Refusal.game_over
 }
 
 // NURSE passes over two ants.
 test "after the tenth drop, a straggler can drop its leaf but can't join a word" {
-  script = "- ".repeat(9) + "nurse - "
-  expect not played(script).is_over() and played(script + "-").is_over()
+  script = "drop ".repeat(9) + "nurse drop "
+  expect not played(script).is_over() and played(script + "drop").is_over()
   expect played(script + "ire") fails Refusal.game_over
-  expect played(script + "- -") fails Refusal.game_over
+  expect played(script + "drop drop") fails Refusal.game_over
 }
 
 test "a game's number and moves bring back the very same game" (number: u16, choices: [u8; 12]) {
@@ -66,10 +67,10 @@ test "a game's number and moves bring back the very same game" (number: u16, cho
 test "a line that's cut short has just its first ants, and is over when they've gone" {
   expect played("", length: 10).letters() == "duckargden".bytes
   expect played("duck", length: 10).ants_left() == 6 and played("duck").ants_left() is none
-  expect not played("duck rag - -", length: 10).is_over()
-  for script in ["duck garden", "duck rag - - -"] {
+  expect not played("duck rag drop drop", length: 10).is_over()
+  for script in ["duck garden", "duck rag drop drop drop"] {
     expect played(script, length: 10).is_over()
-    expect played("{script} -", length: 10) fails Refusal.game_over
+    expect played("{script} drop", length: 10) fails Refusal.game_over
   }
 }
 
@@ -80,6 +81,6 @@ test "no word takes an ant from behind the last" {
 
 test "an ant that the last word passes over still has to drop its leaf" {
   expect not played("duck rage", length: 9).is_over()
-  current = played("duck rage -", length: 9)
+  current = played("duck rage drop", length: 9)
   expect current.is_over() and (current.parade.delivered, current.parade.dropped) == (8, 1)
 }

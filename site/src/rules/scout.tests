@@ -190,7 +190,7 @@ test "the scout's way doesn't go on after the tenth drop" {
 }
 
 test "a better parade saves the leaves that were dropped" {
-  better = better_parade(played("duck - - - den")) else panic("none was found")
+  better = better_parade(played("duck drop drop drop den")) else panic("none was found")
   expect better.runs().map(run => run.join(" ")) == ["duck garden"]
 }
 
@@ -218,7 +218,7 @@ test "following the hints keeps a run unbroken" {
 }
 
 test "with one drop left, a hint offers the word that fits, and doesn't give up" {
-  expect hint(played("- ".repeat(9), number: 8)) == :word("down")
+  expect hint(played("drop ".repeat(9), number: 8)) == :word("down")
 }
 
 test "hints never drop their way to the end while a polite word fits" (
@@ -261,7 +261,7 @@ test "a longer word that only contains a coarse one is still suggested" {
 // Parade 34 begins ASSESONTEAM.
 test "a better parade leaves out a coarse word that the player sent" {
   expect better_parade(played("ass", number: 34)) is none
-  current = played("ass - - - - - - - -", number: 34)
+  current = played("ass drop drop drop drop drop drop drop drop", number: 34)
   expect unbeaten_rival(current).parade.delivered > current.parade.delivered
 }
 
@@ -334,13 +334,13 @@ test "each hint begins the best way to the last ant, or else the richest" (
 // DOC and OPAL would save a leaf, and score less in the end.
 test "a hint that plays for points will spend a drop to get them" {
   (number, dropped) = each((1546, 6), (1795, 8))
-  start = played("- ".repeat(dropped), number: number, length: 30)
+  start = played("drop ".repeat(dropped), number: number, length: 30)
   expect hint(start) == :drop and follow_hints(start).ants_left() != 0
 }
 
 // APP would score more, but the parade would end with ants left.
 test "a hint goes for the last ant, even if that's the tenth drop" {
-  start = played("- ".repeat(9), number: 126, length: 30)
+  start = played("drop ".repeat(9), number: 126, length: 30)
   expect hint(start) == :word("apple")
   end = follow_hints(start)
   expect end.ants_left() == 0 and end.is_out_of_drops()
@@ -349,7 +349,7 @@ test "a hint goes for the last ant, even if that's the tenth drop" {
 // LOWED would end the parade at 156.
 test "a last hint in a numbered parade leads to the most points" {
   var current =
-    played("muted eras sail fan pro meh yes - bro toes rarer hob inch eat agog net", number: 343)
+    played("muted eras sail fan pro meh yes drop bro toes rarer hob inch eat agog net", number: 343)
 
   expect (current.score(), current.parade.dropped) == (116, 9)
   for word in ["lower", "cake"] {
