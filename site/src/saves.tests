@@ -6,6 +6,29 @@ import ./rules/scout { moves_in }
 
 with test_tabs
 
+// It's written out again, so that these tests would fail if the page's key changed.
+const storage_key = "leaf-parade"
+
+pub fn stored(tab: BrowserTab) -> Text? { tab.stored(:local, storage_key) }
+
+// Saves a text as another tab would. If it isn't heard, the page misses the news of it.
+pub fn store(tab: BrowserTab, text: Str, is_heard: Bool = true) {
+  tab.store(:local, storage_key, text, is_heard: is_heard)
+}
+
+// Returns the text that a page would save. Only parade 11 has a count of its tries.
+pub fn saved_text(records: [Record], best_score: Int = 0, tries_at_11: Int = 0) -> Text {
+  var kept = Saved { records, best_score }
+  if tries_at_11 > 0 { kept.tries[11] = tries_at_11 }
+  json.encode(kept)
+}
+
+// The script isn't played, so it can break the rules.
+pub fn record_of(number: Int, script: Str, hinted: [Int] = [], is_over: Bool = false) -> Record {
+  words = script.words().list().map(word => if word == "drop" { none } else { some("{word}") })
+  Record { number, words, hinted, is_over }
+}
+
 test "a parade goes on from where it was left, with its stragglers and hints" {
   tab = opened(parade_11, "duck drop drop drop den")
   tab.click("Hint (3)")
@@ -41,7 +64,7 @@ test "two tabs each keep their own parade" {
 test "a parade that was saved with the first word list opens as it was left" {
   tab = opened(parade_11)
   record = `{"number":11,"words":["duck","garden","sunrise"],"hinted":[],"is_over":false}`
-  tab.store(:local, "leaf-parade", `{"records":[` + record + `],"best_score":99}`)
+  store(tab, `{"records":[` + record + `],"best_score":99}`)
   tab.reload()
   expect figures(tab) == "99, ×4, 17, 0 of 10"
   expect remark(tab).starts_with("The I was passed over")
@@ -49,8 +72,7 @@ test "a parade that was saved with the first word list opens as it was left" {
 
 test "a parade that was saved as over, with a straggler still waiting, can be opened and tried again" {
   tab = opened(parade_11)
-  record = Record { number: 11, words: ["duck", "rage"], hinted: [], is_over: true }
-  tab.store(:local, "leaf-parade", json.encode(Saved { records: [record] }))
+  store(tab, saved_text([record_of(11, "duck rage", is_over: true)]))
   tab.reload()
   expect figures(tab) == "18, ×1, 8, 1"
   tab.click("Try again")
@@ -59,8 +81,7 @@ test "a parade that was saved as over, with a straggler still waiting, can be op
 
 test "a saved parade that breaks the rules starts afresh" {
   tab = opened(parade_11)
-  record = Record { number: 11, words: ["duck", "zebra"], hinted: [], is_over: false }
-  tab.store(:local, "leaf-parade", json.encode(Saved { records: [record], best_score: 7 }))
+  store(tab, saved_text([record_of(11, "duck zebra")], best_score: 7))
   tab.reload()
   expect figures(tab) == "0, ×1, 0, 0 of 10" and tab.is_visible("Parade 11 · Best: 7")
   perform(tab, "duck garden")
@@ -93,9 +114,8 @@ test "the plain address skips a fresh Try again until it's been played in" {
 
 test "empty parades that are already saved aren't opened, and are the first to make room" {
   tab = opened(parade_11)
-  records = List.filled_by(11, i => Record.fresh(20 + i))
-    + [Record { number: 11, words: ["duck"], hinted: [], is_over: true }]
-  tab.store(:local, "leaf-parade", json.encode(Saved { records }))
+  empty = List.filled_by(11, i => record_of(20 + i, ""))
+  store(tab, saved_text(empty + [record_of(11, "duck", is_over: true)]))
   tab.visit("/")
   expect subtitle(tab) == "1 March 2027 · Target: 535"
   tab.visit("/?parade=1")
@@ -116,9 +136,7 @@ test "a link to a parade that doesn't exist opens the unfinished one" {
 
 test "the last twelve parades are kept, and the best score outlasts its parade" {
   tab = opened(parade_11)
-  records =
-    List.filled_by(12, i => Record { number: 22 - i, words: [none], hinted: [], is_over: false })
-  tab.store(:local, "leaf-parade", json.encode(Saved { records, best_score: 70 }))
+  store(tab, saved_text(List.filled_by(12, i => record_of(22 - i, "drop")), best_score: 70))
   tab.visit("/?parade=1")
   send(tab, "salad")
   for (number, expected) in [
@@ -146,21 +164,16 @@ test "a tab that was left behind doesn't erase the moves of another" {
   expect figures(behind) == "99, ×4, 17, 0 of 10" and behind.is_visible(caught_up)
 }
 
-test "trying again in an old tab doesn't erase a try that's under way in another" {
-  behind = opened(parade_11, "duck finish")
-  ahead = opened(parade_11, "again duck garden")
-  behind.click("Try again")
-  ahead.reload()
-  expect figures(ahead) == "36, ×3, 10, 0 of 10"
-}
-
-test "trying again in an old tab doesn't erase a second try that began as the first did" {
-  behind = opened(parade_11, "duck garden sunrise finish")
+test "trying again in an old tab doesn't erase a second try, whether it's longer or shorter" {
+  behind = opened(parade_11, each("duck finish", "duck garden sunrise finish"))
   ahead = opened(parade_11, "again duck garden")
   behind.click("Try again")
   expect figures(behind) == "36, ×3, 10, 0 of 10" and behind.is_visible(caught_up)
-  behind.reload()
-  expect figures(behind) == "36, ×3, 10, 0 of 10"
+  for tab in [ahead, behind] {
+    tab.reload()
+    expect figures(tab) == "36, ×3, 10, 0 of 10"
+  }
+
   send(behind, "sunrise")
   expect figures(behind) == "99, ×4, 17, 0 of 10"
 }
@@ -198,9 +211,9 @@ test "whatever a tab on an earlier try does, it takes up the later one, however 
   behind = opened(parade_11, first_try)
   ahead = opened(parade_11, if deed == "again" { "again" } else { "finish again" })
   perform(ahead, second_try)
-  kept = ahead.stored(:local, "leaf-parade")
+  kept = stored(ahead)
   perform(behind, deed)
-  expect behind.stored(:local, "leaf-parade") == kept and behind.is_visible(caught_up)
+  expect stored(behind) == kept and behind.is_visible(caught_up)
   expect figures(behind) == figures(ahead)
   expect behind.texts(css("form button")) == ahead.texts(css("form button"))
 }
@@ -222,9 +235,9 @@ test "a tab on an earlier try changes nothing, even if its parade has made room 
     send(ahead, "duck")
   }
 
-  kept = ahead.stored(:local, "leaf-parade")
+  kept = stored(ahead)
   send(behind, "garden")
-  expect behind.stored(:local, "leaf-parade") == kept and behind.is_visible(caught_up)
+  expect stored(behind) == kept and behind.is_visible(caught_up)
   expect figures(behind) == figures(ahead)
 }
 
@@ -236,9 +249,9 @@ test "whatever one tab has done to a parade, something else in another tab can't
   ahead = opened(parade_11, "duck")
   behind = opened(parade_11)
   perform(ahead, first)
-  kept = ahead.stored(:local, "leaf-parade")
+  kept = stored(ahead)
   perform(behind, second)
-  expect behind.stored(:local, "leaf-parade") == kept
+  expect stored(behind) == kept
   expect figures(behind) == figures(ahead) and behind.is_visible(caught_up)
 
   // The tab has the other's hints and not its own, and what's done in it next is saved.
@@ -246,7 +259,7 @@ test "whatever one tab has done to a parade, something else in another tab can't
   expect behind.is_visible(if first == "hint" { "Hint (2)" } else { "Hint (3)" })
   expect behind.value("Your word") == ""
   perform(behind, "drop")
-  expect behind.stored(:local, "leaf-parade") != kept
+  expect stored(behind) != kept
 }
 
 test "a tab that's been brought up to date has the other tab's hints, and can play on" {
@@ -289,37 +302,35 @@ test "a tab that was left behind can neither undo a take-back nor take back a mo
   ahead = opened(parade_11, "duck garden")
   behind = opened(parade_11)
   perform(ahead, first)
-  kept = ahead.stored(:local, "leaf-parade")
+  kept = stored(ahead)
   perform(behind, second)
   wait(500ms)
-  expect behind.stored(:local, "leaf-parade") == kept and behind.is_visible(caught_up)
+  expect stored(behind) == kept and behind.is_visible(caught_up)
   expect figures(behind) == figures(ahead)
   expect behind.texts(css("form button")) == ahead.texts(css("form button"))
 }
 
 test "a tab that missed the news of a save doesn't erase it" {
   tab = opened(parade_11, "duck")
-  record = Record { number: 11, words: ["duck", "garden"], hinted: [], is_over: false }
-  tab.store(:local, "leaf-parade", json.encode(Saved { records: [record] }), is_heard: false)
+  store(tab, saved_text([record_of(11, "duck garden")]), is_heard: false)
   send(tab, "rage")
   expect figures(tab) == "36, ×3, 10, 0 of 10"
 }
 
 test "a free hint finds out about a later try, even if the tab missed the news" {
   tab = opened(parade_11, "drop")
-  tab.store(:local, "leaf-parade", json.encode(Saved { tries: on_try(2) }), is_heard: false)
+  store(tab, saved_text([], tries_at_11: 2), is_heard: false)
   perform(tab, "hint")
   expect figures(tab) == "0, ×1, 0, 0 of 10" and tab.is_visible(caught_up)
 }
 
 test "a tab plays on after its parade has made room, or an older page has dropped its try's number" {
   tab = opened(parade_11, "finish again duck")
-  kept = stored_by(tab)
-  tab.store(
-    :local,
-    "leaf-parade",
-    json.encode(each(Saved { ..kept, records: [] }, Saved { ..kept, tries: Map() })),
-  )
+  records = [record_of(11, "duck")]
+  expect stored(tab) == saved_text(records, best_score: 6, tries_at_11: 2)
+  without_record = saved_text([], best_score: 6, tries_at_11: 2)
+  without_tries = saved_text(records, best_score: 6)
+  store(tab, each(without_record, without_tries))
   send(tab, "garden")
   tab.reload()
   expect figures(tab) == "36, ×3, 10, 0 of 10"
@@ -419,11 +430,7 @@ test "the parades that are kept agree with a plain list of when each was played"
     }
 
     model[number] = Played { time, is_over }
-    expect kept.keep(
-      Record { number, words: [none], hinted: [], is_over },
-      kept.latest_try(number),
-      0,
-    )
+    expect kept.keep(record_of(number, "drop", is_over: is_over), kept.latest_try(number), 0)
     expect kept.records.map(it => it.number) == model.keys().sorted_by(other => -model[other].time)
   }
 }
@@ -436,7 +443,7 @@ test "the same played parades are kept and offered, wherever empty ones were sav
   for number, ending in saved_before {
     cluttered.records.push(
       if ending is some(is_over) {
-        Record { number, words: [none], hinted: [], is_over }
+        record_of(number, "drop", is_over: is_over)
       } else {
         Record.fresh(number)
       }
@@ -445,7 +452,7 @@ test "the same played parades are kept and offered, wherever empty ones were sav
 
   var plain = Saved { records: cluttered.records.filter(it => not it.words.is_empty()) }
   for (choice, is_over) in later {
-    record = Record { number: Int(choice) % 20, words: [none], hinted: [], is_over }
+    record = record_of(Int(choice) % 20, "drop", is_over: is_over)
     expect cluttered.keep(record, cluttered.latest_try(record.number), 0)
       == plain.keep(record, plain.latest_try(record.number), 0)
     expect cluttered.records.filter(it => not it.words.is_empty()) == plain.records
@@ -462,39 +469,24 @@ test "trying a parade again leaves another as it was" {
   expect figures_of(tab, 1) == "0, ×1, 0, 0 of 10"
 }
 
-fn stored_by(tab: BrowserTab) -> Saved {
-  json.decode<Saved>(tab.stored(:local, "leaf-parade") else panic("nothing is saved"))
-}
-
-fn on_try(number: Int) -> Map<Int, Int> { Map.of([11], parade => (parade, number)) }
-
 // Some of the other eleven have the same moves as the try, or fewer, and some are finished.
 test "trying again changes nothing that's saved but its own parade, even with twelve saved" {
   tab = opened(parade_11)
-  others = List.filled_by(11, i => Record {
-    number: 20 + i,
-    words: List.filled(i % 3, none),
-    hinted: [],
-    is_over: i % 2 == 0,
-  })
-
-  fresh = Record { number: 11, words: [], hinted: [], is_over: false }
-  tried = Record { ..fresh, words: [none], hinted: [0], is_over: true }
-  records = others[..5] + [tried] + others[5..]
-  tab.store(:local, "leaf-parade", json.encode(Saved { records, best_score: 70 }))
+  others = List.filled_by(11, i => record_of(20 + i, "drop ".repeat(i % 3), is_over: i % 2 == 0))
+  tried = record_of(11, "drop", hinted: [0], is_over: true)
+  store(tab, saved_text(others[..5] + [tried] + others[5..], best_score: 70))
   tab.reload()
   tab.click("Try again")
-  expect stored_by(tab) == Saved { records: [fresh] + others, best_score: 70, tries: on_try(1) }
+  expect stored(tab) == saved_text([record_of(11, "")] + others, best_score: 70, tries_at_11: 1)
 }
 
 test "trying again at a parade that has made room pushes out no other, until a move is made" {
   tab = opened(parade_11, "duck finish")
-  records =
-    List.filled_by(12, i => Record { number: 31 - i, words: [none], hinted: [], is_over: false })
-  tab.store(:local, "leaf-parade", json.encode(Saved { records }), is_heard: each(true, false))
+  records = List.filled_by(12, i => record_of(31 - i, "drop"))
+  store(tab, saved_text(records), is_heard: each(true, false))
   tab.click("Try again")
   expect figures(tab) == "0, ×1, 0, 0 of 10"
-  expect stored_by(tab) == Saved { records, tries: on_try(2) }
+  expect stored(tab) == saved_text(records, tries_at_11: 2)
   send(tab, "duck")
   expect figures_of(tab, 11) == "6, ×2, 4, 0 of 10"
   expect figures_of(tab, 20) == "0, ×1, 0, 0 of 10"
@@ -526,7 +518,7 @@ test "a try comes back from its save with its moves, hints and take-backs" (deed
 
 test "a save that has four take-backs breaks the rules" {
   taken_back = List.filled(3, SavedTakeBack { words: ["duck"], hints_used: 0 })
-  record = Record { number: 11, words: [], hinted: [], is_over: false, taken_back }
+  record = Record { ..record_of(11, ""), taken_back }
   expect record.attempt()?.take_backs_left() == 0
   expect Record { ..record, taken_back: taken_back + taken_back[..1] }.attempt() is none
 }
