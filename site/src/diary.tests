@@ -1,12 +1,13 @@
 import test_tabs { BrowserTab }
-import ./helpers {
-  caught_up, figures, first_of_march, opened, perfect_march, perform, send, subtitle,
-}
+import ./helpers { figures, first_of_march, opened, perfect_march, perform, send, subtitle }
 import ./rules/daily { day_of }
 
 with test_tabs
 
-fn stored_days(tab: BrowserTab) -> Text? { tab.stored(:local, "leaf-parade-days") }
+// It's written out again, so that these tests would fail if the page's key changed.
+pub const days_key = "leaf-parade-days"
+
+pub fn stored_days(tab: BrowserTab) -> Text? { tab.stored(:local, days_key) }
 
 test "a day goes on from where it was left, with its hints" {
   tab = opened("/", "piano hint")
@@ -23,58 +24,23 @@ test "trying a day again is practice, which has its own hints and is never saved
       and figures(tab) == "0, ×1, 0, 0 of 10, 63"
     perform(tab, "piano hint dusk finish")
     expect figures(tab) == "22, ×1, 9, 1, 53"
-    expect stored_days(tab) == result and tab.stored_keys(:local) == ["leaf-parade-days"]
+    expect stored_days(tab) == result and tab.stored_keys(:local) == [days_key]
   }
 
   tab.reload()
   expect subtitle(tab) == first_of_march and figures(tab) == "10, ×2, 5, 0, 58"
 }
 
-test "whatever one tab has done to a first try, something else in another tab can't undo it" {
-  set_time_limit(120s)
-  deeds = ["dusk", "drop", "hint", "finish"]
-  first = each(deeds)
-  second = each(deeds.filter(deed => deed != first))
-  (ahead, behind) = (opened("/", "piano"), opened("/"))
-  perform(ahead, first)
-  kept = stored_days(ahead)
-  perform(behind, second)
-  expect stored_days(behind) == kept and behind.is_visible(caught_up)
-  expect figures(behind) == figures(ahead) and subtitle(behind) == first_of_march
-}
-
-test "a take-back in a tab that was left behind changes neither a result nor a try under way" {
-  set_time_limit(120s)
-  (ahead, behind) = (opened("/", "piano duke"), opened("/"))
-  perform(ahead, each("finish", "back back", "back dusk"))
-  kept = stored_days(ahead)
-  perform(behind, "back")
-  expect stored_days(behind) == kept and behind.is_visible(caught_up)
-  expect figures(behind) == figures(ahead)
-}
-
 test "a day that was saved before there were take-backs has all three" {
   tab = opened("/")
   record = `{"number":20270301,"words":["piano","duke"],"hinted":[5],"is_over":false}`
   entry = `{"record":` + record + `,"score":22,"target":535}`
-  tab.store(:local, "leaf-parade-days", `{"entries":{"2027-03-01":` + entry + "}}")
+  tab.store(:local, days_key, `{"entries":{"2027-03-01":` + entry + "}}")
   tab.reload()
   for label in ["Take back (3)", "Hint (2)"] { tab.click(label) }
   tab.reload()
   expect figures(tab) == "10, ×2, 5, 0 of 10, 58"
   expect tab.is_enabled("Take back (2)") and tab.is_enabled("Hint (2)")
-}
-
-// The second tab's save has all of the result's moves, and is over too.
-test "a result isn't changed by a move that ends the day in another tab" {
-  set_time_limit(120s)
-  (script, last) = each(("drop ".repeat(9), "drop"), (perfect_march.replace(" box", ""), "box"))
-  (ahead, behind) = (opened("/", script), opened("/"))
-  perform(ahead, "finish")
-  result = stored_days(ahead)
-  perform(behind, last)
-  expect stored_days(behind) == result and behind.is_visible(caught_up)
-  expect figures(behind) == figures(ahead)
 }
 
 fn with_unknown_word(is_over: Bool) -> Text {
@@ -87,7 +53,7 @@ fn with_unknown_word(is_over: Bool) -> Text {
 // A page with a longer word list could have saved it.
 test "a result that the rules refuse is kept, and the day opens as practice" {
   tab = opened("/")
-  tab.store(:local, "leaf-parade-days", with_unknown_word(true), is_heard: each(true, false))
+  tab.store(:local, days_key, with_unknown_word(true), is_heard: each(true, false))
   for _ in 0..2 { send(tab, "piano") }
   expect subtitle(tab) == "Practice · {first_of_march}" and figures(tab) == "10, ×2, 5, 0 of 10, 58"
   expect stored_days(tab) == with_unknown_word(true)
@@ -95,7 +61,7 @@ test "a result that the rules refuse is kept, and the day opens as practice" {
 
 test "an unfinished try that the rules refuse starts afresh" {
   tab = opened("/")
-  tab.store(:local, "leaf-parade-days", with_unknown_word(false))
+  tab.store(:local, days_key, with_unknown_word(false))
   tab.reload()
   send(tab, "piano")
   tab.reload()

@@ -61,3 +61,9 @@ pub fn subtitle(tab: BrowserTab) -> Text { tab.texts(css("hgroup p")).join("") }
 pub fn remark(tab: BrowserTab) -> Text { tab.texts(css("#remark")).join("") }
 
 pub fn comparison(tab: BrowserTab) -> Text { tab.texts(css("#comparison")).join("") }
+
+// Visits a numbered parade, to read what was saved of it.
+pub fn figures_of(tab: BrowserTab, number: Int) -> Text {
+  tab.visit("/?parade={number}")
+  figures(tab)
+}

@@ -192,7 +192,7 @@ test "the list works by keyboard, and its keys don't reach the game" {
 test "a year of days is listed from what was saved, and fits a phone" {
   tab = blank_tab()
   tab.add_touch_screen()
-  tab.store(:local, "leaf-parade-days", diary.made_up(365))
+  tab.store(:local, diary.days_key, diary.made_up(365))
   wait(24h * 305)
   tab.visit("/")
   tab.resize(320, 640)

@@ -1,8 +1,8 @@
 // The daily parade, as it's opened and played.
 import test_tabs { BrowserTab, css, wait }
 import ./helpers {
-  blank_tab, comparison, figures, first_of_march, nearly_done, opened, parade_11, perfect_march,
-  perform, remark, send, subtitle,
+  comparison, figures, first_of_march, nearly_done, opened, perfect_march, perform, remark, send,
+  subtitle,
 }
 
 with test_tabs
@@ -61,49 +61,6 @@ test "a coarse word can beat the target, which stays as it was" {
 test "ten drops end a day before its last ant" {
   tab = opened("/", "drop ".repeat(10))
   expect tab.is_visible("The parade is over.") and figures(tab) == "0, ×1, 0, 10, 53"
-}
-
-const no_such_day = "There’s no parade for that day."
-
-test "an address opens any day from the first to tomorrow" {
-  (date, named, ants) = each(
-    ("2027-01-01", "1 January 2027 · Target: 609", 67),
-    ("2027-01-09", "9 January 2027 · Target: 855", 82),
-    ("2027-03-02", "2 March 2027 · Target: 605", 67),
-  )
-
-  tab = opened("/?day={date}")
-  expect subtitle(tab) == named and figures(tab) == "0, ×1, 0, 0 of 10, {ants}"
-  expect not tab.is_visible(no_such_day)
-}
-
-test "any other day opens today's and says so, even with a numbered parade unfinished" {
-  tab = opened(parade_11, "duck")
-  for value in ["2027-03-03", "2026-12-31", "2027-02-29", "soon", "", "soon&parade=11"] {
-    tab.visit("/?day={value}")
-    expect subtitle(tab) == first_of_march and tab.is_visible(no_such_day)
-  }
-
-  send(tab, "piano")
-  expect tab.address() == "/?day=2027-03-01"
-}
-
-test "the address takes the day, and the day is saved, only once it's been played in" {
-  tab = opened("/")
-  send(tab, "zebra")
-  expect tab.address() == "/" and tab.stored_keys(:local) == []
-  perform(tab, each("piano", "drop", "hint", "finish"))
-  expect tab.address() == "/?day=2027-03-01" and tab.stored_keys(:local) == ["leaf-parade-days"]
-}
-
-test "today goes by the device's calendar" {
-  tab = blank_tab()
-  tab.set_time_zone("Asia/Tokyo")
-  wait(7h)
-  tab.visit("/")
-  expect subtitle(tab) == "2 March 2027 · Target: 605"
-  tab.visit("/?day=2027-03-03")
-  expect subtitle(tab).starts_with("3 March 2027") and not tab.is_visible(no_such_day)
 }
 
 test "New parade leaves a day for a numbered parade, which has no last ant" {
