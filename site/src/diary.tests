@@ -31,7 +31,7 @@ test "trying a day again is practice, which has its own hints and is never saved
   expect subtitle(tab) == first_of_march and figures(tab) == "10, ×2, 5, 0, 58"
 }
 
-test "a day that was saved before there were take-backs has all three" {
+test "a day whose save has no list of take-backs has all three" {
   tab = opened("/")
   record = `{"number":20270301,"words":["piano","duke"],"hinted":[5],"is_over":false}`
   entry = `{"record":` + record + `,"score":22,"target":535}`

@@ -67,3 +67,8 @@ pub fn figures_of(tab: BrowserTab, number: Int) -> Text {
   tab.visit("/?parade={number}")
   figures(tab)
 }
+
+// A small letter is a leaf that was dropped.
+pub fn track(tab: BrowserTab, name: Str) -> Text {
+  tab.texts(css("[aria-label='{name}'] li")).map(text => text.replace(" ", "")).join(" ")
+}

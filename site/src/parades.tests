@@ -205,3 +205,10 @@ test "a year of days is listed from what was saved, and fits a phone" {
   expect box.y >= 0.0 and box.y + box.height <= 640.0
   expect not tab.overflows_horizontally(css("dialog, #parades, #parades button"))
 }
+
+test "New parade leaves a day for a numbered parade, which has no last ant" {
+  tab = opened("/", "piano finish")
+  tab.click("New parade")
+  expect figures(tab) == "0, ×1, 0, 0 of 10" and tab.address().starts_with("/?parade=")
+  expect "/?parade={subtitle(tab).strip_prefix("Parade ") else ""}" == tab.address()
+}

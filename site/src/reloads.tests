@@ -22,7 +22,7 @@ test "a reload doesn't give back a hint that was just taken" {
   expect tab.is_visible("Hint (2)")
 }
 
-test "a parade that was saved with the first word list opens as it was left" {
+test "a save that has no take-backs and no count of tries opens as it was left" {
   tab = opened(parade_11)
   record = `{"number":11,"words":["duck","garden","sunrise"],"hinted":[],"is_over":false}`
   store(tab, `{"records":[` + record + `],"best_score":99}`)

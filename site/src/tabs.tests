@@ -105,7 +105,7 @@ test "whatever one tab has done to a day, something else in another tab can't un
   expect figures(behind) == figures(ahead) and subtitle(behind) == first_of_march
 }
 
-test "a take-back in a tab that was left behind changes neither a day's result nor its first try" {
+test "a take-back in an old tab changes neither a day's result nor its unfinished try" {
   set_time_limit(120s)
   (ahead, behind) = (opened("/", "piano duke"), opened("/"))
   perform(ahead, each("finish", "back back", "back dusk"))

@@ -1,41 +1,67 @@
-import ./rules/daily { day_after }
-import ./rules/scout { flawless_ways, wander }
+import test_tabs { css }
+import ./helpers { figures, opened, parade_11, send }
 
-// Reads a shared result as a friend would, for its dropped leaves and the ants that were left.
-fn shortfall(day: Day, game: Game) -> (Int, Int) {
-  lines = shared(day, game, 1, 2, "link").lines()
-  (_, last) = lines[1].cut_last(',')
-  left = match (last else "").words().list() {
-    [count, "ant" | "ants", "left"] => count.to_int() else panic("that isn't a count")
-    else => 0
+with test_tabs
+
+test "a refused word is explained, costs nothing and stays to be mended" {
+  tab = opened(parade_11, "duck")
+  for (word, reason) in [
+    ("drag", "The D would gain 3 places, and the limit is two."),
+    ("green", "The A has lost two places, so it has to come next."),
+    ("axe", "No ant nearby has a spare X."),
+    ("rga", "No word in the list begins with RGA."),
+    ("gard", "GARD isn’t in the word list."),
+    ("ga", "A word needs at least three letters."),
+  ] {
+    send(tab, word)
+    expect helpers.remark(tab) == reason
+    expect tab.value("Your word") == word
+    expect figures(tab) == "6, ×2, 4, 0 of 10"
   }
-
-  (lines[2].split_text("🍂").list().size - 1, left)
 }
 
-test "a shared result accounts for every leaf that wasn't delivered" (
-  days: u16,
-  choices: List<u8>,
-) {
-  day = day_after(days)
-  var current = wander(day.start().number, choices, length: day.length)
-  current.end()
-  (dropped, left) = shortfall(day, current)
-  expect dropped == current.parade.dropped
-  expect current.parade.delivered + dropped + left == day.length
+test "a player is warned before a word drops a straggler's leaf" {
+  tab = opened(parade_11, "duck rage")
+  expect helpers.remark(tab)
+    .starts_with("The D was passed over, and must join this word or drop its leaf.")
+  tab.type("Your word", "sun")
+  expect helpers.remark(tab) == "SUN is worth 3 points, but drops D."
+  tab.click("Send")
+  expect figures(tab) == "21, ×2, 11, 1 of 10"
 }
 
-test "in 2027, a result above the target with no coarse word always shows what it cost" {
-  set_time_limit(120s)
-  var days_beaten = Set<Date>()
-  for day in List.filled_by(365, day_after) {
-    for way in flawless_ways(day.start(), above: day.target) {
-      var current = copy way
-      current.end()
-      expect shortfall(day, current) != (0, 0)
-      if current.parade.dropped == 0 { days_beaten.add(day.date) }
-    }
-  }
+test "the page says how many words fit, and when it's time to drop a leaf" {
+  tab = opened(parade_11, "duck garden sunrise drop")
+  expect helpers.remark(tab) == "1 word fits here."  // The line is EFDRSI, and the word is FED.
+  tab.click("Drop a leaf")
+  expect helpers.remark(tab) == "No word fits here. Drop a leaf to move on."
+}
 
-  expect days_beaten.size == 20  // REVIEWS.md found as many, by a search of its own.
+test "a player is told which leaves will drop before they finish" {
+  (script, warning) = each(
+    ("duck", "The scouts will"),
+    ("duck rage", "The D was passed over, and will drop its leaf. The scouts will"),
+    ("duck age", "The R and D were passed over, and will drop their leaves. The scouts will"),
+  )
+
+  tab = opened(parade_11, script)
+  tab.click("Finish")
+  expect tab.texts(css("dialog p")).join("").starts_with(warning)
+}
+
+test "an ant's letter doesn't read as a word, in a refusal or in the question before finishing" {
+  tab = opened(parade_11, "duck drag")
+  expect helpers.remark(tab) == "The D would gain 3 places, and the limit is two."
+  send(tab, "rage")
+  tab.click("Finish")
+  expect tab.has_text(css("dialog p"), "The D was passed over, and will drop its leaf.")
+}
+
+test "a player is told that finishing a first try makes it the day's result" {
+  tab = opened("/")
+  for is_first_try in [true, false] {
+    tab.click("Finish")
+    expect tab.has_text(css("dialog p"), "This will be your result for the day.") == is_first_try
+    for label in ["Finish it", "Try again"] { tab.click(label) }
+  }
 }

@@ -7,7 +7,7 @@ pub fn day_after(days: Int) -> Day {
   Day(Date { year: 2027, month: 1, day: 1 }.plus_days(days) else panic("that's too far off"))
 }
 
-test "the owner's days have their lengths and targets" {
+test "each day has a length and a target of its own" {
   (date, length, target) = each(
     ("2027-01-01", 67, 609),
     ("2027-01-09", 82, 855),

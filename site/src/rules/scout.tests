@@ -27,7 +27,7 @@ pub fn flawless_ways(start: Game, above: Int = 0) -> List<Game> {
     .map(route => Game.replayed(start.number, route.moves(routes), length: start.length))
 }
 
-// This is the owner's list. It's written out again so that a slip in coarse.txt isn't in both.
+// The list is written out again so that a slip in coarse.txt isn't in both.
 const never_suggested: Str = """
   anal anus anuses ass asses cock cocks damn damned damns fart farted farting farts hell hells
   penis penises poo pooed pooing poos poop pooped pooping poops sex sexed sexes sexing sexy sexier
@@ -235,7 +235,7 @@ test "hints never drop their way to the end while a polite word fits" (
   }
 }
 
-test "the coarse words are just the owner's 39" {
+test "coarse.txt has just the 39 words that are never suggested" {
   expect coarse_moves.size == 39 and dictionary.coarse.map(word => Move.word(word)) == coarse_moves
 }
 

@@ -14,8 +14,8 @@ test "words are listed with their endings" {
   for word in "leafs digged at zzzz".words() { expect not has(word) }
 }
 
-test "the words that a player reported are listed, with their real endings only" {
-  reported = """
+test "common words are listed, with their real endings only" {
+  common = """
     activity actually address although anything app arisen awoken became behavior beheld birthday
     brought business children choice college company complete computer consider continue current
     decision describe director discover dug ere everyone evidence exactly exercise far finally
@@ -33,7 +33,7 @@ test "the words that a player reported are listed, with their real endings only"
     serviced services subjects
     """
 
-  expect unlisted(reported) == []
+  expect unlisted(common) == []
   expect unlisted(endings) == []
   for word in "runned digged teached childs newses farrer samer mays eres".words() {
     expect not has(word)
@@ -41,7 +41,7 @@ test "the words that a player reported are listed, with their real endings only"
 }
 
 // A saved parade is replayed when it's opened, and would be lost if one of its words had gone.
-test "every word of the first list is still listed" {
+test "no word of first_list.txt leaves the list" {
   expect first_list.words().list().size == 12_884
   expect unlisted(first_list) == []
 }

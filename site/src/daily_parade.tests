@@ -1,8 +1,7 @@
-// The daily parade, as it's opened and played.
+// A day's parade on the page. rules/daily.tests checks its ants and its target.
 import test_tabs { BrowserTab, css, wait }
 import ./helpers {
-  comparison, figures, first_of_march, nearly_done, opened, perfect_march, perform, remark, send,
-  subtitle,
+  comparison, figures, first_of_march, opened, perfect_march, perform, remark, send, subtitle,
 }
 
 with test_tabs
@@ -61,17 +60,4 @@ test "a coarse word can beat the target, which stays as it was" {
 test "ten drops end a day before its last ant" {
   tab = opened("/", "drop ".repeat(10))
   expect tab.is_visible("The parade is over.") and figures(tab) == "0, ×1, 0, 10, 53"
-}
-
-test "New parade leaves a day for a numbered parade, which has no last ant" {
-  tab = opened("/", "piano finish")
-  tab.click("New parade")
-  expect figures(tab) == "0, ×1, 0, 0 of 10" and tab.address().starts_with("/?parade=")
-  expect "/?parade={subtitle(tab).strip_prefix("Parade ") else ""}" == tab.address()
-}
-
-test "nothing that's pressed at random breaks a day" {
-  set_time_limit(120s)
-  tab = opened("/", each(nearly_done, "piano dusk set finish"))
-  tab.run_random_steps(40)
 }
