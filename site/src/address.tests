@@ -1,7 +1,9 @@
 // Which parade an address opens, and when the address takes a parade's name.
 import test_tabs { css, wait }
 import ./diary { days_key }
-import ./helpers { blank_tab, figures, first_of_march, opened, parade_11, perform, send, subtitle }
+import ./helpers {
+  blank_tab, figures, first_of_march, listed, opened, parade_11, perform, send, subtitle,
+}
 
 with test_tabs
 
@@ -106,4 +108,24 @@ test "the field keeps the focus when the first word gives the page its address" 
   tab.visit("/")
   send(tab, "garden")
   expect tab.address() == "/?parade=11" and tab.is_focused("Your word")
+}
+
+test "an address that has a day and a number goes by the day, also after a move and a reload" {
+  tab = opened(parade_11, "duck")
+  tab.visit("/?day=2027-02-28&parade=11")
+  title = "28 February 2027 · Target: 563"
+  expect subtitle(tab) == title and figures(tab) == "0, ×1, 0, 0 of 10, 73"
+  send(tab, "door")
+  tab.reload()
+  expect subtitle(tab) == title and figures(tab) == "6, ×2, 4, 0 of 10, 69"
+  expect listed(tab).last() == "Parade 11 6 points Not over"
+}
+
+test "a practice leaves the plain address alone until it's been played in" {
+  tab = opened("/", "piano finish")
+  tab.visit("/")
+  perform(tab, "again")
+  expect tab.is_visible("Practice") and tab.address() == "/"
+  send(tab, "piano")
+  expect tab.address() == "/?day=2027-03-01"
 }

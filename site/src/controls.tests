@@ -35,3 +35,13 @@ test "only letters can be typed, and a second Enter sends nothing" {
   tab.press("enter")
   expect figures(tab) == "6, ×2, 4, 0 of 10"
 }
+
+test "a key that's pressed with Ctrl, Alt or Meta is left to the browser" {
+  tab = opened(parade_11, "duck")
+  tab.type("Your word", "ga")
+  for key in ["ctrl+-", "alt+-", "meta+-", "ctrl+<", "ctrl+?"] {
+    tab.press(key)
+    expect figures(tab) == "6, ×2, 4, 0 of 10" and tab.value("Your word") == "ga"
+    expect tab.is_enabled("Hint (3)") and tab.is_enabled("Take back (3)")
+  }
+}

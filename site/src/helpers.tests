@@ -72,3 +72,13 @@ pub fn figures_of(tab: BrowserTab, number: Int) -> Text {
 pub fn track(tab: BrowserTab, name: Str) -> Text {
   tab.texts(css("[aria-label='{name}'] li")).map(text => text.replace(" ", "")).join(" ")
 }
+
+pub const every_row = "#parades li button"
+
+// Opens the list of parades, reads it and closes it.
+pub fn listed(tab: BrowserTab) -> List<Text> {
+  tab.click("Parades")
+  rows = tab.texts(css(every_row))
+  tab.click("Close")
+  rows
+}

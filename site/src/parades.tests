@@ -1,19 +1,10 @@
 import test_tabs { BrowserTab, css, wait }
 import ./helpers {
-  blank_tab, comparison, figures, first_of_march, opened, parade_11, perform, send, subtitle,
+  blank_tab, comparison, every_row, figures, first_of_march, listed, opened, parade_11, perform,
+  send, subtitle,
 }
 
 with test_tabs
-
-const every_row = "#parades li button"
-
-// Opens the list, reads it and closes it.
-fn listed(tab: BrowserTab) -> List<Text> {
-  tab.click("Parades")
-  rows = tab.texts(css(every_row))
-  tab.click("Close")
-  rows
-}
 
 fn open_row(tab: BrowserTab, name: Str) {
   tab.click("Parades")
@@ -31,6 +22,21 @@ fn unscored(from: Int, down_to: Int) -> List<Text> {
 test "with nothing saved, the list has just today" {
   tab = opened(parade_11)
   expect listed(tab) == ["1 March 2027 Today 0 of 535 points Not over"] and all_saved(tab) == []
+}
+
+test "a fresh Try again is listed first, at 0 points, but the plain address passes over it" {
+  tab = opened("/?parade=1")
+  tab.click("Parades")
+  expect tab.is_visible("None is saved yet. New parade starts one that never runs out.")
+  tab.click("Close")
+  send(tab, "salad")
+  tab.visit(parade_11)
+  perform(tab, "duck garden finish again")
+  expect listed(tab)[1..] == ["Parade 11 0 points Not over", "Parade 1 10 points Not over"]
+  tab.reload()
+  expect subtitle(tab) == "Parade 11 · Best: 36" and figures(tab) == "0, ×1, 0, 0 of 10"
+  tab.visit("/")
+  expect subtitle(tab) == "Parade 1 · Best: 36"
 }
 
 test "days and numbered parades are listed apart, and neither kind pushes out the other" {

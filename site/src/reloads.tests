@@ -50,11 +50,14 @@ test "a saved parade that breaks the rules starts afresh" {
   expect figures(tab) == "36, ×3, 10, 0 of 10"
 }
 
-test "the game goes on when storage is full" {
+test "when storage is full the page says so and plays on, and a reload goes back to the last save" {
   tab = opened(parade_11, "duck")
   tab.set_storage_full(true)
   send(tab, "garden")
   expect figures(tab) == "36, ×3, 10, 0 of 10"
+  expect tab.is_visible("Your changes couldn't be saved on this device.")
+  tab.reload()
+  expect figures(tab) == "6, ×2, 4, 0 of 10"
 }
 
 test "a second try goes on while storage is full, and is saved once there's room" {

@@ -19,6 +19,16 @@ test "two tabs each keep their own parade" {
   expect figures(other) == "10, ×2, 5, 0 of 10"
 }
 
+test "of two tabs that make the same first move, the second is brought up to date and plays on" {
+  (first, second) = (opened(parade_11), opened(parade_11))
+  for tab in [first, second] { send(tab, "duck") }
+  expect figures(second) == "6, ×2, 4, 0 of 10" and second.is_visible(caught_up)
+  send(second, "garden")
+  expect figures(second) == "36, ×3, 10, 0 of 10"
+  second.reload()
+  expect figures(second) == "36, ×3, 10, 0 of 10"
+}
+
 test "a tab that was left behind doesn't erase the moves of another" {
   ahead = opened(parade_11, "duck")
   behind = opened("/")

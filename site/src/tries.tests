@@ -1,6 +1,6 @@
 // Trying a numbered parade again, and what becomes of a tab that's left on an earlier try.
 import test_tabs { css, wait }
-import ./helpers { caught_up, figures, figures_of, opened, parade_11, perform, send }
+import ./helpers { caught_up, figures, figures_of, opened, parade_11, perform, remark, send }
 import ./saves { record_of, saved_text, store, stored }
 
 with test_tabs
@@ -143,4 +143,15 @@ test "a tab plays on after its parade has made room, or an older page has droppe
   send(tab, "garden")
   tab.reload()
   expect figures(tab) == "36, ×3, 10, 0 of 10"
+}
+
+test "a word that's refused doesn't bring a tab on an earlier try up to date" {
+  behind = opened(parade_11, "duck")
+  _ = opened(parade_11, "finish again")
+  send(behind, "zebra")
+  expect remark(behind) == "No ant nearby has a spare Z."
+  expect figures(behind) == "6, ×2, 4, 0 of 10" and not behind.is_visible(caught_up)
+  send(behind, "garden")
+  expect figures(behind) == "0, ×1, 0, 0 of 10" and behind.is_visible(caught_up)
+  expect behind.value("Your word") == ""
 }
