@@ -3,9 +3,9 @@
 import json { Json }
 import storage
 import time { Date }
+import ./record { Record }
 import ./rules/attempt { Attempt }
 import ./rules/daily { Day }
-import ./saves { Record }
 
 // The points and the target are saved too, so that listing the days needs no search and no replay.
 data Entry { record: Record, score: Int, target: Int }
@@ -48,9 +48,7 @@ fn Diary.keep(edit self, day: Day, entry: Entry) -> Bool {
 
   if @entries.get(day.date)?.record is some(earlier) {
     if earlier.is_over { return entry.record == earlier }
-    if not entry.record.goes_on_from(earlier) and earlier.attempt(length: day.length) is not none {
-      return false
-    }
+    if earlier.is_ahead_of(entry.record, length: day.length) { return false }
   }
 
   @entries[day.date] = entry

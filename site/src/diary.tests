@@ -1,5 +1,6 @@
 import test_tabs { BrowserTab }
 import ./helpers { figures, first_of_march, opened, perfect_march, perform, send, subtitle }
+import ./record { record_of }
 import ./rules/daily { day_of }
 
 with test_tabs
@@ -44,7 +45,7 @@ test "a day whose save has no list of take-backs has all three" {
 }
 
 fn with_unknown_word(is_over: Bool) -> Text {
-  record = Record { number: 20270301, words: ["piano", "duskx"], hinted: [], is_over }
+  record = record_of(20270301, "piano duskx", is_over: is_over)
   var kept = Diary {}
   kept.entries[day_of("2027-03-01").date] = Entry { record, score: 30, target: 535 }
   json.encode(kept)
@@ -81,10 +82,9 @@ test "a first try goes on while storage is full, and is saved at a move that fin
 // Returns a saved text that has this many results, from 1 January 2027 on.
 pub fn made_up(count: Int) -> Text {
   var kept = Diary {}
-  words = perfect_march.words().list().map(word => some("{word}"))
   for i in 0..count {
     date = Date { year: 2027, month: 1, day: 1 }.plus_days(i) else panic("that's too far off")
-    record = Record { number: daily.number_of(date), words, hinted: [], is_over: true }
+    record = record_of(daily.number_of(date), perfect_march, is_over: true)
     kept.entries[date] = Entry { record, score: i, target: 1000 + i }
   }
 

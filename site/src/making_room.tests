@@ -1,7 +1,8 @@
 // Which of the twelve saved parades goes when another is saved.
 import test_tabs
 import ./helpers { figures, figures_of, opened, parade_11, perform, send, subtitle }
-import ./saves { record_of, saved_text, store, stored }
+import ./record { record_of }
+import ./saves { saved_text, store, stored }
 
 with test_tabs
 

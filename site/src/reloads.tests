@@ -1,7 +1,8 @@
 // What comes back of a numbered parade after a reload. diary.tests does the same for a day.
 import test_tabs
 import ./helpers { figures, opened, parade_11, perform, remark, send }
-import ./saves { record_of, saved_text, store }
+import ./record { record_of }
+import ./saves { saved_text, store }
 
 with test_tabs
 

@@ -1,9 +1,9 @@
 // Compares the saved parades with plain models, and lets page tests read and write them. Those are
 // in reloads.tests, making_room.tests, tries.tests and tabs.tests.
 import test_tabs { BrowserTab }
-import ./rules/attempt { Deed }
-import ./rules/game { played }
-import ./rules/scout { moves_in }
+import ./record { record_of }
+import ./rules/attempt { Deed, carry_out }
+import ./rules/game { Move, played }
 
 // It's written out again, so that these tests would fail if the page's key changed.
 const storage_key = "leaf-parade"
@@ -20,12 +20,6 @@ pub fn saved_text(records: [Record], best_score: Int = 0, tries_at_11: Int = 0) 
   var kept = Saved { records, best_score }
   if tries_at_11 > 0 { kept.tries[11] = tries_at_11 }
   json.encode(kept)
-}
-
-// The script isn't played, so it can break the rules.
-pub fn record_of(number: Int, script: Str, hinted: [Int] = [], is_over: Bool = false) -> Record {
-  words = script.words().list().map(word => if word == "drop" { none } else { some("{word}") })
-  Record { number, words, hinted, is_over }
 }
 
 data Played { time: Int, is_over: Bool }
@@ -74,37 +68,6 @@ test "the same played parades are kept and offered, wherever empty ones were sav
     expect cluttered.records.filter(it => not it.words.is_empty()) == plain.records
     expect cluttered.unfinished_number() == plain.unfinished_number()
   }
-}
-
-// Returns false if the deed isn't allowed.
-fn carry_out(edit current: Attempt, deed: Deed) -> Bool {
-  if current.game.is_over() { return false }
-  match deed {
-    :move(choice) => {
-      moves = moves_in(current.game)
-      current.play(moves[Int(choice) % moves.size])
-    }
-    :take_back => return current.take_back()
-    :hint => if current.can_hint() { current.use_hint() } else { return false }
-  }
-
-  true
-}
-
-test "a try comes back from its save with its moves, hints and take-backs" (deeds: [Deed; 16]) {
-  var current = Attempt(Game(11))
-  for deed in deeds { _ = carry_out(edit current, deed) }
-  record = json.decode<Record>(json.encode(Record.of_attempt(current)))
-  again = record.attempt() else panic("the save was refused")
-  expect again.game.turns == current.game.turns
-  expect (again.hinted, again.taken_back) == (current.hinted, current.taken_back)
-}
-
-test "a save that has four take-backs breaks the rules" {
-  taken_back = List.filled(3, SavedTakeBack { words: ["duck"], hints_used: 0 })
-  record = Record { ..record_of(11, ""), taken_back }
-  expect record.attempt()?.take_backs_left() == 0
-  expect Record { ..record, taken_back: taken_back + taken_back[..1] }.attempt() is none
 }
 
 // The model has a log of all that's been done to the try, and a tab is behind if its own log

@@ -4,7 +4,8 @@ import ./diary { stored_days }
 import ./helpers {
   caught_up, figures, first_of_march, opened, parade_11, perfect_march, perform, send, subtitle,
 }
-import ./saves { record_of, saved_text, store, stored }
+import ./record { record_of }
+import ./saves { saved_text, store, stored }
 
 with test_tabs
 

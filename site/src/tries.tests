@@ -1,7 +1,8 @@
 // Trying a numbered parade again, and what becomes of a tab that's left on an earlier try.
 import test_tabs { css, wait }
 import ./helpers { caught_up, figures, figures_of, opened, parade_11, perform, remark, send }
-import ./saves { record_of, saved_text, store, stored }
+import ./record { record_of }
+import ./saves { saved_text, store, stored }
 
 with test_tabs
 

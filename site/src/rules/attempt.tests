@@ -41,6 +41,21 @@ test "a hint is free again after the same moves, but not at the same place after
 
 pub type Deed = move(u8) | take_back | hint
 
+// Returns false if the deed isn't allowed.
+pub fn carry_out(edit current: Attempt, deed: Deed) -> Bool {
+  if current.game.is_over() { return false }
+  match deed {
+    :move(choice) => {
+      moves = moves_in(current.game)
+      current.play(moves[Int(choice) % moves.size])
+    }
+    :take_back => return current.take_back()
+    :hint => if current.can_hint() { current.use_hint() } else { return false }
+  }
+
+  true
+}
+
 // The model keeps a copy of the game from before each move, and the moves before each hint.
 test "a try agrees with a plain stack of games" (number: u16, is_cut: Bool, deeds: [Deed; 20]) {
   start = Game(number, length: if is_cut { 30 } else { none })
