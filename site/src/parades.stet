@@ -36,7 +36,7 @@ pub view Parades(on.close) {
       <button
         class="primary"
         on.click={
-          session.start_another()
+          session.open_new_parade()
           leave()
         }
       >

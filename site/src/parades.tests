@@ -139,7 +139,7 @@ test "the list starts a new parade, and the one that was open is kept" {
   expect listed(tab).size == 2 and listed(tab)[1].starts_with("{subtitle(tab)} 0 points")
 }
 
-fn start_another(tab: BrowserTab) {
+fn open_new_parade(tab: BrowserTab) {
   tab.click("Parades")
   tab.click(css("dialog button", text: "New parade"))
 }
@@ -161,12 +161,12 @@ test "a new parade that wasn't played outlasts a reload, but isn't listed or ope
 test "new parades push out no other, and one is saved by a move, even if that's taken back" {
   set_time_limit(120s)
   tab = opened(parade_11, "duck garden sunrise")
-  for _ in 0..12 { start_another(tab) }
+  for _ in 0..12 { open_new_parade(tab) }
   expect listed(tab)[1..] == ["Parade 11 99 points Not over"]
   tab.visit("/")
   expect subtitle(tab) == "Parade 11 · Best: 99" and figures(tab) == "99, ×4, 17, 0 of 10"
 
-  start_another(tab)
+  open_new_parade(tab)
   perform(tab, "drop back")
   title = subtitle(tab)
   expect listed(tab)[1..]

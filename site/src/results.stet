@@ -19,7 +19,7 @@ pub view Results() {
   <Timeline/>
   <footer>
     if replay.better is not none { <ReplayButtons/> }
-    <button class.primary={replay.better is none} on.click={start_another()}>"New parade"</button>
+    <button class.primary={replay.better is none} on.click={open_new_parade()}>"New parade"</button>
     <button on.click={try_again()}>"Try again"</button>
     if session.mode is :first_try(day) {
       <button on.click={share(day)}>"Share"</button>
@@ -40,9 +40,9 @@ view ReplayButtons() {
   <button disabled={replay.position is none} on.click={replay.close()}>"My garden"</button>
 }
 
-fn start_another() {
+fn open_new_parade() {
   replay.close()
-  session.start_another()
+  session.open_new_parade()
 }
 
 fn try_again() {

@@ -32,17 +32,21 @@ type Saved {
 
 Saved is Json
 
+fn Saved.find(self, parade: Int) -> read Record? { @records.first_where(it => it.number == parade) }
+
 fn Saved.latest_try(self, parade: Int) -> Int { @tries.get(parade) else 0 }
 
 // Whether a later try has begun, or the parade has been saved with something that `record` lacks.
 fn Saved.is_ahead_of(self, record: Record, try_number: Int) -> Bool {
   if try_number < @latest_try(record.number) { return true }
-  kept = @records.first_where(other => other.number == record.number) else return false
+  kept = @find(record.number) else return false
   kept.is_ahead_of(record)
 }
 
-// Returns false, and changes nothing, if the parade has gone on in another tab.
-fn Saved.keep(edit self, record: Record, try_number: Int, score: Int) -> Bool {
+// Returns the number of the try that was saved. That's a new one if the parade wasn't among the
+// saved ones, since saving it then begins a try. Returns none, and changes nothing, if the parade
+// has gone on in another tab.
+fn Saved.keep(edit self, record: Record, try_number: Int, score: Int) -> Int? {
   require record.is_played()
 
   spec before = old @records
@@ -50,12 +54,26 @@ fn Saved.keep(edit self, record: Record, try_number: Int, score: Int) -> Bool {
   spec is_unsaved = before.all(other => other.number != record.number)
   spec is_thirteenth = not is_earlier_try and is_unsaved and before.size >= 12
 
-  // A tab on an earlier try changes nothing, whatever its moves are.
-  claim if is_earlier_try { not result }
+  // A save that's taken comes first, and counts toward the best score. Any other changes nothing.
+  claim if result is not none {
+    @records.first() == record and @best_score == max(old @best_score, score)
+  } else {
+    identical(self, old self)
+  }
 
-  // Saving a parade that isn't among the saved ones begins a try, as Try again does.
-  claim if result {
-    @latest_try(record.number) == try_number + if is_unsaved { 1 } else { 0 }
+  // A save from an earlier try is refused, whatever its moves are.
+  claim if is_earlier_try { result is none }
+
+  // One that only adds to the latest try is always taken.
+  claim if not is_earlier_try
+      and before.all(other => other.number != record.number or record.goes_on_from(other)) {
+    result is not none
+  }
+
+  // Its try is then the parade's latest, and is a new one just if the parade was unsaved.
+  claim if result is some(saved_try) {
+    saved_try == @latest_try(record.number)
+      and saved_try == try_number + if is_unsaved { 1 } else { 0 }
   }
 
   // Whichever tab saves, no take-back is lost, nor a move that wasn't taken back, except in the
@@ -66,13 +84,14 @@ fn Saved.keep(edit self, record: Record, try_number: Int, score: Int) -> Bool {
     }
   }
 
-  // That parade does go, and no other, and the rest stay in the order that they were played.
+  // For a thirteenth, that parade does go, and the rest stay in the order that they were played.
   claim every i in 0..before.size {
     if is_thirteenth and is_first_to_go(before, i) {
       @records == [record] + before[..i] + before[i + 1..]
     }
   }
 
+  // Otherwise no other parade goes, or changes its place.
   claim if not is_thirteenth {
     @records.filter(it => it.number != record.number)
       == before.filter(it => it.number != record.number)
@@ -88,31 +107,26 @@ fn Saved.keep(edit self, record: Record, try_number: Int, score: Int) -> Bool {
     }
   }
 
-  claim if not is_earlier_try
-      and before.all(other => other.number != record.number or record.goes_on_from(other)) {
-    result
-  }
-
-  claim if result {
-    @records.first() == record and @best_score == max(old @best_score, score)
-  } else {
-    identical(self, old self)
-  }
-
-  if @is_ahead_of(record, try_number) { return false }
+  if @is_ahead_of(record, try_number) { return none }
   found = @records.find_where(other => other.number == record.number)
   if found is some(at) {
     _ = @records.remove(at)
   } else if @records.size >= parades_kept {
-    oldest_unplayed = @records.find_last_where(other => not other.is_played())
-    oldest_finished = @records.find_last_where(other => other.is_over)
-    _ = @records.remove(oldest_unplayed else oldest_finished else (@records.size - 1))
+    _ = @records.remove(next_to_go(@records))
   }
 
+  saved_try = if found is none { try_number + 1 } else { try_number }
   @records.insert(0, record)
-  @tries[record.number] = if found is none { try_number + 1 } else { try_number }
+  @tries[record.number] = saved_try
   @best_score = max(@best_score, score)
-  true
+  saved_try
+}
+
+// Returns the position of the parade that makes room for another.
+fn next_to_go(records: [Record]) -> Int {
+  oldest_unplayed = records.find_last_where(record => not record.is_played())
+  oldest_finished = records.find_last_where(record => record.is_over)
+  oldest_unplayed else oldest_finished else (records.size - 1)
 }
 
 // The oldest parade that hasn't been played in goes first, then the oldest that's finished, and
@@ -129,7 +143,7 @@ spec fn is_first_to_go(records: [Record], at: Int) -> Bool {
 
 // Begins the try after the one that `record` ends. Returns false, and changes nothing, if the
 // parade has gone on in another tab.
-fn Saved.start_again(edit self, record: Record, try_number: Int) -> Bool {
+fn Saved.begin_next_try(edit self, record: Record, try_number: Int) -> Bool {
   spec before = old @records
   spec is_earlier_try = try_number < (old self).latest_try(record.number)
 
@@ -144,6 +158,7 @@ fn Saved.start_again(edit self, record: Record, try_number: Int) -> Bool {
     if not record.goes_on_from(kept) and kept.attempt() is not none { not result }
   }
 
+  // A tab that has all of the latest try is never refused.
   claim if not is_earlier_try
       and before.all(other => other.number != record.number or record.goes_on_from(other)) {
     result
@@ -185,35 +200,37 @@ live saved = storage.slot("leaf-parade", Saved {})
 
 pub live best_score = @saved.value.best_score
 
-// Returns false, and saves nothing, if the parade has gone on in another tab.
-pub fn save(current: Attempt, try_number: Int) -> Bool {
+// Returns the try's number from now on, since a parade's first save begins a try. Returns none, and
+// saves nothing, if the parade has gone on in another tab.
+pub fn save(current: Attempt, try_number: Int) -> Int? {
   record = Record.of_attempt(current)
   score = current.game.score()
   @saved.change(it => it.keep(record, try_number, score))
 }
 
 // Puts a fresh try in this one's place. Returns false if the parade has gone on in another tab.
-pub fn start_again(current: Attempt, try_number: Int) -> Bool {
+pub fn begin_next_try(current: Attempt, try_number: Int) -> Bool {
   record = Record.of_attempt(current)
-  @saved.change(it => it.start_again(record, try_number))
+  @saved.change(it => it.begin_next_try(record, try_number))
 }
 
 pub fn latest_try(parade: Int) -> Int { @saved.value.latest_try(parade) }
 
+// This reads the storage again, in case the tab has missed the news of a save.
 pub fn has_later_try(parade: Int, try_number: Int) -> Bool {
   @saved.read_again()
   try_number < latest_try(parade)
 }
 
-pub fn has(number: Int) -> Bool { @saved.value.records.any(it => it.number == number) }
+pub fn has(number: Int) -> Bool { @saved.value.find(number) is not none }
 
 pub fn unfinished_number() -> Int? { @saved.value.unfinished_number() }
 
 // Returns each parade as it would open, with the one that was played last first.
-pub fn games() -> List<Game> { @saved.value.records.map(record => load(record.number).game) }
+pub fn games() -> List<Game> { @saved.value.records.map(record => resume(record).game) }
 
-// Returns a parade as it was left. It starts afresh if it wasn't saved, or if the rules refuse what
-// was.
-pub fn load(number: Int) -> Attempt {
-  @saved.value.records.first_where(it => it.number == number)?.attempt() else Attempt(Game(number))
-}
+// Returns a parade as it was left. It starts afresh if it wasn't saved.
+pub fn load(number: Int) -> Attempt { resume(@saved.value.find(number) else Record.fresh(number)) }
+
+// A parade starts afresh if the rules refuse what was saved.
+fn resume(record: Record) -> Attempt { record.attempt() else Attempt(Game(record.number)) }

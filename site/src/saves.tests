@@ -22,6 +22,11 @@ pub fn saved_text(records: [Record], best_score: Int = 0, tries_at_11: Int = 0) 
   json.encode(kept)
 }
 
+// Saves a record from a tab that's on its parade's latest try.
+fn is_kept(edit kept: Saved, record: Record) -> Bool {
+  kept.keep(record, kept.latest_try(record.number), 0) is not none
+}
+
 data Played { time: Int, is_over: Bool }
 
 // Twelve parades are saved first. The moves are then in any of fifteen, so some are played again.
@@ -40,7 +45,7 @@ test "the parades that are kept agree with a plain list of when each was played"
     }
 
     model[number] = Played { time, is_over }
-    expect kept.keep(record_of(number, "drop", is_over: is_over), kept.latest_try(number), 0)
+    expect is_kept(edit kept, record_of(number, "drop", is_over: is_over))
     expect kept.records.map(it => it.number) == model.keys().sorted_by(other => -model[other].time)
   }
 }
@@ -63,8 +68,7 @@ test "the same played parades are kept and offered, wherever empty ones were sav
   var plain = Saved { records: cluttered.records.filter(it => not it.words.is_empty()) }
   for (choice, is_over) in later {
     record = record_of(Int(choice) % 20, "drop", is_over: is_over)
-    expect cluttered.keep(record, cluttered.latest_try(record.number), 0)
-      == plain.keep(record, plain.latest_try(record.number), 0)
+    expect is_kept(edit cluttered, record) == is_kept(edit plain, record)
     expect cluttered.records.filter(it => not it.words.is_empty()) == plain.records
     expect cluttered.unfinished_number() == plain.unfinished_number()
   }
@@ -86,7 +90,7 @@ test "tabs that share a try agree with a plain log, and have three take-backs be
     if misses % 4 == 3 { continue }
 
     is_up_to_date = its_log.starts_with(log)
-    expect kept.keep(Record.of_attempt(current), 0, 0) == is_up_to_date
+    expect (kept.keep(Record.of_attempt(current), 0, 0) is not none) == is_up_to_date
     if is_up_to_date { log = its_log }
     current = kept.records[0].attempt() else panic("the save was refused")
     its_log = copy log
@@ -130,9 +134,10 @@ test "a tab on an earlier try is always refused, and one that's up to date never
     if deed != :reload {
       words = tab.shown.words + if deed == :drop and tab.shown.words.size < 9 { [none] } else { [] }
       is_taken = if tab.shown.is_over {
-        kept.start_again(tab.shown, tab.try_number)
+        kept.begin_next_try(tab.shown, tab.try_number)
       } else {
-        kept.keep(Record { ..tab.shown, words, is_over: deed == :finish }, tab.try_number, 0)
+        record = Record { ..tab.shown, words, is_over: deed == :finish }
+        kept.keep(record, tab.try_number, 0) is not none
       }
 
       if tab.begun is some(begun) and begun < latest_begun { expect not is_taken }

@@ -103,11 +103,11 @@ pub fn open_numbered(number: Int) {
 }
 
 // It isn't saved until it's been played in, but the address brings it back.
-pub fn start_another() { open_numbered(unplayed_number()) }
+pub fn open_new_parade() { open_numbered(unplayed_number()) }
 
 pub fn try_again() {
   match @mode {
-    :numbered(try_number) => if saves.start_again(@this_try, try_number) {
+    :numbered(try_number) => if saves.begin_next_try(@this_try, try_number) {
       open_numbered(@current.number)
     } else {
       catch_up()
@@ -184,8 +184,8 @@ fn clear_and_save() {
 fn save() {
   update_address()
   match @mode {
-    :numbered(try_number) => if saves.save(@this_try, try_number) {
-      @mode = :numbered(saves.latest_try(@current.number))
+    :numbered(try_number) => if saves.save(@this_try, try_number) is some(saved_try) {
+      @mode = :numbered(saved_try)
     } else {
       catch_up()
     }
