@@ -2,10 +2,11 @@ import icons { Icon }
 import widgets/toasts
 import ./rules/draft
 import ./session
+import ./typing
 import ./wording
 
 pub view Controls() {
-  live remark = wording.remark(session.current, session.word, session.was_refused)
+  live remark = wording.remark(session.current, session.word, typing.was_refused)
 
   // The list of parades gives the focus back to its button, but a parade is opened to be played.
   task take_focus {
@@ -25,9 +26,9 @@ pub view Controls() {
       autocapitalize="none"
       spellcheck="false"
       enterkeyhint="send"
-      class.refused={session.was_refused}
-      value={session.typed}
-      on.input={session.set_typed(value)}
+      class.refused={typing.was_refused}
+      value={typing.text}
+      on.input={typing.set(value)}
     />
     // A click on a button leaves the focus in the field, where Enter sends the word.
     <button class="primary" on.mousedown={event.prevent_default()}>
@@ -62,8 +63,8 @@ pub fn press(event: KeyEvent) {
     "-" => if not event.repeat { session.drop_leaf() }
     "<" => if not event.repeat { session.take_back() }
     "?" => hint()
-    "Escape" => session.set_typed("")
-    _ if is_letter and not event.in_text_field => session.set_typed(session.typed + event.key)
+    "Escape" => typing.clear()
+    _ if is_letter and not event.in_text_field => typing.set(typing.text + event.key)
     else => return
   }
 

@@ -2,6 +2,7 @@
 import icons { Icon }
 import widgets/dialog
 import widgets/list_keys
+import ./calendar
 import ./diary
 import ./replay
 import ./rules/daily { Day }
@@ -10,7 +11,7 @@ import ./session
 import ./wording
 
 pub view Parades(on.close) {
-  var today = Day(session.today())
+  var today = Day(calendar.today())
   live days = diary.listed(@today)
   live numbered = saves.games()
 

@@ -1,6 +1,7 @@
 // What a player sees in place of the controls once the parade is over.
 import icons { Icon }
 import widgets/toasts
+import ./address
 import ./replay
 import ./rules/daily { Day }
 import ./session
@@ -53,7 +54,7 @@ fn try_again() {
 action copy_link() {
   skip if running
 
-  link = session.link()
+  link = address.link_to(session.name)
   if await Clipboard.write(link) {
     toasts.show("Link copied. Whoever opens it gets the same ants.", kind: :success)
   } else {
@@ -69,7 +70,7 @@ action share(day: Day) {
     session.current,
     session.hints_used,
     session.take_backs_used,
-    session.link(),
+    address.link_to(session.name),
   )
   if await Clipboard.write(text) {
     toasts.show("Result copied. It gives away none of your words.", kind: :success)

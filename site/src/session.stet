@@ -1,19 +1,17 @@
-// The game that's being played, and the word that's being typed.
-import browser
-import locale
-import router
+// The game that's being played.
 import time { Date }
 import widgets/toasts
+import ./address { ParadeName }
+import ./calendar
 import ./diary
 import ./rules/attempt { Attempt }
 import ./rules/daily { Day }
-import ./rules/draft { Draft, tidy }
+import ./rules/draft { Draft }
 import ./rules/game { Game, Move }
 import ./rules/scout
 import ./saves
 import ./sound
-
-const highest_number = 99_999
+import ./typing
 
 pub type Mode = numbered(try_number: Int) | first_try(Day) | practice(Day)
 data Sitting { mode: Mode, attempt: Attempt }
@@ -23,37 +21,33 @@ var loaded = load_addressed()
 pub var mode = @loaded.mode
 var this_try = @loaded.attempt
 pub var games_started = 0
-pub var typed = ""
-
-// This is true from when a word is refused until it's edited.
-pub var was_refused = false
 
 pub live current = @this_try.game
 pub live day: Day? = if @mode is :first_try(day) | :practice(day) { day } else { none }
+
+pub live name: ParadeName = if @day is some(day) {
+  :day(day.date)
+} else {
+  :number(@current.number)
+}
+
 pub live hints_used = @this_try.hinted.size
 pub live hints_left = @this_try.hints_left()
 pub live can_hint = @this_try.can_hint()
 pub live take_backs_used = @this_try.taken_back.size
 pub live take_backs_left = @this_try.take_backs_left()
 pub live can_take_back = @this_try.can_take_back()
-pub live word = Draft(@current, @typed)
-
-pub fn today() -> Date {
-  locale.local_date(Clock.now()) else panic("the device’s clock is beyond the calendar")
-}
+pub live word = Draft(@current, typing.text)
 
 fn load_addressed() -> Sitting {
-  if router.query("day") is not none { return load_day(Day(linked_day() else today())) }
-  if (linked_number() else saves.unfinished_number()) is some(number) {
-    return load_numbered(number)
-  }
-
-  load_day(Day(today()))
-}
-
-task explain_address {
-  if router.query("day") is not none and linked_day() is none {
-    toasts.show("There’s no parade for that day.", duration: 0s)
+  match address.named() {
+    some(:day(date)) => load_day(Day(date))
+    some(:number(number)) => load_numbered(number)
+    none => if saves.unfinished_number() is some(number) {
+      load_numbered(number)
+    } else {
+      load_day(Day(calendar.today()))
+    }
   }
 }
 
@@ -70,36 +64,21 @@ fn practice(day: Day) -> Sitting {
   Sitting { mode: :practice(day), attempt: Attempt(day.start()) }
 }
 
-fn linked_day() -> Date? { daily.linked(try router.query("day"), today()) }
-
-fn linked_number() -> Int? {
-  number = try router.query("parade")?.to_int()
-  if 1 <= number <= highest_number { number } else { none }
-}
-
 fn unplayed_number() -> Int {
   loop {
-    number = 1 + Random.below(highest_number)
+    number = 1 + Random.below(address.highest_number)
     if not saves.has(number) { return number }
   }
 }
 
-fn address() -> Href {
-  if @day is some(day) { "?day={day.date}" } else { "?parade={@current.number}" }
-}
-
-pub fn link() -> Text {
-  "{window.location.origin}{window.location.pathname}{address()}"
-}
-
 pub fn open_day(date: Date) {
   start(load_day(Day(date)))
-  update_address()
+  address.point_to(@name)
 }
 
 pub fn open_numbered(number: Int) {
   start(load_numbered(number))
-  update_address()
+  address.point_to(@name)
 }
 
 // It isn't saved until it's been played in, but the address brings it back.
@@ -120,7 +99,7 @@ fn start(sitting: Sitting) {
   @mode = sitting.mode
   @this_try = sitting.attempt
   @games_started += 1
-  set_typed("")
+  typing.clear()
 }
 
 pub fn finish() {
@@ -128,16 +107,9 @@ pub fn finish() {
   clear_and_save()
 }
 
-pub fn set_typed(text: Str) {
-  letters = tidy(text)
-  if letters.size > @typed.size { sound.letter(letters.size) }
-  @typed = letters
-  @was_refused = false
-}
-
 pub fn tap(position: Int) {
   if position < 0 or @current.is_over() { return }
-  set_typed(@word.after_tap(position, @current.letters()))
+  typing.set(@word.after_tap(position, @current.letters()))
 }
 
 // Types the scout's word. Returns false, and uses up no hint, if the scout would drop a leaf.
@@ -150,13 +122,13 @@ pub fn take_hint() -> Bool {
 
   :word(text) = scout.hint(@current) else return false
   @this_try.use_hint()
-  set_typed(text)
+  typing.set(text)
   save()
   true
 }
 
 pub fn send_word() {
-  if not @typed.is_empty() { play(:word(@typed)) }
+  if not typing.text.is_empty() { play(:word(typing.text)) }
 }
 
 pub fn drop_leaf() { play(:drop) }
@@ -167,7 +139,7 @@ pub fn take_back() {
 
 fn play(move: Move) {
   @this_try.play(move) catch _ {
-    @was_refused = true
+    typing.refuse()
     return
   }
 
@@ -177,12 +149,12 @@ fn play(move: Move) {
 }
 
 fn clear_and_save() {
-  set_typed("")
+  typing.clear()
   save()
 }
 
 fn save() {
-  update_address()
+  address.point_to(@name)
   match @mode {
     :numbered(try_number) => if saves.save(@this_try, try_number) is some(saved_try) {
       @mode = :numbered(saved_try)
@@ -194,21 +166,9 @@ fn save() {
   }
 }
 
-// The address names the parade, so that a reload finds it whatever else has been saved since.
-fn update_address() {
-  named = (router.query("day"), linked_number())
-  is_named = if @day is some(day) {
-    named.0 == "{day.date}"
-  } else {
-    named == (none, @current.number)
-  }
-
-  if not is_named { router.replace(address()) }
-}
-
 // Another tab has taken the parade further, so what was just done here gives way to that.
 fn catch_up() {
   start(if @day is some(day) { load_day(day) } else { load_numbered(@current.number) })
-  update_address()
+  address.point_to(@name)
   toasts.show("This parade went on in another tab, so it’s been brought up to date.")
 }
