@@ -1,5 +1,4 @@
 import icons { Icon }
-import widgets/toasts
 import ./rules/draft
 import ./session
 import ./typing
@@ -38,7 +37,7 @@ pub view Controls() {
       <button type="button" on.click={session.drop_leaf()}>
         <Icon name={icons.leaf}/>"Drop a leaf"
       </button>
-      <button type="button" disabled={not session.can_hint} on.click={hint()}>
+      <button type="button" disabled={not session.can_hint} on.click={session.take_hint()}>
         <Icon name={icons.lightbulb}/>"Hint ({session.hints_left})"
       </button>
       <button type="button" disabled={not session.can_take_back} on.click={session.take_back()}>
@@ -49,12 +48,6 @@ pub view Controls() {
   <p id="remark" role="status" class="tone-{@remark.tone.name}">{@remark.text}</p>
 }
 
-fn hint() {
-  if session.can_hint and not session.take_hint() {
-    toasts.show("The scouts would drop a leaf here. That hint was free.")
-  }
-}
-
 // Hears every key on the page, so that typing works wherever the focus has got to.
 pub fn press(event: KeyEvent) {
   if session.current.is_over() or event.ctrl or event.meta or event.alt { return }
@@ -62,7 +55,7 @@ pub fn press(event: KeyEvent) {
   match event.key {
     "-" => if not event.repeat { session.drop_leaf() }
     "<" => if not event.repeat { session.take_back() }
-    "?" => hint()
+    "?" => session.take_hint()
     "Escape" => typing.clear()
     _ if is_letter and not event.in_text_field => typing.set(typing.text + event.key)
     else => return

@@ -58,7 +58,7 @@ pub view Parades(on.close) {
             aria-current={session.day?.date == day.date}
             on.focus={@focused = i}
             on.click={
-              session.open_day(day.date)
+              session.open(:day(day.date))
               leave()
             }
           />
@@ -77,7 +77,7 @@ pub view Parades(on.close) {
             aria-current={session.current.number == game.number}
             on.focus={@focused = @days.size + i}
             on.click={
-              session.open_numbered(game.number)
+              session.open(:number(game.number))
               leave()
             }
           />
