@@ -4,7 +4,6 @@ import widgets/dialog
 import widgets/list_keys
 import ./calendar
 import ./diary
-import ./replay
 import ./rules/daily { Day }
 import ./saves
 import ./session
@@ -26,11 +25,6 @@ pub view Parades(on.close) {
     Window.focus_match("#parades button", next)
   }
 
-  fn leave() {
-    replay.close()
-    on.close()
-  }
-
   <dialog.Dialog aria-label="Parades" on.close={on.close()}>
     <header>
       <h2>"Parades"</h2>
@@ -38,7 +32,7 @@ pub view Parades(on.close) {
         class="primary"
         on.click={
           session.open_new_parade()
-          leave()
+          on.close()
         }
       >
         "New parade"
@@ -59,7 +53,7 @@ pub view Parades(on.close) {
             on.focus={@focused = i}
             on.click={
               session.open(:day(day.date))
-              leave()
+              on.close()
             }
           />
         }
@@ -78,7 +72,7 @@ pub view Parades(on.close) {
             on.focus={@focused = @days.size + i}
             on.click={
               session.open(:number(game.number))
-              leave()
+              on.close()
             }
           />
         }

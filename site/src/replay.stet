@@ -51,6 +51,13 @@ pub fn close() {
   @jumps += 1
 }
 
+// However a parade is left, its replay goes with it, before the page is next drawn.
+task close_with_parade {
+  restart on session.games_started
+
+  close()
+}
+
 task play {
   run while @is_playing
   restart on @jumps

@@ -20,8 +20,10 @@ pub view Results() {
   <Timeline/>
   <footer>
     if replay.better is not none { <ReplayButtons/> }
-    <button class.primary={replay.better is none} on.click={open_new_parade()}>"New parade"</button>
-    <button on.click={try_again()}>"Try again"</button>
+    <button class.primary={replay.better is none} on.click={session.open_new_parade()}>
+      "New parade"
+    </button>
+    <button on.click={session.try_again()}>"Try again"</button>
     if session.mode is :first_try(day) {
       <button on.click={share(day)}>"Share"</button>
     } else {
@@ -39,16 +41,6 @@ view ReplayButtons() {
     }
   </button>
   <button disabled={replay.position is none} on.click={replay.close()}>"My garden"</button>
-}
-
-fn open_new_parade() {
-  replay.close()
-  session.open_new_parade()
-}
-
-fn try_again() {
-  replay.close()
-  session.try_again()
 }
 
 action copy_link() {
