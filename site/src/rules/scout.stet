@@ -7,8 +7,15 @@ import ./scoring
 import ./shuffle
 import ../words/dictionary
 
-// A hint looks this many places down an endless line.
-const hint_range = 28
+// An endless parade can last if some way gets more than this many places on before its tenth drop.
+const places_to_last = 20
+
+// The search for such a way goes further, to leave room for the word that crosses that mark.
+const lasting_range = places_to_last + dictionary.longest
+
+// If there's none, the search for points goes further still, since a last word takes more places if
+// it drops the leaves of stragglers too.
+const richest_range = lasting_range + reach
 
 pub data Fit { word: Text, steps: List<Step> }
 
@@ -153,16 +160,24 @@ pub fn hint(game: Game) -> Move {
   require not game.is_over()
   claim is_polite(result)
 
-  if game.ants_left() is some(left) { return way_to_last_ant(game, left)[0] }
+  if game.ants_left() is some(left) {
+    return plan(game, left, left, route => route.line.gone == game.length)[0]
+  }
 
-  // A route may stop short, since the range is likely to end in the middle of a word.
-  far_enough = game.parade.line.gone + hint_range - dictionary.longest
-  routes = explore(game, game.letters(), hint_range)
-  lasting = best_of(routes, route => route.line.gone > far_enough and not route.is_out_of_drops())
-  if lasting is some(route) { return route.moves(routes)[0] }
+  mark = game.parade.line.gone + places_to_last
+  plan(game, lasting_range, richest_range, route => {
+    route.line.gone > mark and not route.is_out_of_drops()
+  })[0]
+}
 
-  // The last word can end beyond the range, if it drops the leaves of stragglers too.
-  richest_way(game, hint_range + reach)[0]
+// Returns the best way that `lasts`, within `distance` places, or else the richest within
+// `richest_distance`.
+fn plan(game: Game, distance: Int, richest_distance: Int, lasts: fn(Route) -> Bool) -> List<Move> {
+  claim every move in result { is_polite(move) }
+
+  routes = explore(game, game.letters(), distance)
+  if best_of(routes, lasts) is some(lasting) { return lasting.moves(routes) }
+  richest_way(game, richest_distance)
 }
 
 // When only points matter, a route that has dropped more leaves may be the better one.
@@ -172,17 +187,6 @@ fn richest_way(game: Game, distance: Int) -> List<Move> {
   routes = explore(game, game.letters(), distance, by_drops: true)
   richest = routes[1..].max_by(route => route.score) else panic("a leaf can always be dropped")
   richest.moves(routes)
-}
-
-fn way_to_last_ant(game: Game, left: Int) -> List<Move> {
-  claim every move in result { is_polite(move) }
-
-  routes = explore(game, game.letters(), left)
-  if best_of(routes, route => route.line.gone == game.length) is some(lasting) {
-    return lasting.moves(routes)
-  }
-
-  richest_way(game, left)
 }
 
 fn best_way_to(goal: Line, start: Game, letters: [u8]) -> List<Move> {
