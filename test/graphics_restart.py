@@ -2,6 +2,7 @@
 """Restarts Chromium's graphics process under the built page, and checks that the picture returns.
 
 A page test can't wipe a canvas as that does, so this drives Chromium through DevTools.
+That Chromium runs without its sandbox: see NO_SANDBOX.
 """
 import contextlib
 import functools
@@ -19,10 +20,17 @@ import time
 CHROMIUM = os.environ.get("CHROME_PATH") or os.environ.get("CHROME") or next(
     filter(None, map(shutil.which, ["chromium", "chromium-browser", "google-chrome"])), None)
 
+# This turns off Chromium's sandbox, which it can't have when it's run as root, as tests in a
+# container often are. A page that exploited a bug in Chromium would get your permissions, so this
+# one opens nothing but the built site, on the loopback address and with an empty profile.
+NO_SANDBOX = ["--no-sandbox"]
+
 # With these, canvases are kept by the graphics process even on a machine that has no GPU.
-FLAGS = ["--headless", "--no-sandbox", "--remote-debugging-pipe", "--disable-background-networking",
-         "--use-angle=swiftshader", "--enable-unsafe-swiftshader", "--ignore-gpu-blocklist",
-         "--enable-gpu-rasterization"]
+GRAPHICS = ["--use-angle=swiftshader", "--enable-unsafe-swiftshader", "--ignore-gpu-blocklist",
+            "--enable-gpu-rasterization"]
+
+FLAGS = ["--headless", "--remote-debugging-pipe", "--disable-background-networking", *NO_SANDBOX,
+         *GRAPHICS]
 
 PATIENCE = 60  # Seconds to wait for the browser, which may be on a busy machine.
 

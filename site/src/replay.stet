@@ -10,6 +10,8 @@ pub live better: Game? = if session.current.is_over() {
   none
 }
 
+pub data Cut { games_started: Int, take_backs: Int, jumps: Int }
+
 var replayed: Game? = none
 var typed = ""
 var jumps = 0
@@ -22,7 +24,11 @@ pub live shown = @replayed else session.current
 pub live word = if @replayed is none { session.word } else { Draft(@shown, @typed) }
 
 // This changes whenever what's shown doesn't follow on from what was shown before.
-pub live cuts = (session.games_started, session.take_backs_used, @jumps)
+pub live cut = Cut {
+  games_started: session.games_started,
+  take_backs: session.take_backs_used,
+  jumps: @jumps,
+}
 
 pub fn watch_from(turn: Int) {
   rival = @better else return

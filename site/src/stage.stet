@@ -1,12 +1,13 @@
 // The picture behind the page.
 import browser
-import ./replay
+import ./replay { Cut }
 import ./scene/forest
 import ./scene/garden { Garden }
 import ./scene/layout { Layout }
 import ./scene/march { March }
 import ./scene/trail
 import ./session
+import ./surface { surface_of }
 import ./wording
 
 // For someone who prefers less motion, each frame skips this many seconds, so nothing is seen
@@ -25,12 +26,6 @@ pub live frame = Layout(
   is_daily: session.day is not none,
 )
 
-// When the browser restarts its graphics, it hands each canvas back blank, with its pen reset.
-var restorations = 0
-
-// The canvases have to be fitted again whenever this changes.
-live surface = (@frame, @restorations)
-
 task follow_window {
   loop {
     await Window.wait_for(["resize"])
@@ -38,55 +33,55 @@ task follow_window {
   }
 }
 
-fn pen_for(canvas: HTMLCanvasElement) -> CanvasRenderingContext2D? {
-  canvas.on_contextrestored(_ => @restorations += 1)
-  canvas.get_context("2d")
-}
-
-// Sizes a canvas for the screen's own pixels, which also wipes it.
-fn fit(pen: CanvasRenderingContext2D) {
-  ratio = min(window.device_pixel_ratio, 2.0)
-  pen.canvas.width = (@frame.width * ratio).to_int_clamped(1, 16_000)
-  pen.canvas.height = (@frame.height * ratio).to_int_clamped(1, 16_000)
-  pen.scale(ratio, ratio)
-}
-
 fn paint_backdrop(canvas: HTMLCanvasElement) {
-  pen = pen_for(canvas) else return
+  var surface = surface_of(canvas) else return
   loop {
-    painted = @surface
-    fit(pen)
-    forest.paint(pen, @frame)
-    await until @surface != painted
+    await until surface.needs_fitting(@frame)
+    surface.fit(@frame)
+    forest.paint(surface.pen, @frame)
   }
 }
 
 fn animate(canvas: HTMLCanvasElement) {
-  pen = pen_for(canvas) else return
-  var motion = March.at_rest(replay.shown)
-  var nest = Garden {}
-  var cuts_seen = replay.cuts
-  var fitted: (Layout, Int)? = none
+  var surface = surface_of(canvas) else return
+  var scene = Scene { motion: March.at_rest(replay.shown), cut: replay.cut }
   var last_frame = await Window.next_frame()
   loop {
     now = await Window.next_frame()
-    is_still = Window.matches_media("(prefers-reduced-motion: reduce)")
-    seconds = if is_still { settling_time } else { (now - last_frame) / 1000.0 }
+    scene.follow_cut()
+    scene.advance((now - last_frame) / 1000.0, @frame)
     last_frame = now
-    if fitted != @surface { fit(pen) }
-    fitted = @surface
+    @lag = scene.lag()
 
-    if cuts_seen != replay.cuts { motion = March.at_rest(replay.shown) }
-    cuts_seen = replay.cuts
-
-    motion.advance(seconds, replay.shown, replay.word, @frame.visible_ants())
-    if is_still { motion.clock = 0.0 }
-    @lag = F64(replay.shown.parade.line.gone) - motion.front
-    nest.advance(seconds, replay.shown, motion.arrived, @frame)
-    pen.clear_rect(0, 0, @frame.width, @frame.height)
-    nest.paint(pen, @frame, motion, replay.shown)
-    trail.paint(pen, @frame, motion, replay.shown.letters())
+    if surface.needs_fitting(@frame) { surface.fit(@frame) }
+    scene.paint(surface.pen, @frame)
   }
+}
+
+// All that moves, as it was last drawn.
+data Scene { motion: March, nest: Garden = Garden {}, cut: Cut }
+
+// After a cut, the ants are simply there, and don't walk to their places.
+fn Scene.follow_cut(edit self) {
+  if @cut == replay.cut { return }
+  @motion = March.at_rest(replay.shown)
+  @cut = replay.cut
+}
+
+fn Scene.advance(edit self, elapsed_seconds: F64, frame: Layout) {
+  is_still = Window.matches_media("(prefers-reduced-motion: reduce)")
+  seconds = if is_still { settling_time } else { elapsed_seconds }
+  @motion.advance(seconds, replay.shown, replay.word, frame.visible_ants())
+  if is_still { @motion.clock = 0.0 }
+  @nest.advance(seconds, replay.shown, @motion.arrived, frame)
+}
+
+fn Scene.lag(self) -> F64 { F64(replay.shown.parade.line.gone) - @motion.front }
+
+fn Scene.paint(self, pen: CanvasRenderingContext2D, frame: Layout) {
+  pen.clear_rect(0, 0, frame.width, frame.height)
+  @nest.paint(pen, frame, @motion, replay.shown)
+  trail.paint(pen, frame, @motion, replay.shown.letters())
 }
 
 fn tap(event: PointerEvent) {
