@@ -1,320 +1,322 @@
 # The Leaf Parade
 
-A word game for the browser. Leafcutter ants march toward their nest, each with a letter. Type a
-word, or tap the ants, and the leaders shuffle into that order, but none will move more than two
-places. Every unbroken run of words grows a chamber of the garden below. When the parade is over,
-you can watch a better way to send the same ants, if one was found.
+The Leaf Parade is a word game for the browser. Leafcutter ants march toward their nest, each with a
+letter on its leaf. You type a word, and the leaders shuffle into that order, but none will move
+more than two places. Every unbroken run of words grows a chamber of the garden below. When the
+parade is over, you can watch a better way to send the same ants, if the game's scouts found one.
 
-Enter sends a word, Esc clears it, `-` drops the front ant's leaf, `?` takes one of three hints, and
-`<` takes back a move, up to three times.
+Each day has a parade of its own, which is the same for everyone, and has a last ant and a target
+score. There are also numbered parades, which never run out.
 
-Each day has a parade of its own, the same for everyone, with a last ant and a target. Its address
-is like `/?day=2027-03-01`. A numbered parade, as in `/?parade=11`, never runs out, and always brings
-the same ants. The browser keeps every day that you've played in, twelve of your numbered parades
-and your best score in those, and the Parades button lists them. The plain address opens the latest
-numbered parade that you've played in and not finished, or else today's, and the address takes a
-parade's number or day once you've played in it. If a parade has gone on in another tab, your next
-move brings this tab up to date, with the other's moves, hints and take-backs, and isn't made.
+## Start the page and play
 
-It's written in Stet, whose pages are experimental. It has been tried only in Chromium.
+You need Stet, and Node 22.15 or later. In this folder, run:
 
-    stet run --watch    # serves the page, and needs Node 22.15 or later
-    stet test           # the page's tests need Chromium, and --scripts needs Python 3.10 too
-    stet prove
-    stet release        # writes the site to site/dist
+    stet run --watch
+
+Then open <http://127.0.0.1:8080/?parade=11>. Its line begins `D U C K A R G D E N S U N R I E I S`.
+Type each of these words, and press Enter to send it.
+
+| Word | What the ants do | Points | Score |
+|-|-|-|-|
+| DUCK | They're already in order. | 6 × 1 | 6 |
+| GARDEN | The G gains two places, and the A and the R each lose one. | 15 × 2 | 36 |
+| SUNRISE | The second S gains two places, and passes over an I. | 21 × 3 | 99 |
+
+You have 99 points, and that I must now join your next word or drop its leaf. FIRE would take it.
+
+You can also spell a word by tapping its ants. Esc clears it, `-` drops the front ant's leaf, `?`
+takes a hint, and `<` takes back a move. Finish ends the parade. The Parades button opens today's
+parade, one that you've played in, or a new one.
 
 ## The rules
 
-From [the brief](SPEC.md):
+A *move* is a word or a dropped leaf, and a *try* is one go at a parade. A try has been *played in*
+once it has had a move, even one that was taken back, or a hint that was used up, or Finish.
+
+### What must always hold
+
+The first four come from [the brief](SPEC.md). [Limits](#limits) says where a browser can let a save
+down.
 
 - No ant gains or loses more than two places, measured from its original place across all words.
-- A listed word is accepted whenever some assignment of matching ants makes it legal.
+- A listed word is accepted whenever some assignment of matching ants makes it legal. That means the
+  ants of the word that's being sent, since a word never changes which ants spelled an earlier one.
 - An ant that's passed over must join the next word or drop its leaf.
 - Every leaf is counted once, as delivered or dropped.
+- A parade's number or day always brings the same ants, and a save always opens as it was left.
+- Every day can be finished with no drop, for exactly its target. With no coarse word, a shared
+  result above the target always shows a dropped leaf or ants left.
+- A day's result never changes, whatever is done in any tab.
+- No hint and no better parade has one of the 39 words in site/src/words/coarse.txt, even if the
+  player sent it.
+- No try gets more than three take-backs. After one, every word is accepted and scored just as if
+  that move had never been made.
+- A tab on an earlier try never changes a later one, and Try again never touches another parade.
+- A parade that hasn't been played in never pushes out one that has, and one that's under way is
+  never pushed out while a finished one is saved.
 
-The owner has decided:
+### Words and drops
 
-- "Some assignment" means the ants of the word that's being sent. A word never changes which ants
-  spelled an earlier one.
-- A word never drops the leaf of an ant that it passes over itself, so XCAT doesn't spell CAT until
-  the X has been dropped by hand.
-- Try again replaces the finished try without asking, and never touches another parade.
-- When a thirteenth parade is saved, the one that goes is the finished parade, among the twelve, that
-  was played longest ago. Only if all twelve are unfinished does the one played longest ago go. But a
-  parade that hasn't been played in never costs one that has, so the oldest of those goes first.
-- No hint and no better parade has one of the 39 coarse words in site/src/words/coarse.txt, even if
-  the player sent it. The scouts give the best way that they can find with the other words, which
-  include longer ones such as PASS and HELLO. A coarse word that's typed is accepted and scored like
-  any other, and it counts among the words that fit.
-- When a numbered parade can't last, a hint begins the way that scores the most before it ends, as on
-  a day.
-- A sentence that begins with an ant's letter begins with "The", as in "The I was passed over".
-
-The owner's rules for the daily parade:
-
-- A day's line is that of the parade whose number is its date, as in 20270301, cut at the smallest
-  count of ants, from 60 up, that can all be delivered with the words of planted.txt. No ant follows
-  the last. It's over when the last has gone, at ten drops, or on Finish.
-- The target is the most points for delivering every leaf with no coarse word. A player may beat it
-  by dropping a leaf, by stopping early or with a coarse word. So with no coarse word, a shared result
-  above the target always shows a dropped leaf or ants left.
-- A day's target follows the word list, so a new word can raise a past day's. The Parades list shows
-  the target that was saved with the day.
-- A hint begins the way that drops the fewest leaves from here to the last ant, and among those
-  scores the most. If the parade can't last that long, it plays for points.
-- The first try is the day's result once it's over, and nothing in any tab changes it. Try again
-  starts a practice, which is never saved and can't be shared.
-- Share copies the day, the points and the target, the hints that were used up, a 🍃 for each word
-  and a 🍂 for each dropped leaf, and the day's address. If any moves were taken back, their count
-  follows the hints. If the day ended with ants left, by Finish or by drops, that line ends with their
-  count, as in ", 1 ant left".
-- Every day that's been played in is kept for good. Days aren't among the twelve saved parades, and
-  don't count toward the best score.
-- Today goes by the device's calendar, and midnight leaves an open parade alone. An address can name
-  any day from 1 January 2027 to tomorrow. Any other value opens today's, and the page says so.
-- The list has today, then the other days that were played in, latest date first, and then the
-  numbered parades, last played first. Opening one changes nothing that's saved.
-
-The owner's rules for taking back a move:
-
-- Take back undoes the last move: a leaf that was dropped by hand, or a word along with any leaves
-  that it dropped. It also clears what's been typed. Pressing it again undoes the move before.
-- After a take-back, every word is accepted and scored just as if that move had never been made.
-- Each try has three take-backs, in a numbered parade, on a day and in practice, and none gets more.
-  With none left, or no move to take back, the button is disabled and `<` does nothing.
-- A hint that's been used isn't given back, and the best score isn't lowered.
-- The results, the better parade and Share's leaves go by the moves that stand.
-
-The owner's rules for tries:
-
-- Once a new try at a numbered parade has begun, a tab that was left on an earlier one changes
-  nothing. Its next move, hint, take-back, Finish or Try again brings it up to date, with the usual
-  notice, however alike the two tries are.
-- A parade from New parade is saved and listed only once it's been played in: by a move, even one
-  that's taken back, a hint that's used up, or Finish. Until then it pushes out no other, and the
-  address names it, so that a reload brings it back.
-- The plain address skips any try that hasn't been played in, such as a fresh Try again.
-
-Where the owner was silent, these were decided too:
-
-- An ant that drops its leaf still takes a place, within two of its own, and walks in empty-handed.
-  That place may be in the middle of a word.
-- A word can only drop the leaves of ants that an earlier word passed over. It drops as few as it
-  can, and the page says which before it's sent. You can also drop the front ant's leaf at any time.
-- Among equal assignments the earliest ants go.
 - Words have three to eight letters, and may be repeated. One of n letters scores n(n − 1)/2, times
   its position in the run, up to five. Any dropped leaf breaks the run.
-- A parade ends once ten or more leaves are dropped, or when you finish it. Any ant that was passed
-  over then drops its leaf, since it has no word left to join.
-- In a numbered parade, a hint begins the way that drops the fewest leaves over the next twenty or so
-  places. A parade "can't last" if no way gets more than twenty places on before its tenth drop.
+- You can drop the front ant's leaf at any time. An ant that drops its leaf still takes a place,
+  within two of its own, which may be in the middle of a word.
+- A word can only drop the leaves of ants that an earlier word passed over, so XCAT doesn't spell
+  CAT until you've dropped the X. It drops as few as it can, and the page says which before it's
+  sent. Among equal assignments, the earliest ants go.
+- A coarse word that you type is accepted and scored like any other, and counts among the words that
+  fit. The scouts use all the other words, including longer ones such as PASS and HELLO.
+- A sentence that begins with an ant's letter begins with "The", as in "The I was passed over".
+
+### The end of a parade
+
+- A parade ends once ten or more leaves are dropped, or on Finish. Any ant that was passed over then
+  drops its leaf, since it has no word left to join.
+- A day also ends when no ant is left. If its last word passes over an ant, that one still has to
+  drop its leaf.
 - A better parade sends exactly the same ants, and delivers more leaves, or as many for more points.
-- If a parade has made room while its results were still open in a tab, a second try isn't saved until
-  its first move or hint, so that Try again itself pushes out no other.
-- A day's last ant has gone when none is left. If its last word passes over an ant, that one still
-  has to drop its leaf.
-- A way that sends a day's last ant lasts long enough for a hint, even if that's its tenth drop.
-- A move, a hint that's used up, or Finish counts as playing in a day. Just opening it doesn't.
-- Opening a parade from the list names it in the address, so that a reload brings it back.
-- If a day's saved result has a word that this page doesn't know, the result is kept, and the day
-  opens as practice.
-- An address that has both a day and a parade's number goes by the day.
-- Nothing can be taken back once a parade is over, not even the move that ended it, since a day's
-  result never changes.
+
+### Hints
+
+- Each try has three hints. A hint types the first word of the scouts' best way from here, and is
+  free if that way begins with a drop.
+- The best way drops the fewest leaves, and among those scores the most. On a day it runs to the
+  last ant, even if that's its tenth drop. In a numbered parade it gets more than twenty places on
+  before its tenth drop.
+- If no way lasts that long, the best is the one that scores the most before the parade ends.
 - A hint is free to hear again whenever the moves that stand are the ones that it was given after.
   If a take-back leads to the same place by other moves, a hint there is a new one.
-- A take-back in a tab that was left behind is treated like a move: it brings the tab up to date, and
-  is neither made nor used up.
-- A try begins with Try again, or with playing in a parade that isn't saved. The browser keeps a count
-  of each parade's tries for good, even once the parade has made room.
-- A fresh Try again stays in the list, at 0 points, until it makes room. So does an empty parade that
-  an older page saved, which looks just the same.
-- Even a hint that would be free brings a tab on an earlier try up to date. A word that the tab
-  refuses isn't a move, and doesn't.
+
+### Taking back a move
+
+- Take back undoes the last move, along with any leaves that it dropped, and clears what's been
+  typed. Pressing it again undoes the move before.
+- With none of a try's three take-backs left, or no move to take back, the button is disabled and
+  `<` does nothing.
+- Nothing can be taken back once a parade is over, not even the move that ended it.
+- The results, the better parade and Share's leaves go by the moves that stand. But a hint that's
+  been used isn't given back, and the best score isn't lowered.
+
+### The daily parade
+
+- A day's line is that of the parade whose number is its date, as in 20270301. It's cut at the
+  smallest count of ants, from 60 up, that can all be delivered with the words of planted.txt.
+- The target is the most points for delivering every leaf with no coarse word. You may beat it by
+  dropping a leaf, by stopping early or with a coarse word.
+- The first try is the day's result once it's over. Try again starts a practice, which has hints and
+  take-backs of its own, but is never saved and can't be shared.
+- Share copies the day, the points and the target, the hints that were used up, a 🍃 for each word, a
+  🍂 for each dropped leaf, and the day's address. After the hints come the counts of any take-backs
+  and of any ants that were left, as in "0 hints, 1 taken back, 58 ants left".
+- Today goes by the device's calendar, and midnight leaves an open parade alone.
+
+### Addresses and the list
+
+- `/?parade=11` opens a numbered parade, from 1 to 99,999. `/?day=2027-03-01` opens a day, from
+  1 January 2027 to tomorrow. Any other day opens today's, and the page says so. An address that has
+  both goes by the day.
+- The plain address opens the latest numbered parade whose try has been played in and isn't over, or
+  else today's.
+- The address takes a parade's number or day once you've played in it, or opened it from the list or
+  by New parade, so that a reload brings it back.
+- Parades lists today, then the other saved days, latest date first, and then the numbered parades,
+  last played first. Opening one changes nothing that's saved.
+
+### Saving and trying again
+
+- A day or a numbered parade is first saved when it's played in.
+- Every saved day is kept for good. If its result has a word that this page doesn't know, the result
+  is kept, and the day opens as practice.
+- Twelve numbered parades are kept, along with your best score in any. Days count toward neither.
+- When a thirteenth is saved, the one that makes room is the oldest that hasn't been played in, or
+  else the finished one that was played longest ago, or else the one that was played longest ago.
+- In a numbered parade, Try again replaces the finished try without asking. The fresh try stays in
+  the list, at 0 points, until it makes room, and so does an empty parade that an older page saved.
+- If a parade has made room while its results were open, Try again pushes out no other. The new try
+  is then saved once it's played in, if there's no room for it before.
+
+### Several tabs
+
+- If a try has gone on in another tab, your next move, hint, take-back or Finish is neither made nor
+  used up. Instead the tab is brought up to date, with the other's moves, hints and take-backs, and
+  says so.
+- A tab that's on an earlier try at a numbered parade is brought up to date in the same way, however
+  alike the two tries are. Try again does that too.
+- A word that a tab refuses doesn't bring it up to date. Nor does a hint to drop a leaf, unless the
+  tab is on an earlier try.
+- A try begins with Try again, or with playing in a parade that isn't saved. The browser keeps a
+  count of each parade's tries for good, even once the parade has made room.
 
 ## Limits
 
+- **Browsers.** Stet's pages are experimental, and this one has been tried only in Chromium.
 - **Full storage.** The page says that it couldn't save, and play goes on. A reload goes back to the
-  last save, with the hints and take-backs that were left then, so it can undo the end of a day. Other
-  tabs don't learn of a try that couldn't be saved.
+  last save, with the hints and take-backs that were left then, so it can undo the end of a day.
+  Other tabs don't learn of a try that couldn't be saved.
 - **A browser that's killed** can lose about its last minute of saves, without a word. That too can
   undo the end of a day, and give back hints and take-backs.
-- **Two saves at one instant.** If two tabs save within milliseconds, one's move, Finish or Try again
-  can be lost, even if they have different days or different numbered parades.
-- **A tab with an older page** keeps to its old rules until it's reloaded, and its saves drop what it
-  doesn't know of. One from before tries were counted can erase a later try, and save an empty parade
-  in a played one's place. It also drops every parade's count of tries, so tabs that are open then may
-  mistake an earlier try for the latest. One from before take-backs keeps the moves that stand, but
-  loses the counts of take-backs, even in other days' results.
+- **Two saves at one instant.** If two tabs save within milliseconds, one's move, Finish or Try
+  again can be lost, even if they have different days or different numbered parades.
+- **A tab with an older page** keeps to its old rules until it's reloaded, and its saves drop what
+  it doesn't know of. One from before tries were counted can erase a later try, and save an empty
+  parade in a played one's place. It also drops every parade's count of tries, so tabs that are open
+  then may mistake an earlier try for the latest. One from before take-backs keeps the moves that
+  stand, but loses the counts of take-backs, even in other days' results.
 - **High-contrast themes.** In a light one, the icons for Parades and How to play are black on the
   dark green of the forest, and can hardly be seen.
 
 ## The word list
 
 The list was written for this game, and has 27,701 words, counting their endings. It's meant to hold
-everyday English, with each verb's past forms and each noun's plural. Rarer words may be missing. It
-takes no names, abbreviations or slurs. It also leaves out obscene words, unless they have an
-ordinary meaning too. The scouts can suggest any listed word that isn't in coarse.txt.
-
-Its coverage is checked against about 3,000 forms in site/src/words/checks, which were gathered
-apart from the list: everyday words by topic, and English's irregular verbs and plurals. The tests
-require each to be listed, and on generated parades, to be accepted and counted whenever the ants
-can spell it. That's a sample, so it can't show that no everyday word is missing.
-
-A new word can raise a day's target, though it can't change a day's ants. A test has a checksum of
-2027's targets, and fails if one changes.
+everyday English, with each verb's past forms and each noun's plural, so rarer words may be missing.
+It takes no names, abbreviations or slurs, and no obscene words unless they have an ordinary meaning
+too.
 
 To add a word, put it in each file of site/src/words that gives it endings that it should have.
-Irregular forms follow their word, as in `ride/rode/ridden`. Two things must always hold:
+Irregular forms follow their word, as in `ride/rode/ridden`. Then update the count above and in
+help.tests. Never change planted.txt, since every parade is made from it, and never remove a word,
+since a saved parade is replayed through the list.
 
-- planted.txt stays as it is, since every parade is made from it.
-- No word leaves the list, since a saved parade is replayed through it.
+A new word can't change a day's ants, but it can raise its target, even a past day's. Parades then
+still shows the target that was saved with the day. A test has a checksum of 2027's targets, and
+fails if one changes.
 
 ## What's proved
 
-These hold of every game, however it's played:
+Stet's prover has shown that these hold however the game is played, within the bounds that follow
+them.
 
-- Every ant, sent or waiting, is within two places of where it began.
-- Every ant is either waiting or has been sent exactly once. The counts of delivered and dropped
-  leaves match the ants that were sent, and add up to their number.
-- The game's record of its moves has just those ants, in order. Each word's ants spell it, and there
-  are as many delivered leaves as the words have letters.
-- Each move's points and its position in its run follow the rules above, and the score is their sum.
-- The runs that the garden is drawn from have every word, in order, and just the delivered leaves.
-- Once a game is over, no ant that was passed over is still waiting. Finishing sends just those ants,
-  without their leaves, and leaves the score as it was.
-- An ant's letter never changes. In an endless line, letters are always dealt further ahead than a
-  word can reach.
-- A line that's cut short, as a day's is, has a letter for each of its ants and no others, and no ant
-  behind its last is ever sent.
+**The ants.** Every ant is within two places of where it began, and its letter never changes. It's
+either waiting or has been sent exactly once, and the counts of delivered and dropped leaves match
+the ants that were sent. No ant behind a day's last is ever sent.
 
-These hold of every move:
+**Moves.** While the game goes on, a drop is always accepted, and sends just the front ant. A word
+is accepted just when it's listed and the waiting ants can legally spell it. No other choice of ants
+would drop fewer leaves, or as few with earlier ants. Each ant that was passed over joins the word
+or drops its leaf, and no other ant drops one. A refused move changes nothing. A word that's shown
+as ready is accepted, for the points that were worked out for it.
 
-- While the game goes on, a drop is always accepted. A word is accepted just when it's listed and the
-  waiting ants can legally spell it.
-- After the tenth drop, the only move that's accepted is a drop by an ant that was passed over. After
-  finishing, or when no ant is left, none is.
-- The ants that are sent for a word spell it legally. No other choice would drop fewer leaves, or as
-  few with earlier ants.
-- Each ant that was passed over joins the word or drops its leaf, and no other ant drops one for it.
-- A drop sends just the front ant, without its leaf.
-- A refused move changes nothing, and no move disturbs the ants or the moves that went before.
+**The score.** Each word's ants spell it, each move is scored by the rules above, and the score is
+their sum. The runs that the garden is drawn from have just the words that were sent, in order.
 
-A typed word that's shown as ready is accepted, with the ants and points that were worked out for
-it. Looking a word up finds it just when it's in the list. That relies on the list's being in
-order, with three to eight letters to a word, which is checked when the page is built.
+**The end.** After the tenth drop, only an ant that was passed over can move, by dropping its leaf.
+Nothing moves after Finish, or when no ant is left. Finish drops the leaves of just the ants that
+were passed over, and leaves the score as it was. None of them is waiting once a game is over.
 
-No hint and no better parade has a word that's in coarse.txt.
+**The words.** Looking a word up finds it just when it's in the list, whose order and word lengths
+are checked when the page is built. No hint and no better parade has a word that's in coarse.txt.
 
-These hold of every try, for as long as it's open in one tab:
+**Take-backs, in one tab.** A take-back is accepted just when one of the three is left, there's a
+move to take back, and the parade isn't over. It removes just the last move, and leaves the very
+game that the other moves make from the start. No move is undone without using one up, and neither a
+take-back nor a hint is ever given back.
 
-- It has at most three take-backs, and no move is undone without using one up. Neither a take-back
-  nor a hint is ever given back.
-- A take-back is accepted just when one is left, there's a move to take back, and the parade isn't
-  over. One that's refused changes nothing.
-- It removes just the last move, and leaves the very game that the other moves make when they're
-  played from the start. So making a move and taking it back leaves no trace in the ants, the points
-  or what's accepted next. That the rules accept those moves again is checked on every call.
+**Saving a numbered parade.** A save that only adds to its parade's latest try is always taken, and
+no save lowers the best score. No save lowers a count of take-backs, or loses a move without a new
+take-back, unless the parade is tried again, or makes room, or its saved moves break the rules. Just
+one parade makes room, in the order given above. Short of being tried again, one that's been played
+in goes only when twelve others that have been played in stay. The parade that's offered for the
+plain address is the latest that's been played in and isn't over.
 
-These hold of the saved numbered parades:
+**Tries.** A save or a Try again from an earlier try changes nothing. Try again, and saving a parade
+that isn't among the twelve, each begin a later try, and no parade goes back to an earlier one. Try
+again leaves every other parade and the best score alone. It's refused if the try has been saved
+with something that the tab lacks, unless the saved moves break the rules.
 
-- A save from any tab never lowers a parade's count of take-backs, and loses no move unless it has a
-  new take-back. That leaves out Try again, a parade that makes room for a thirteenth, and one whose
-  saved moves break the rules.
-- A save or a Try again from an earlier try changes nothing, whatever its moves are. Try again, and
-  saving a parade that isn't among the twelve, each begin a later try, and no parade goes back to an
-  earlier one. That a tab gives the right number for its try is only tested.
-- A save that only adds to its parade's latest try is always taken. No save lowers the best score.
-- Just one parade makes room. It's the oldest that hasn't been played in, or else the finished one
-  that was saved longest ago, or else the oldest. So no parade that's under way goes while one of the
-  twelve is finished.
-- Short of being tried again, a parade that's been played in goes only when twelve others that have
-  been played in stay. That a move's, a hint's or Finish's save has been played in is checked on every
-  call, and that New parade saves nothing is only tested.
-- Try again leaves every other parade and the best score as they were. It's refused if the try has
-  been saved with something that the tab lacks, unless the saved moves break the rules.
-- The parade that's offered for the plain address is the latest that's been played in and isn't
-  over.
+**Days.** A day has at least 60 ants, and an address's day is accepted just when it's from 1 January
+2027 to tomorrow. A day's first save is always taken, and so is one that only adds to an unfinished
+try. Saving never removes a day, changes a result or touches another day. Nor does it lower a count
+of take-backs, or lose a move without a new take-back, unless the saved moves break the rules. The
+list has today first, and then each other saved day once, latest date first, with its saved figures.
 
-These hold of the days:
-
-- A day has at least 60 ants. That it has just the right count is only tested.
-- A day in an address is accepted just when it's a date from 1 January 2027 to the day after today.
-- Saving a day, from any tab, never removes one, never changes a saved result, and leaves every other
-  day as it was.
-- Nor does it lower an unfinished try's count of take-backs, or lose a move without a new take-back,
-  unless the saved moves break the rules.
-- A day's first save is always taken, and so is one that only adds to an unfinished try.
-- The list of days has today first, and then each other saved day once, latest date first, with the
-  figures that were saved.
-
-Where the proofs stop:
+### Where the proofs stop
 
 - They cover calls that return. It isn't proved that the code never panics, or always ends.
-- "Legal" means what `is_legal` says, in site/src/rules/shuffle.stet. It takes the ants of earlier
-  words as final.
-- They're about the rules and the saved parades and days. What the page passes to them, and what it
-  draws, is only tested. So is turning a try into a save and back, apart from its count of
-  take-backs.
-- Whether one save "only adds" to another is decided by `goes_on_from`, in site/src/saves.stet. That
-  it keeps a try's hints, and which moves it lets a new take-back remove, are only tested.
-- A try has been "played in" if its save differs from a fresh one. That a move, a take-back, a hint
-  that's used up and Finish each make it differ is only tested.
-- They take it that the browser keeps each save, and that every tab has this page. See
-  [Limits](#limits).
+- They take it that the browser keeps each save, and that every tab has this page.
+- "Legal" means what `is_legal` says, in site/src/rules/shuffle.stet.
+- Whether one save "only adds" to another is decided by `goes_on_from`, in site/src/record.stet.
+  That it keeps a try's hints, and which moves it lets a new take-back remove, are only tested.
+- For the proofs, a try has been played in if its save differs from a fresh one. That a move, a
+  take-back, a hint that's used up and Finish each make it differ is only tested.
+- What the page passes to the rules and the saves is only tested, such as the number of a tab's try,
+  and that New parade saves nothing. So is turning a try into a save and back, apart from its count
+  of take-backs.
 
-That a "better parade" really is better, and sends the same ants, is checked on every call: the
-scout's moves are played through the rules, on the same parade's number, and thrown away unless they
-pass. So is that a day's target can be met: the target is the score of a game that the rules
-accepted, which delivers every leaf. If none were found the page would fail, and one has been found
-for every day of the next hundred years. That one number always brings the same letters is only
-tested.
+### What's checked on every call
+
+- A better parade really is better, and sends the same ants. The scouts' moves are played through
+  the rules, and thrown away unless they pass.
+- A day's target is the score of a game that the rules accepted, and that delivers every leaf. If
+  none were found the page would fail, and one has been found for every day of the next hundred
+  years.
+- The rules accept again the moves that a take-back leaves.
+- A numbered parade that's saved by a move, a hint or Finish has been played in.
 
 ## What's only tested
 
-- That no parade without a coarse word beats the scout's. It's compared with brute force on games of
-  three moves, and with a plain search on games of up to twenty, on runs that pass the top bonus, and
-  on lines where the best way drops nine or ten leaves.
-- That no way which delivers every leaf, with no coarse word, beats a day's target, and that a day has
-  the fewest ants that planted words can deliver. Both are compared with a model that has none of the
-  game's code, on generated days. It was also run once on every day from 2027 to 2036.
-- That a shared result accounts for every leaf that wasn't delivered, on generated days, and that
-  each way that the scout finds past a target of 2027 by stopping early shows what it cost.
-- That a day's hint begins the best way to the last ant, or else the richest. It's compared with
-  trying every move, on lines of 44 ants. Following the hints from a day's start meets its target.
-- That a hint begins the richest way when a numbered parade can't last. It's compared with trying
-  every move, on generated games and on lines that run out of words.
-- That the days of 2027 keep their ants and targets, by checksums.
-- That practice is never saved, and that days touch neither the numbered parades nor the best score.
-- That coarse.txt has just the owner's 39 words, that each is listed, scored and counted, and that
-  longer words which contain one are still suggested.
-- That words which can be spelled together without a drop can also be played one at a time without
-  one. That uses a two-letter alphabet, for every pair of three-letter words and for sets of five.
-- That a line has a way through with no drops, on twenty parades. Lines are made by shuffling words.
-- The word list's coverage, as above, and that it still has the 12,884 words that it began with.
-- That parades keep their ants, by checksums of planted.txt and of 20,000 ants in four parades, and
-  that a game's number and moves bring back the same game.
-- That every word which fits is offered, and that while a word is typed, each ant is shown once and
-  within two places of its own.
-- Which move any other hint gives, the count of words that fit, and the reasons given for a refusal.
-- That a hint is free again just after the same moves. It's compared with a plain stack of games.
-- That a tab which is brought up to date has the other's moves, hints and take-backs, and can play
-  on, and that it can't take back a move that it never saw. Three tabs that share a try are compared
-  with a plain log, and three that try a parade again with a note of when each try began.
-- The page: its figures, keys, taps, links, list, shared text, calendar, replay and saving, and
-  sample pixels of the leaves, the badges and the garden. The rest of the picture was checked by
-  eye, and nobody has listened to the sound.
-- That the picture comes back by itself, as it was, when the browser restarts its graphics: during
-  play, on the results and in a replay. test/graphics_restart.py forces that in Chromium.
+**The ants.** Checksums show that parades keep their ants, for 20,000 ants in four parades, and that
+the days of 2027 keep their ants and targets. A game's number and moves bring back the same game.
+Twenty lines are searched for a way through with no drops.
 
-## The code
+**Words.** Every word that fits is offered and counted, and a refusal gives the right reason. While
+a word is typed, each ant is shown once, within two places of its own. With a two-letter alphabet,
+words that fit together without a drop also fit one at a time.
 
-In site/src, rules/ has the game and its claims, rules/proofs/ has their longer lemmas, words/ has
-the list, and scene/ draws the canvas. session, replay, saves and diary hold the state, and most of
-the other files are views. Stet keeps the proofs that took a long search in proofs/found.
+**The list.** About 3,000 everyday forms in site/src/words/checks, which were gathered apart from
+the list, are listed, and accepted whenever the ants can spell them. That's a sample, so it can't
+show that none is missing. The 12,884 words of first_list.txt are listed too. Each of the 39 coarse
+words is scored and counted, and longer words that contain one are still suggested.
+
+**The scouts.** No parade without a coarse word beats theirs, by brute force on games of three
+moves, and by a plain search on games of up to twenty. A day's hints are compared with trying every
+move, on lines of 44 ants, and so are a numbered parade's once it can't last. Its other hints are
+only tried on sample games. Which hints are free is compared with a plain stack of games.
+
+**Days.** A day's count of ants and its target are compared with a model that has none of the game's
+code, and following the hints meets the target. A shared result accounts for every leaf that wasn't
+delivered, and shows the cost of each way that the scouts find past a target of 2027. Practice is
+never saved, and days touch neither the numbered parades nor the best score.
+
+**Tabs.** A tab that's brought up to date has the other's moves, hints and take-backs, and can play
+on. It can't take back a move that it never saw. Three tabs at once are compared with plain logs,
+both when they share a try and when they try a parade again.
+
+**The page.** Tests read back its figures, keys, taps, links, list, shared text, calendar, replay
+and saves, and sample the pixels of the leaves, the badges and the garden. The picture comes back by
+itself when Chromium restarts its graphics. The rest of the picture was checked by eye, and nobody
+has listened to the sound.
+
+## Working on it
+
+    stet test              # The page's tests need Chromium.
+    stet test --scripts    # This adds test/graphics_restart.py, which needs Python 3.10.
+    stet prove
+    stet release           # This writes the site to site/dist.
+
+**test/graphics_restart.py always turns off Chromium's sandbox,** because Chromium won't start with
+it as root, which is how tests in a container often run. A page that exploited a bug in Chromium
+would then have your permissions, so the script opens only the built site, with an empty profile.
+
+The code is in site/src.
+
+| Where | What's there |
+|-|-|
+| rules/ | The game, the scouts and their claims, with the longer lemmas in rules/proofs/ |
+| words/ | The word list |
+| record, saves, diary | One saved try, the saved numbered parades, and the saved days |
+| address, sitting | Which parade the address names, and how a tab loads and saves it |
+| session, typing, replay | What a player can do, the word that's being typed, and the replay |
+| stage, surface, scene/ | The canvases, and what's drawn on them |
+| app, and most of the rest | The views |
+
+A module's tests are beside it. Page tests that span modules are named for their subject: moves,
+hints, take_backs, daily_parade, share, reloads, making_room, tries and tabs. They all open and play
+the page through helpers.tests. Stet keeps the proofs that took a long search in proofs/, and the
+layout of the saves in saved/.
 
 The page uses Stet's look, icons, dialog, toasts, tooltips and list_keys. It leaves out
 widgets/shortcuts, which ignores plain keys such as `-` while a text field has the focus. It also
 leaves out extra/data_table, since the two parades in the results are lined up by place and have no
-columns in common, and Parades is two lists of buttons in a fixed order, with nothing to sort, filter
-or select.
+columns in common, and Parades is two lists of buttons in a fixed order, with nothing to sort,
+filter or select.

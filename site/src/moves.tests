@@ -17,6 +17,24 @@ test "words deliver their leaves and build a run, which a drop breaks" {
   expect tab.value("Your word") == ""
 }
 
+test "the example in README.md plays as it's shown" {
+  tab = opened(parade_11)
+  for (word, points, shown) in [
+    ("DUCK", 6, "6, ×2, 4, 0 of 10"),
+    ("GARDEN", 30, "36, ×3, 10, 0 of 10"),
+    ("SUNRISE", 63, "99, ×4, 17, 0 of 10"),
+  ] {
+    tab.type("Your word", word)
+    expect remark(tab) == "{word} is worth {points} points."
+    tab.press("enter")
+    expect figures(tab) == shown
+  }
+
+  expect remark(tab).starts_with("The I was passed over")
+  send(tab, "FIRE")
+  expect figures(tab) == "123, ×5, 21, 0 of 10"
+}
+
 test "the run bonus stops at five" {
   tab = opened(parade_11, "duck rag den sunrise")
   expect figures(tab) == "105, ×5, 17, 0 of 10"

@@ -10,7 +10,7 @@ import ./typing
 
 var sitting = Sitting(address.named() else default_parade())
 
-// This goes up whenever another sitting takes that one's place.
+// This goes up whenever a parade is opened, tried again or brought up to date.
 pub var games_started = 0
 
 pub live mode = @sitting.mode
