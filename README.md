@@ -23,7 +23,8 @@ Type each of these words, and press Enter to send it.
 | GARDEN | The G gains two places, and the A and the R each lose one. | 15 × 2 | 36 |
 | SUNRISE | The second S gains two places, and passes over an I. | 21 × 3 | 99 |
 
-You have 99 points, and that I must now join your next word or drop its leaf. FIRE would take it.
+You have 99 points. The I that was passed over must join your next word, such as FIRE, or drop its
+leaf.
 
 You can also spell a word by tapping its ants. Esc clears it, `-` drops the front ant's leaf, `?`
 takes a hint, and `<` takes back a move. Finish ends the parade. The Parades button opens today's
@@ -32,7 +33,8 @@ parade, one that you've played in, or a new one.
 ## The rules
 
 A *move* is a word or a dropped leaf, and a *try* is one go at a parade. A try has been *played in*
-once it has had a move, even one that was taken back, or a hint that was used up, or Finish.
+once it has had a move, even one that was taken back, or a hint that was used up, or Finish. The
+*coarse words* are the 39 in site/src/words/coarse.txt.
 
 ### What must always hold
 
@@ -48,8 +50,7 @@ down.
 - Every day can be finished with no drop, for exactly its target. With no coarse word, a shared
   result above the target always shows a dropped leaf or ants left.
 - A day's result never changes, whatever is done in any tab.
-- No hint and no better parade has one of the 39 words in site/src/words/coarse.txt, even if the
-  player sent it.
+- No hint and no better parade has a coarse word, even if the player sent it.
 - No try gets more than three take-backs. After one, every word is accepted and scored just as if
   that move had never been made.
 - A tab on an earlier try never changes a later one, and Try again never touches another parade.

@@ -177,5 +177,6 @@ test "in 2027, a result above the target with no coarse word always shows what i
     }
   }
 
+  // On this many days, stopping early beats the target with no drop at all.
   expect days_beaten.size == 20
 }
